@@ -1,0 +1,36 @@
+import vectors { vec2 }
+import ./ink { capacity }
+
+// The hairs stand in a row, this far apart.
+fn row(gap: F64) -> Tips {
+  List.filled_by(hair_count, hair => vec2(F64(hair) * gap, 0.0))
+}
+
+test "a shallow dip in black darkens a full hair without overfilling it" {
+  var loads = Loads.dry()
+  loads.dip(7, capacity, 10)
+  loads.dip(7, 20_000, 100)
+  expect loads.inks[7] == Ink { water: 72_000, soot: 28_000 }
+  expect loads.units() == capacity
+}
+
+test "a hair gives until it's empty" {
+  var loads = Loads.dry()
+  loads.dip(0, 10, 100)
+  expect [loads.give(0, 6).soot, loads.give(0, 6).soot, loads.give(0, 6).soot] == [6, 4, 0]
+}
+
+test "ink creeps to a touching hair, whichever is named first" {
+  var loads = Loads.dry()
+  loads.dip(0, 2400, 50)
+  loads.wick([each((0, 1), (1, 0))], row(0.089))
+  expect loads.inks[..2] == [Ink { water: 1150, soot: 1150 }, Ink { water: 50, soot: 50 }]
+}
+
+test "ink doesn't jump a gap" {
+  var loads = Loads.dry()
+  loads.dip(0, 2400, 50)
+  loads.wick([(0, 1)], row(0.091))
+  loads.wick([(0, 2)], row(0.05))
+  expect loads.inks[0].units() == 2400
+}
