@@ -1,0 +1,155 @@
+// Wet hairs cling together in clumps. This file decides which hairs those are. Distances here are
+// whole thousandths of the brush's radius.
+import ./ink { Units, capacity }
+import ./loads { HairId, hair_count }
+
+// The pull that a clump of full hairs can hold. A drier clump holds less, in proportion.
+const strongest_hold = 2400
+
+// Clumps join only if the pull would be at most this share of their hold, so that one at its limit
+// doesn't flicker between whole and split.
+const joining_percent = 70
+
+pub type Place = Int where -10_000 <= it <= 10_000
+
+// Where a hair's tip would go if nothing held it, across the stroke and along it, and how wet it
+// is.
+pub data Tug { across: Place, along: Place, units: Units }
+pub type Tugs = List<Tug> where it.size == hair_count
+
+pub type Clump = List<HairId>
+
+spec fn times_in(clump: [HairId], hair: HairId) -> Int { clump.count(other => other == hair) }
+
+spec fn times_among(clumps: [Clump], hair: HairId) -> Int {
+  clumps.sum(clump => times_in(clump, hair))
+}
+
+// The pull on a clump is how far apart its hairs are trying to go, either across or along.
+pub fn pull(clump: [HairId], tugs: Tugs) -> Int {
+  claim every a in clump {
+    every b in clump {
+      tugs[a].across - tugs[b].across <= result and tugs[a].along - tugs[b].along <= result
+    }
+  }
+
+  claim clump.size > 1 or result == 0
+
+  max(span(clump.map(hair => tugs[hair].across)), span(clump.map(hair => tugs[hair].along)))
+}
+
+fn span(places: [Place]) -> Int { (places.max() else 0) - (places.min() else 0) }
+
+// The most pull that a clump's wetness can hold.
+pub fn hold(clump: [HairId], tugs: Tugs) -> Int {
+  claim result >= 0
+  claim if clump.all(hair => tugs[hair].units == 0) { result == 0 }
+
+  mean_units = clump.sum(hair => Int(tugs[hair].units)) / max(clump.size, 1)
+  mean_units * strongest_hold / capacity
+}
+
+pub fn holds(clump: [HairId], tugs: Tugs) -> Bool { pull(clump, tugs) <= hold(clump, tugs) }
+
+// Leaves a clump whole if it can hold the pull on it, and otherwise tears it until every piece can.
+pub fn split(take clump: Clump, tugs: Tugs) -> List<Clump> {
+  claim if holds(old clump, tugs) { result == [old clump] } else { result.size >= 2 }
+  claim every piece in result { holds(piece, tugs) }
+  claim every hair: HairId { times_among(result, hair) == times_in(old clump, hair) }
+
+  if holds(clump, tugs) { return [clump] }
+  (first, second) = tear(clump, tugs)
+  split(first, tugs) + split(second, tugs)
+}
+
+// Tears a clump in two, in the direction that it's pulled hardest.
+fn tear(take clump: Clump, tugs: Tugs) -> (Clump, Clump) {
+  require clump.size >= 2
+  claim result.0.size > 0 and result.1.size > 0
+  claim result.0.size + result.1.size == old clump.size
+  claim every hair: HairId {
+    times_in(result.0, hair) + times_in(result.1, hair) == times_in(old clump, hair)
+  }
+
+  is_sideways = span(clump.map(hair => tugs[hair].across)) == pull(clump, tugs)
+  clump.sort_by(hair => tugs[hair].place(is_sideways))
+  rest = clump.split_off(widest_gap(clump.map(hair => tugs[hair].place(is_sideways))))
+  (clump, rest)
+}
+
+fn Tug.place(self, is_sideways: Bool) -> Place {
+  if is_sideways { @across } else { @along }
+}
+
+// Finds the widest gap in the middle half of some sorted places, and returns how many are before
+// it.
+fn widest_gap(places: [Place]) -> Int {
+  require places.size >= 2
+  claim 0 < result < places.size
+
+  margin = places.size / 4
+  var best = margin + 1
+  for at in margin + 1..places.size - margin {
+    if places[at] - places[at - 1] > places[best] - places[best - 1] { best = at }
+  }
+
+  best
+}
+
+// Joins each clump to the one before it, if together they'd hold with some to spare.
+fn join(clumps: [Clump], tugs: Tugs) -> List<Clump> {
+  proved require every clump in clumps { holds(clump, tugs) }
+  claim every hair: HairId { times_among(result, hair) == times_among(clumps, hair) }
+  claim every clump in result { holds(clump, tugs) }
+
+  var joined = List<Clump>()
+  for at, clump in clumps {
+    invariant every hair: HairId { times_among(joined, hair) == times_among(clumps[..at], hair) }
+    invariant every earlier in joined { holds(earlier, tugs) }
+
+    if joined.last() is some(previous) and holds_easily(previous + clump, tugs) {
+      joined[joined.size - 1].extend(clump)
+    } else {
+      joined.push(clump)
+    }
+  }
+
+  joined
+}
+
+fn holds_easily(clump: [HairId], tugs: Tugs) -> Bool {
+  pull(clump, tugs) * 100 <= hold(clump, tugs) * joining_percent
+}
+
+pub type Clumps { pub readonly all: List<Clump> }
+  // Every hair is in exactly one clump.
+  claim every hair: HairId { times_among(@all, hair) == 1 }
+
+// All the hairs in one clump, as they come out of a dish.
+pub fn Clumps.gathered() -> Clumps {
+  var clump = List<HairId>()
+  for next in 0..hair_count {
+    invariant every hair: HairId {
+      times_in(clump, hair) == if hair < next { 1 } else { 0 }
+    }
+
+    clump.push(next)
+  }
+
+  Clumps { all: [clump] }
+}
+
+// Splits the clumps that are pulled too hard, and joins neighbors that are wet enough.
+pub fn Clumps.regroup(edit self, tugs: Tugs) {
+  claim every clump in @all { holds(clump, tugs) }
+
+  var pieces = List<Clump>()
+  for at, clump in @all {
+    invariant every hair: HairId { times_among(pieces, hair) == times_among(@all[..at], hair) }
+    invariant every piece in pieces { holds(piece, tugs) }
+
+    pieces.append(split(clump, tugs))
+  }
+
+  @all = join(pieces, tugs)
+}
