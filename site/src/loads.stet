@@ -54,24 +54,61 @@ pub fn are_touching(a: Vec2<F64>, b: Vec2<F64>) -> Bool {
 
 // Lets ink creep from the wetter to the drier hair of each pair, if they touch.
 pub fn Loads.wick(edit self, pairs: [(HairId, HairId)], tips: Tips) {
-  claim before Loads.level(_, a, b) { are_touching(tips[a], tips[b]) }
   claim @water() == old @water() and @soot() == old @soot()
 
-  // A hair that touches no other neither gains nor loses.
-  claim every hair in 0..hair_count {
-    if is_alone(hair, tips) { @inks[hair] == old @inks[hair] }
+  // Choose any group of hairs. If none touches a hair outside it, no ink enters or leaves it.
+  claim every group: Set<Int> {
+    if is_apart(group, tips) { held_by(group, @inks) == held_by(group, old @inks) }
   }
 
   for (a, b) in pairs {
-    if are_touching(tips[a], tips[b]) { @level(a, b) }
+    invariant every group: Set<Int> {
+      if is_apart(group, tips) { held_by(group, @inks) == held_by(group, old @inks) }
+    }
+
+    if not are_touching(tips[a], tips[b]) { continue }
+    spec earlier = @inks
+    @level(a, b)
+    prove every group: Set<Int> {
+      if group.has(a) == group.has(b) { held_by(group, @inks) == held_by(group, earlier) }
+    } by {
+      if a != b { only_two_differ(group, earlier, @inks, a, b) }
+    }
   }
 }
 
-spec fn is_alone(hair: HairId, tips: Tips) -> Bool {
-  every other in 0..hair_count {
-    other == hair
-      or not (are_touching(tips[hair], tips[other]) or are_touching(tips[other], tips[hair]))
+spec fn is_apart(group: Set<Int>, tips: Tips) -> Bool {
+  every a in 0..hair_count {
+    every b in 0..hair_count {
+      if are_touching(tips[a], tips[b]) { group.has(a) == group.has(b) }
+    }
   }
+}
+
+// The water and the soot in a group's hairs.
+spec fn held_by(group: Set<Int>, inks: [Ink]) -> (Int, Int) {
+  last = inks.last() else return (0, 0)
+  (water, soot) = held_by(group, inks[..inks.size - 1])
+  if group.has(inks.size - 1) { (water + last.water, soot + last.soot) } else { (water, soot) }
+}
+
+// If two lists differ only at two hairs, a group's ink differs by the change in those of them that
+// it has.
+proof fn only_two_differ(group: Set<Int>, earlier: [Ink], later: [Ink], a: HairId, b: HairId) {
+  require earlier.size == later.size and a != b
+  require every hair in 0..later.size { hair == a or hair == b or later[hair] == earlier[hair] }
+  claim held_by(group, later).0 - share(group, later, a).water - share(group, later, b).water
+    == held_by(group, earlier).0 - share(group, earlier, a).water - share(group, earlier, b).water
+  claim held_by(group, later).1 - share(group, later, a).soot - share(group, later, b).soot
+    == held_by(group, earlier).1 - share(group, earlier, a).soot - share(group, earlier, b).soot
+
+  if later.size > 0 {
+    only_two_differ(group, earlier[..later.size - 1], later[..later.size - 1], a, b)
+  }
+}
+
+spec fn share(group: Set<Int>, inks: [Ink], hair: HairId) -> Ink {
+  if hair < inks.size and group.has(hair) { inks[hair] } else { Ink {} }
 }
 
 fn Loads.level(edit self, a: HairId, b: HairId) {
