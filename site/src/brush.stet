@@ -1,0 +1,120 @@
+// A bundle of hairs, which can be dipped, blotted and bent against the paper.
+import vectors { vec2 }
+import ./clumps { Clumps, Place, Tug, Tugs }
+import ./curves { Point, mix, ramp }
+import ./hairs { Hair, hairs, neighbors }
+import ./ink { Ink, Percent, Units, capacity }
+import ./loads { HairId, Loads, Tips, hair_count }
+
+// How far each tip moves toward where it's being pulled, in one call of `bend`.
+const suppleness = 0.3
+
+// A lifted brush has come to rest after this many calls of `bend`.
+const settling_steps = 10
+
+pub table Side | label: Str | x: F64 | y: F64 {
+  left         | "Left"     | -1.0   | 0.0
+  top          | "Top"      | 0.0    | -1.0
+  bottom       | "Bottom"   | 0.0    | 1.0
+  right        | "Right"    | 1.0    | 0.0
+}
+
+// What the hand is doing to the hairs. The default is a brush in the air.
+pub data Bend {
+  spread: F64 = 0.0,  // From 0.0, with only the point on the paper, to 1.0, fully splayed.
+  drag: Point = vec2(0.0, 0.0),  // The way that it has been moving, with a length of up to 1.0.
+}
+
+pub type Brush { pub readonly loads: Loads, pub readonly clumps: Clumps, pub readonly tips: Tips }
+
+pub fn Brush.dry() -> Brush {
+  var brush = Brush {
+    loads: Loads.dry(),
+    clumps: Clumps.gathered(),
+    tips: hairs.map(hair => hair.root),
+  }
+
+  brush.lift()
+  brush
+}
+
+// Lowers the brush into a dish, by a share of its length. A shallow dip reaches only the long
+// hairs.
+pub fn Brush.dip(edit self, depth: Percent, strength: Percent) {
+  for id, hair in hairs {
+    submerged = (F64(depth) / 100.0 - (1.0 - hair.length)) / hair.length
+    @loads.dip(id, units_of(submerged), strength)
+  }
+
+  @clumps = Clumps.gathered()
+  @lift()
+}
+
+// Lays one side of the brush in black ink. The outermost hairs take the most.
+pub fn Brush.touch_side(edit self, side: Side) {
+  for id, hair in hairs {
+    nearness = ramp(0.1, 1.0, hair.root.dot(vec2(side.x, side.y)))
+    @loads.dip(id, units_of(nearness * max(@loads.inks[id].wetness() * 0.7, 0.12)), 100)
+  }
+
+  @lift()
+}
+
+// Presses the brush on a cloth, which takes half of what each hair has.
+pub fn Brush.blot(edit self) {
+  for id in 0..hair_count { _ = @loads.give(id, @loads.inks[id].units().ceil_div(2)) }
+  @lift()
+}
+
+pub fn Brush.give(edit self, hair: HairId, wanted: Units) -> Ink { @loads.give(hair, wanted) }
+
+// Lets the hairs spring back, as they do off the paper.
+pub fn Brush.lift(edit self) {
+  for _ in 0..settling_steps { @bend(Bend {}) }
+}
+
+// Moves the hairs on by one moment. Clumps split and join, tips move, and ink creeps.
+pub fn Brush.bend(edit self, bend: Bend) {
+  aims = hairs.map(hair => aim(hair, bend))
+  @clumps.regroup(@tugs(aims, bend))
+  for clump in @clumps.all {
+    var middle = vec2(0.0, 0.0), wetness = 0.0
+    for id in clump {
+      middle += aims[id] / F64(clump.size)
+      wetness += @loads.inks[id].wetness() / F64(clump.size)
+    }
+
+    closeness = cling(wetness, bend)
+    for id in clump {
+      @tips[id] = @tips[id].mix(aims[id].mix(middle, closeness), suppleness)
+    }
+  }
+
+  @loads.wick(neighbors, @tips)
+}
+
+// Where a hair's tip would go by itself. Dragging flattens the bundle into a fan, which trails.
+fn aim(hair: Hair, bend: Bend) -> Point {
+  splayed = hair.root * mix(0.3, 1.0, bend.spread) + hair.curl * mix(0.07, 0.17, bend.spread)
+  splayed - bend.drag * (0.6 * splayed.dot(bend.drag) + 0.5 * bend.spread * (hair.length - 0.7))
+}
+
+// How far a clump's hairs are drawn toward its middle. Pressing on the paper opens a wet clump out.
+fn cling(wetness: F64, bend: Bend) -> F64 {
+  pressed = mix(0.5, 0.15, ramp(0.2, 0.8, wetness))
+  mix(0.8, pressed, ramp(0.0, 0.5, bend.spread))
+}
+
+fn Brush.tugs(self, aims: [Point], bend: Bend) -> Tugs {
+  heading = bend.drag.normalize() else vec2(0.0, 1.0)
+  List.filled_by(hair_count, id => Tug {
+    across: place_of(aims[id].cross(heading)),
+    along: place_of(aims[id].dot(heading)),
+    units: @loads.inks[id].units(),
+  })
+}
+
+fn place_of(distance: F64) -> Place { (distance * 1000.0).to_int_clamped(-10_000, 10_000) }
+
+// A share of what one hair can hold.
+pub fn units_of(share: F64) -> Units { (share * F64(capacity)).round().to_int_clamped(0, capacity) }

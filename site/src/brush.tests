@@ -1,0 +1,57 @@
+fn dipped(depth: Percent, strength: Percent = 100) -> Brush {
+  var brush = Brush.dry()
+  brush.dip(depth, strength)
+  brush
+}
+
+fn pressed(take brush: Brush, spread: F64) -> Brush {
+  for _ in 0..20 { brush.bend(Bend { spread, drag: vec2(0.0, 1.0) }) }
+  brush
+}
+
+fn width(brush: Brush) -> F64 {
+  var widest = 0.0
+  for tip in brush.tips { widest = max(widest, 2.0 * tip.x.abs()) }
+  widest
+}
+
+test "a full dip fills every hair, and a deeper dip always takes up more" {
+  expect dipped(100, 25).loads.inks.all(ink => ink == Ink { water: 75_000, soot: 25_000 })
+  expect dipped(0).loads.units() == 0
+  for depth in 5..100 by 5 {
+    expect dipped(depth).loads.units() < dipped(depth + 5).loads.units()
+  }
+}
+
+test "a touch of black darkens that side, and leaves the other as it was" (side: Side) {
+  var brush = dipped(100, 0)
+  brush.touch_side(side)
+  for id, hair in hairs {
+    toward = hair.root.x * side.x + hair.root.y * side.y
+    if toward > 0.8 { expect brush.loads.inks[id].darkness() > 0.5 }
+    if toward < 0.0 { expect brush.loads.inks[id].soot == 0 }
+  }
+}
+
+test "blotting takes half the ink" {
+  var brush = dipped(100)
+  brush.blot()
+  expect brush.loads.units() == 12_000_000
+}
+
+test "a wet brush comes to one point, and a dry one is all loose hairs" {
+  expect dipped(100).clumps.all.size == 1
+  expect Brush.dry().clumps.all.size == hair_count
+  expect width(dipped(100)) < width(Brush.dry()) / 3.0
+}
+
+test "pressing spreads the hairs and splits a damp brush, which joins up again in the air" {
+  (light, hard) = (pressed(dipped(60), 0.1), pressed(dipped(60), 1.0))
+  expect width(hard) > 2.0 * width(light)
+  expect hard.clumps.all.size > light.clumps.all.size
+
+  var lifted = copy hard
+  lifted.lift()
+  expect lifted.clumps.all.size < hard.clumps.all.size
+  expect lifted.loads.units() == dipped(60).loads.units()
+}
