@@ -1,0 +1,57 @@
+// The paper's bumps, and which of them a hair can reach.
+import extra/perlin
+import ./ink { Percent, Units, capacity }
+
+// The grain repeats after this many pixels.
+const period = 256
+
+// Ink fades in over this much height above a hair's level, which softens the edges of specks.
+pub const full_catch = 40
+
+// Heights run from 0 to 255. Those above this are the bumps, and are under half of the paper.
+pub const bump_height = 135
+
+// A hair with this little is dry, and one with this much is wet.
+pub const dry_units = capacity / 10
+pub const wet_units = capacity * 6 / 10
+
+// How low into the grain a hair reaches. It leaves ink only on paper that's higher than this.
+pub type Level = Int where -300 <= it <= 255
+
+const heights: List<u8> = List.filled_by(period * period, index => {
+  noise = perlin.Noise { grid_spacing: 4.0, seed: 5, kind: :tiled(period / 4), octaves: 2 }
+  swell = perlin.Noise { grid_spacing: 16.0, seed: 6, kind: :tiled(period / 16) }
+  (x, y) = (F64(index % period) + 0.37, F64(index / period) + 0.61)
+  u8((128.0 + 165.0 * noise.sample(x, y) + 35.0 * swell.sample(x, y)).to_int_clamped(0, 255))
+})
+
+pub fn height_at(x: u16, y: u16) -> u8 { heights[Int(y) % period * period + Int(x) % period] }
+
+// Ink lets a hair reach further down. Speed makes it skip over the top.
+pub fn level(units: Units, haste: Percent) -> Level { 185 - units * 450 / capacity + haste * 2 / 5 }
+
+// How well paper of this height takes ink from a hair at this level, from 0 to `full_catch`.
+pub fn catch_at(height: u8, reached: Level) -> Int { (Int(height) - reached).clamp(0, full_catch) }
+
+pub proof fn dry_hairs_catch_only_bumps(units: Units, haste: Percent, height: u8) {
+  claim if units <= dry_units and height <= bump_height {
+    catch_at(height, level(units, haste)) == 0
+  }
+
+  // Even the last unit can still be left on the highest bumps.
+  claim catch_at(255, level(units, haste)) > 0
+}
+
+pub proof fn wet_hairs_fill_every_hollow(units: Units, haste: Percent, height: u8) {
+  claim if units >= wet_units { catch_at(height, level(units, haste)) == full_catch }
+}
+
+pub proof fn drying_never_catches_more(drier: Units, wetter: Units, haste: Percent, height: u8) {
+  claim if drier <= wetter {
+    catch_at(height, level(drier, haste)) <= catch_at(height, level(wetter, haste))
+  }
+}
+
+test "the bumps are between a third and a half of the paper" {
+  expect period * period / 3 < heights.count(height => height > bump_height) < period * period / 2
+}

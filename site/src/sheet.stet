@@ -1,0 +1,103 @@
+// A sheet of paper, and the soot that's on it.
+import ./curves { Point }
+import ./grain { Level, full_catch }
+import ./picture { Picture, Shades, density_of, shade_of, tile_area, tile_size }
+
+// The pixels that a hair has touched in one short move, and how well each takes its ink.
+pub type Contact {
+  xs: List<u16> = [],
+  ys: List<u16> = [],
+  weights: List<F64> = [],
+  pub readonly share: F64 = 0.0,  // How much of the move took ink, from 0.0 to 1.0.
+}
+
+pub fn Contact.new() -> Contact { Contact {} }
+
+pub type Sheet {
+  pub readonly picture: Picture,  // How it looked at the last `develop`.
+  width: u16,
+  height: u16,
+  stain: List<F32>,      // The density of the soot in each pixel.
+  is_stale: List<Bool>,  // Which tiles have changed since the last `develop`.
+}
+
+// A dry sheet that shows this picture.
+pub fn Sheet.new(picture: Picture) -> Sheet {
+  (width, height) = (picture.width(), picture.height())
+  var stain = List.filled(Int(width) * height, F32(0.0))
+  for tile, shades in picture.tiles {
+    (left, top) = picture.corner(tile)
+    for at, shade in shades.value {
+      stain[(top + at / tile_size) * width + left + at % tile_size] = F32(density_of(shade))
+    }
+  }
+
+  Sheet { picture, width, height, stain, is_stale: List.filled(picture.tiles.size, true) }
+}
+
+// Finds what a hair at this level would touch between two points. The caller lends the Contact,
+// since a fast stroke needs a hundred thousand of them a second.
+pub fn Sheet.feel(self, from: Point, to: Point, level: Level, edit contact: Contact) {
+  contact.xs.clear()
+  contact.ys.clear()
+  contact.weights.clear()
+  contact.share = 0.0
+
+  steps = (to - from).length().ceil().to_int_clamped(1, 100)
+  for step in 0..steps {
+    at = from.mix(to, (F64(step) + 0.5) / F64(steps))
+    if not (0.0 <= at.x < F64(@width - 1) and 0.0 <= at.y < F64(@height - 1)) { continue }
+
+    // A tip is about a pixel wide, so it overlaps the four that are round it.
+    (x, y) = (u16(at.x.to_int_clamped(0, 2000)), u16(at.y.to_int_clamped(0, 2000)))
+    (right, below) = (at.x - F64(x), (at.y - F64(y)) / F64(steps))
+    (left, above) = (1.0 - right, 1.0 / F64(steps) - below)
+    contact.add(x, y, left * above, level)
+    contact.add(x + 1, y, right * above, level)
+    contact.add(x, y + 1, left * below, level)
+    contact.add(x + 1, y + 1, right * below, level)
+  }
+}
+
+fn Contact.add(edit self, x: u16, y: u16, overlap: F64, level: Level) {
+  weight = overlap * F64(grain.catch_at(grain.height_at(x, y), level)) / F64(full_catch)
+  if weight <= 0.0 { return }
+  @xs.push(x)
+  @ys.push(y)
+  @weights.push(weight)
+  @share += weight
+}
+
+// Shares some soot among the pixels that a hair has touched.
+pub fn Sheet.soak(edit self, contact: Contact, soot: F64) {
+  for at, weight in contact.weights {
+    (x, y) = (contact.xs[at], contact.ys[at])
+    @stain[Int(y) * @width + x] += F32(soot * weight / contact.share)
+    @is_stale[Int(y) / tile_size * @picture.columns + Int(x) / tile_size] = true
+  }
+}
+
+// Brings the picture up to date, and returns the tiles that have to be drawn again.
+pub fn Sheet.develop(edit self) -> List<Int> {
+  var changed = List<Int>()
+  for tile in 0..@is_stale.size {
+    if not @is_stale[tile] { continue }
+    @picture.tiles[tile] = Frozen.of(@shades(tile))
+    @is_stale[tile] = false
+    changed.push(tile)
+  }
+
+  changed
+}
+
+fn Sheet.shades(self, tile: Int) -> Shades {
+  (left, top) = @picture.corner(tile)
+  var shades = List.filled(tile_area, u8(0))
+  for row in 0..tile_size {
+    for column in 0..tile_size {
+      shades[row * tile_size + column] = shade_of(F64(@stain[(top + row) * @width + left + column]))
+    }
+  }
+
+  shades
+}

@@ -1,0 +1,56 @@
+import math
+import vectors { vec2 }
+import ./helpers { shade_at }
+
+const soaking: Level = -100
+
+fn bare_sheet() -> Sheet {
+  var sheet = Sheet(Picture.blank(3, 2))
+  _ = sheet.develop()
+  sheet
+}
+
+fn Sheet.line(edit self, from: Point, to: Point, level: Level, soot: F64) {
+  var contact = Contact()
+  @feel(from, to, level, edit contact)
+  @soak(contact, soot)
+}
+
+fn Sheet.soot(self) -> F64 { math.sum_of(@stain, density => F64(density)) }
+
+test "a wet hair leaves an even line, and only its tiles are drawn again" {
+  var sheet = bare_sheet()
+  sheet.line(vec2(100.0, 70.0), vec2(140.0, 70.0), soaking, 40.0)
+  expect sheet.develop() == [4, 5]
+  expect sheet.develop() == []
+
+  // A density of 1.0 stops 63% of the light.
+  for x in 101..140 { expect shade_at(sheet.picture, x, 70) == 161 }
+  expect shade_at(sheet.picture, 120, 69) == 0 and shade_at(sheet.picture, 120, 71) == 0
+}
+
+test "a dry hair marks the bumps and misses the hollows" {
+  var sheet = bare_sheet()
+  sheet.line(vec2(10.0, 30.0), vec2(110.0, 30.0), 150, 300.0)
+  _ = sheet.develop()
+  for x in 11..110 {
+    expect (shade_at(sheet.picture, x, 30) > 0) == (grain.height_at(u16(x), 30) > 150)
+  }
+}
+
+test "all of a hair's soot lands on the sheet, unless it touches none" (x: i8, y: i8, far: u8) {
+  var sheet = bare_sheet(), contact = Contact()
+  sheet.feel(vec2(F64(x), F64(y)), vec2(F64(far), 118.5), soaking, edit contact)
+  sheet.soak(contact, 7.0)
+  expect sheet.soot().is_near(if contact.share > 0.0 { 7.0 } else { 0.0 }, 0.001)
+}
+
+test "a sheet that's made from a picture shows that picture" {
+  var sheet = bare_sheet()
+  sheet.line(vec2(100.0, 20.0), vec2(140.0, 90.0), 100, 90.0)
+  _ = sheet.develop()
+
+  var remade = Sheet(sheet.picture)
+  expect remade.develop().size == 6
+  expect remade.picture == sheet.picture
+}
