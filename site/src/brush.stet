@@ -9,6 +9,9 @@ import ./loads { HairId, Loads, Tips, hair_count }
 // How far each tip moves toward where it's being pulled, in one call of `bend`.
 const suppleness = 0.3
 
+// Hairs are thickest near the handle, so what they hold grows with depth to this power.
+const belly = 1.4
+
 // A lifted brush has come to rest after this many calls of `bend`.
 const settling_steps = 10
 
@@ -42,8 +45,8 @@ pub fn Brush.dry() -> Brush {
 // hairs.
 pub fn Brush.dip(edit self, depth: Percent, strength: Percent) {
   for id, hair in hairs {
-    submerged = (F64(depth) / 100.0 - (1.0 - hair.length)) / hair.length
-    @loads.dip(id, units_of(submerged), strength)
+    submerged = max(F64(depth) / 100.0 - (1.0 - hair.length), 0.0) / hair.length
+    @loads.dip(id, units_of(submerged.pow(belly)), strength)
   }
 
   @clumps = Clumps.gathered()
@@ -95,7 +98,7 @@ pub fn Brush.bend(edit self, bend: Bend) {
 
 // Where a hair's tip would go by itself. Dragging flattens the bundle into a fan, which trails.
 fn aim(hair: Hair, bend: Bend) -> Point {
-  splayed = hair.root * mix(0.3, 1.0, bend.spread) + hair.curl * mix(0.07, 0.17, bend.spread)
+  splayed = hair.root * mix(0.25, 1.0, bend.spread) + hair.curl * mix(0.06, 0.17, bend.spread)
   splayed - bend.drag * (0.6 * splayed.dot(bend.drag) + 0.5 * bend.spread * (hair.length - 0.7))
 }
 

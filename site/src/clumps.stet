@@ -8,7 +8,7 @@ const strongest_hold = 2400
 
 // Clumps join only if the pull would be at most this share of their hold, so that one at its limit
 // doesn't flicker between whole and split.
-const joining_percent = 70
+const joining_percent = 85
 
 pub type Place = Int where -10_000 <= it <= 10_000
 

@@ -13,7 +13,7 @@ pub const bump_height = 135
 
 // A hair with this little is dry, and one with this much is wet.
 pub const dry_units = capacity / 10
-pub const wet_units = capacity * 6 / 10
+pub const wet_units = capacity * 2 / 3
 
 // How low into the grain a hair reaches. It leaves ink only on paper that's higher than this.
 pub type Level = Int where -300 <= it <= 255
@@ -28,7 +28,7 @@ const heights: List<u8> = List.filled_by(period * period, index => {
 pub fn height_at(x: u16, y: u16) -> u8 { heights[Int(y) % period * period + Int(x) % period] }
 
 // Ink lets a hair reach further down. Speed makes it skip over the top.
-pub fn level(units: Units, haste: Percent) -> Level { 185 - units * 450 / capacity + haste * 2 / 5 }
+pub fn level(units: Units, haste: Percent) -> Level { 175 - units * 400 / capacity + haste * 2 / 5 }
 
 // How well paper of this height takes ink from a hair at this level, from 0 to `full_catch`.
 pub fn catch_at(height: u8, reached: Level) -> Int { (Int(height) - reached).clamp(0, full_catch) }

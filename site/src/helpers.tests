@@ -4,3 +4,13 @@ pub fn shade_at(picture: Picture, x: Int, y: Int) -> u8 {
   tile = y / tile_size * picture.columns + x / tile_size
   picture.tiles[tile].value[y % tile_size * tile_size + x % tile_size]
 }
+
+// The mean shade of a box, from 0.0 for bare paper to 255.0 for black.
+pub fn mean_shade(picture: Picture, left: Int, top: Int, width: Int, height: Int) -> F64 {
+  var total = 0
+  for y in top..top + height {
+    for x in left..left + width { total += shade_at(picture, x, y) }
+  }
+
+  F64(total) / F64(width * height)
+}

@@ -1,0 +1,63 @@
+import vectors { vec2 }
+import ./brush { Bend }
+import ./helpers { mean_shade, shade_at }
+import ./ink { Percent }
+import ./picture { Picture }
+
+fn dipped(depth: Percent, strength: Percent = 100) -> Brush {
+  var brush = Brush.dry()
+  brush.dip(depth, strength)
+  brush
+}
+
+// Drags the brush from the left edge along the middle of a sheet that's 1200 by 120.
+fn drag(edit brush: Brush, length: Int, spread: F64 = 0.9) -> Picture {
+  var sheet = Sheet(Picture.blank(20, 2)), trail = Trail(brush, vec2(0.0, 60.0), 40.0)
+  bend = Bend { spread, drag: vec2(1.0, 0.0) }
+  for x in 0..length by 4 {
+    pose = Pose { at: vec2(F64(x), 60.0), bend, speed: 1.0, duration: 4.0 }
+    trail.extend(pose, edit brush, edit sheet)
+  }
+
+  _ = sheet.develop()
+  sheet.picture
+}
+
+test "a shallow dip fades away, where a deep one is still dark" {
+  var shallow = dipped(35), deep = dipped(100)
+  (rain, cloud) = (drag(edit shallow, 1200), drag(edit deep, 1200))
+  shades = [60, 300, 1100].map(x => mean_shade(rain, x, 40, 60, 40))
+  expect shades[0] > 60.0 and shades[0] > shades[1] > shades[2] and shades[2] < 5.0
+  expect mean_shade(cloud, 700, 40, 60, 40) > 180.0
+}
+
+test "a dry brush leaves no mark" {
+  var brush = Brush.dry()
+  expect drag(edit brush, 200) == Picture.blank(20, 2)
+}
+
+test "a nearly dry brush marks only the bumps" {
+  var brush = dipped(100)
+  for _ in 0..4 { brush.blot() }
+  picture = drag(edit brush, 200)
+  expect mean_shade(picture, 0, 40, 100, 40) > 5.0
+  for y in 0..120 {
+    for x in 0..260 {
+      expect shade_at(picture, x, y) == 0 or grain.height_at(u16(x), u16(y)) > grain.bump_height
+    }
+  }
+}
+
+test "the side that touched black leaves the darker edge" {
+  var brush = dipped(100, 5)
+  brush.touch_side(:bottom)
+  picture = drag(edit brush, 300)
+  expect mean_shade(picture, 100, 78, 100, 8) > 2.0 * mean_shade(picture, 100, 34, 100, 8)
+}
+
+test "a light touch makes a fine line, and a hard one a broad band" {
+  var light = dipped(100), hard = dipped(100)
+  (line, band) = (drag(edit light, 200, spread: 0.1), drag(edit hard, 200, spread: 1.0))
+  expect mean_shade(line, 100, 58, 50, 4) > 100.0 and mean_shade(line, 100, 70, 50, 20) == 0.0
+  expect mean_shade(band, 100, 70, 50, 15) > 100.0
+}
