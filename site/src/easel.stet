@@ -16,6 +16,6 @@ pub fn run(canvas: HTMLCanvasElement) {
     for act in @waiting.take() { studio.apply(act) }
     changed = studio.advance(now)
     draw_tiles(canvas, studio.sheet.picture, changed)
-    await until studio.is_painting() or not @waiting.is_empty()
+    await until studio.is_busy() or not @waiting.is_empty()
   }
 }

@@ -1,7 +1,8 @@
 // A sheet of paper, and the soot that's on it.
-import ./curves { Point }
+import ./curves { Point, mix, ramp }
 import ./grain { Level, full_catch }
 import ./picture { Picture, Shades, density_of, shade_of, tile_area, tile_size }
+import ./wash { Wash }
 
 // The pixels that a hair has touched in one short move, and how well each takes its ink.
 pub type Contact {
@@ -17,7 +18,8 @@ pub type Sheet {
   pub readonly picture: Picture,  // How it looked at the last `develop`.
   width: u16,
   height: u16,
-  stain: List<F32>,      // The density of the soot in each pixel.
+  stain: List<F32>,  // The density of the soot that hairs have rubbed into each pixel.
+  wash: Wash,
   is_stale: List<Bool>,  // Which tiles have changed since the last `develop`.
 }
 
@@ -32,7 +34,8 @@ pub fn Sheet.new(picture: Picture) -> Sheet {
     }
   }
 
-  Sheet { picture, width, height, stain, is_stale: List.filled(picture.tiles.size, true) }
+  is_stale = List.filled(picture.tiles.size, true)
+  Sheet { picture, width, height, stain, wash: Wash(width, height), is_stale }
 }
 
 // Finds what a hair at this level would touch between two points. The caller lends the Contact,
@@ -68,13 +71,41 @@ fn Contact.add(edit self, x: u16, y: u16, overlap: F64, level: Level) {
   @share += weight
 }
 
-// Shares some soot among the pixels that a hair has touched.
-pub fn Sheet.soak(edit self, contact: Contact, soot: F64) {
+// What a hair has given. `runniness` is the share that runs into the wash, and doesn't stay put.
+pub data Drop { soot: F64, water: F64 = 0.0, runniness: F64 = 0.0 }
+
+// Shares a drop among the pixels that a hair has touched. Even a dry mark blurs on wet paper.
+pub fn Sheet.soak(edit self, contact: Contact, drop: Drop) {
   for at, weight in contact.weights {
-    (x, y) = (contact.xs[at], contact.ys[at])
-    @stain[Int(y) * @width + x] += F32(soot * weight / contact.share)
-    @is_stale[Int(y) / tile_size * @picture.columns + Int(x) / tile_size] = true
+    (x, y, share) = (contact.xs[at], contact.ys[at], weight / contact.share)
+    running = max(drop.runniness, 0.7 * ramp(0.05, 0.6, @wash.depth_at(x, y)))
+    @stain[Int(y) * @width + x] += F32(drop.soot * share * (1.0 - running))
+    if running > 0.0 {
+      @wash.pour(x, y, drop.water * share * running, drop.soot * share * running)
+    }
+
+    @mark_stale(x, y)
   }
+}
+
+pub fn Sheet.is_wet(self) -> Bool { not @wash.wet_cells.is_empty() }
+
+// Lets the water in the paper spread and dry for one tick.
+pub fn Sheet.bleed(edit self) {
+  // A cell can wet its neighbor, which then shows in the pixels a little beyond that.
+  reach = 3 * wash.cell_size
+  for cell in copy @wash.wet_cells {
+    (x, y) = @wash.corner(cell)
+    for near_y in [max(y - reach, 0), min(y + reach, @height - 1)] {
+      for near_x in [max(x - reach, 0), min(x + reach, @width - 1)] { @mark_stale(near_x, near_y) }
+    }
+  }
+
+  @wash.tick()
+}
+
+fn Sheet.mark_stale(edit self, x: Int, y: Int) {
+  @is_stale[y / tile_size * @picture.columns + x / tile_size] = true
 }
 
 // Brings the picture up to date, and returns the tiles that have to be drawn again.
@@ -95,9 +126,15 @@ fn Sheet.shades(self, tile: Int) -> Shades {
   var shades = List.filled(tile_area, u8(0))
   for row in 0..tile_size {
     for column in 0..tile_size {
-      shades[row * tile_size + column] = shade_of(F64(@stain[(top + row) * @width + left + column]))
+      shades[row * tile_size + column] = shade_of(@density_at(left + u16(column), top + u16(row)))
     }
   }
 
   shades
+}
+
+// Soot from a wash gathers in the paper's hollows, which makes it grainy.
+fn Sheet.density_at(self, x: u16, y: u16) -> F64 {
+  gathering = mix(1.16, 0.84, F64(grain.height_at(x, y)) / 255.0)
+  F64(@stain[Int(y) * @width + x]) + @wash.density_at(x, y) * gathering
 }

@@ -13,7 +13,7 @@ fn bare_sheet() -> Sheet {
 fn Sheet.line(edit self, from: Point, to: Point, level: Level, soot: F64) {
   var contact = Contact()
   @feel(from, to, level, edit contact)
-  @soak(contact, soot)
+  @soak(contact, Drop { soot })
 }
 
 fn Sheet.soot(self) -> F64 { math.sum_of(@stain, density => F64(density)) }
@@ -41,7 +41,7 @@ test "a dry hair marks the bumps and misses the hollows" {
 test "all of a hair's soot lands on the sheet, unless it touches none" (x: i8, y: i8, far: u8) {
   var sheet = bare_sheet(), contact = Contact()
   sheet.feel(vec2(F64(x), F64(y)), vec2(F64(far), 118.5), soaking, edit contact)
-  sheet.soak(contact, 7.0)
+  sheet.soak(contact, Drop { soot: 7.0 })
   expect sheet.soot().is_near(if contact.share > 0.0 { 7.0 } else { 0.0 }, 0.001)
 }
 
@@ -53,4 +53,17 @@ test "a sheet that's made from a picture shows that picture" {
   var remade = Sheet(sheet.picture)
   expect remade.develop().size == 6
   expect remade.picture == sheet.picture
+}
+
+test "the picture keeps up with a wash that spreads over the edges of tiles" {
+  var sheet = bare_sheet(), contact = Contact()
+  sheet.feel(vec2(50.0, 55.0), vec2(58.0, 55.0), soaking, edit contact)
+  sheet.soak(contact, Drop { soot: 400.0, water: 2000.0, runniness: 1.0 })
+  while sheet.is_wet() {
+    sheet.bleed()
+    _ = sheet.develop()
+    for tile in 0..6 { expect sheet.picture.tiles[tile].value == sheet.shades(tile) }
+  }
+
+  expect shade_at(sheet.picture, 62, 62) > 0
 }

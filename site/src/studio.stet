@@ -7,6 +7,9 @@ import ./sheet { Sheet }
 import ./stroke { Pose, Sample, Stroke }
 import ./trail { Trail }
 
+// The milliseconds in one tick of the water in the paper.
+const tick_length = 16.0
+
 // Something that's done to the brush between strokes.
 pub type Care = dip(depth: Percent, strength: Percent) | touch(Side) | blot | wipe
 
@@ -18,11 +21,15 @@ pub type Studio {
   pub readonly brush: Brush = Brush.dry(),
   pub readonly sheet: Sheet,
   hand: Hand? = none,
+  bled_until: F64 = 0.0,
 }
 
 pub fn Studio.new(picture: Picture) -> Studio { Studio { sheet: Sheet(picture) } }
 
 pub fn Studio.is_painting(self) -> Bool { @hand is not none }
+
+// Whether anything would change if it were left alone.
+pub fn Studio.is_busy(self) -> Bool { @is_painting() or @sheet.is_wet() }
 
 // Anything but a move ends the stroke that's under way.
 pub fn Studio.apply(edit self, act: Act) {
@@ -38,6 +45,14 @@ pub fn Studio.apply(edit self, act: Act) {
 // Lets a frame pass, and returns the tiles of the picture that have changed.
 pub fn Studio.advance(edit self, now: F64) -> List<Int> {
   @paint((edit stroke) => stroke.wait(now))
+
+  // After a long gap, as in a hidden tab, the water carries on from where it was.
+  @bled_until = max(@bled_until, now - 3.0 * tick_length)
+  while @bled_until + tick_length <= now {
+    @sheet.bleed()
+    @bled_until += tick_length
+  }
+
   @sheet.develop()
 }
 

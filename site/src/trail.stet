@@ -5,7 +5,7 @@ import ./grain
 import ./hairs { Hair, hairs }
 import ./ink { Ink }
 import ./loads { hair_count }
-import ./sheet { Contact, Sheet }
+import ./sheet { Contact, Drop, Sheet }
 import ./stroke { Pose }
 
 // The share of its capacity that a full hair gives for each pixel that it's dragged.
@@ -14,9 +14,10 @@ const flow_rate = 0.00055
 // Resting for a millisecond gives as much ink as moving this many pixels.
 const seepage = 0.09
 
-// The density that a unit of soot adds to one pixel, for each pixel of the brush's radius. A larger
-// brush has thicker hairs, whose units are larger.
+// The soot and the water that a unit adds to one pixel, for each pixel of the brush's radius. A
+// larger brush has thicker hairs, whose units are larger.
 const soot_density = 0.001
+const water_depth = 0.00022
 
 // A stroke in progress, with the point of the sheet that each hair has reached.
 pub type Trail { radius: F64, at: Point, points: List<Point>, contact: Contact = Contact() }
@@ -42,7 +43,16 @@ pub fn Trail.extend(edit self, pose: Pose, edit brush: Brush, edit sheet: Sheet)
     // A few bumps scrape off more than their share, which keeps a dry brush's specks dark.
     wanted = units_of(flow(hairs[id], held) * press * effort * @contact.share.cbrt())
     given = brush.give(id, wanted)
-    sheet.soak(@contact, F64(given.soot) * soot_density * @radius)
+    sheet.soak(@contact, @drop(given, held))
+  }
+}
+
+// Ink from a wet hair runs into the paper, and ink from a dry one stays where it's rubbed.
+fn Trail.drop(self, given: Ink, held: Ink) -> Drop {
+  Drop {
+    soot: F64(given.soot) * soot_density * @radius,
+    water: F64(given.units()) * water_depth * @radius,
+    runniness: 0.92 * ramp(0.3, 0.75, held.wetness()),
   }
 }
 

@@ -1,0 +1,45 @@
+import math
+
+// Pours a square puddle, 12 pixels each way, on a wash that's 120 each way.
+fn Wash.puddle(edit self, left: u16, top: u16, water: F64, soot: F64) {
+  for y in top..top + 12 {
+    for x in left..left + 12 { @pour(x, y, water, soot) }
+  }
+}
+
+fn Wash.dry_out(edit self) {
+  for _ in 0..600 { @tick() }
+  expect @wet_cells.is_empty()
+}
+
+test "a deep puddle bleeds outward, and a shallow one keeps its edge" {
+  var deep = Wash(120, 120), shallow = Wash(120, 120)
+  deep.puddle(54, 54, 6.0, 1.0)
+  shallow.puddle(54, 54, 0.02, 1.0)
+  deep.dry_out()
+  shallow.dry_out()
+  expect deep.density_at(70, 60) > 0.02 and deep.density_at(110, 60) == 0.0
+  expect shallow.density_at(70, 60) == 0.0 and shallow.density_at(60, 60) > 0.9
+}
+
+test "ink runs into wet paper beside it, and not into paper that has dried" (has_dried: Bool) {
+  var wash = Wash(120, 120)
+  wash.puddle(60, 54, 0.3, 0.0)
+  if has_dried { wash.dry_out() }
+  wash.puddle(48, 54, 0.05, 1.0)
+  wash.dry_out()
+  expect (wash.density_at(67, 60) > 0.01) == not has_dried
+}
+
+type Corner = u16 where it <= 108
+
+test "water moves soot, but never makes or loses any" (puddles: [(Corner, Corner, u8); 3]) {
+  var wash = Wash(120, 120)
+  for (left, top, water) in puddles {
+    wash.puddle(left, top, F64(water) / 32.0, 1.0)
+    for _ in 0..15 { wash.tick() }
+  }
+
+  expect math.sum_of(wash.soot, soot => F64(soot)).is_near(3.0 * 16.0, 0.01)
+  expect wash.soot.all(soot => soot >= 0.0)
+}
