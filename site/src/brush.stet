@@ -6,9 +6,6 @@ import ./hairs { Hair, hairs, neighbors }
 import ./ink { Ink, Percent, Units, capacity }
 import ./loads { HairId, Loads, Tips, hair_count }
 
-// How far each tip moves toward where it's being pulled, in one call of `bend`.
-const suppleness = 0.3
-
 // Hairs are thickest near the handle, so what they hold grows with depth to this power.
 const belly = 1.4
 
@@ -28,13 +25,19 @@ pub data Bend {
   drag: Point = vec2(0.0, 0.0),  // The way that it has been moving, with a length of up to 1.0.
 }
 
-pub type Brush { pub readonly loads: Loads, pub readonly clumps: Clumps, pub readonly tips: Tips }
+pub type Brush {
+  pub readonly loads: Loads,
+  pub readonly clumps: Clumps,
+  pub readonly tips: Tips,
+  huddles: Tips,  // How far each tip has been drawn from its own place by its clump.
+}
 
 pub fn Brush.dry() -> Brush {
   var brush = Brush {
     loads: Loads.dry(),
     clumps: Clumps.gathered(),
     tips: hairs.map(hair => hair.root),
+    huddles: hairs.map(_ => vec2(0.0, 0.0)),
   }
 
   brush.lift()
@@ -57,7 +60,7 @@ pub fn Brush.dip(edit self, depth: Percent, strength: Percent) {
 pub fn Brush.touch_side(edit self, side: Side) {
   for id, hair in hairs {
     nearness = ramp(0.1, 1.0, hair.root.dot(vec2(side.x, side.y)))
-    @loads.dip(id, units_of(nearness * max(@loads.inks[id].wetness() * 0.7, 0.12)), 100)
+    @loads.dip(id, units_of(nearness * max(@loads.inks[id].wetness() * 0.55, 0.12)), 100)
   }
 
   @lift()
@@ -79,17 +82,18 @@ pub fn Brush.lift(edit self) {
 // Moves the hairs on by one moment. Clumps split and join, tips move, and ink creeps.
 pub fn Brush.bend(edit self, bend: Bend) {
   aims = hairs.map(hair => aim(hair, bend))
-  @clumps.regroup(@tugs(aims, bend))
-  for clump in @clumps.all {
-    var middle = vec2(0.0, 0.0), wetness = 0.0
-    for id in clump {
-      middle += aims[id] / F64(clump.size)
-      wetness += @loads.inks[id].wetness() / F64(clump.size)
-    }
+  tugs = @tugs(aims, bend)
+  @clumps.regroup(tugs)
 
-    closeness = cling(wetness, bend)
+  // The paper's friction makes a clump part slowly, over the length of a few brush widths.
+  suppleness = mix(0.4, 0.05, ramp(0.0, 0.4, bend.spread))
+  for clump in @clumps.all {
+    var middle = vec2(0.0, 0.0)
+    for id in clump { middle += aims[id] / F64(clump.size) }
+    closeness = cling(clumps.pull(clump, tugs), bend)
     for id in clump {
-      @tips[id] = @tips[id].mix(aims[id].mix(middle, closeness), suppleness)
+      @huddles[id] = @huddles[id].mix((middle - aims[id]) * closeness, suppleness)
+      @tips[id] = aims[id] + @huddles[id]
     }
   }
 
@@ -102,10 +106,10 @@ fn aim(hair: Hair, bend: Bend) -> Point {
   splayed - bend.drag * (0.6 * splayed.dot(bend.drag) + 0.5 * bend.spread * (hair.length - 0.7))
 }
 
-// How far a clump's hairs are drawn toward its middle. Pressing on the paper opens a wet clump out.
-fn cling(wetness: F64, bend: Bend) -> F64 {
-  pressed = mix(0.5, 0.15, ramp(0.2, 0.8, wetness))
-  mix(0.8, pressed, ramp(0.0, 0.5, bend.spread))
+// How far a clump's hairs are drawn toward its middle. The paper flattens a wide one out.
+fn cling(width: Int, bend: Bend) -> F64 {
+  pressed = min(150.0 / F64(width + 1), 0.8)
+  mix(0.8, pressed, ramp(0.0, 0.4, bend.spread))
 }
 
 fn Brush.tugs(self, aims: [Point], bend: Bend) -> Tugs {

@@ -28,7 +28,7 @@ test "a touch of black darkens that side, and leaves the other as it was" (side:
   brush.touch_side(side)
   for id, hair in hairs {
     toward = hair.root.x * side.x + hair.root.y * side.y
-    if toward > 0.8 { expect brush.loads.inks[id].darkness() > 0.5 }
+    if toward > 0.8 { expect brush.loads.inks[id].darkness() > 0.4 }
     if toward < 0.0 { expect brush.loads.inks[id].soot == 0 }
   }
 }

@@ -3,8 +3,11 @@
 import ./ink { Units, capacity }
 import ./loads { HairId, hair_count }
 
-// The pull that a clump of full hairs can hold. A drier clump holds less, in proportion.
-const strongest_hold = 2400
+// A trace of ink is enough to hold a few hairs together, and gives up to this much hold.
+const film_hold = 200
+
+// The rest grows with the square of the wetness, up to this much for a clump of full hairs.
+const soaked_hold = 2200
 
 // Clumps join only if the pull would be at most this share of their hold, so that one at its limit
 // doesn't flicker between whole and split.
@@ -46,7 +49,11 @@ pub fn hold(clump: [HairId], tugs: Tugs) -> Int {
   claim if clump.all(hair => tugs[hair].units == 0) { result == 0 }
 
   mean_units = clump.sum(hair => Int(tugs[hair].units)) / max(clump.size, 1)
-  mean_units * strongest_hold / capacity
+  hold_of(mean_units)
+}
+
+fn hold_of(units: Int) -> Int {
+  min(units / 10, film_hold) + units * units / capacity * soaked_hold / capacity
 }
 
 pub fn holds(clump: [HairId], tugs: Tugs) -> Bool { pull(clump, tugs) <= hold(clump, tugs) }

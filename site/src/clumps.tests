@@ -5,15 +5,15 @@ fn fanned(gap: Int, units: Units) -> Tugs {
 
 test "a clump holds a pull that equals its hold, and splits at one more" {
   var tugs = fanned(0, capacity / 2)
-  expect hold([0, 1], tugs) == 1200
-  tugs[1].along = 1200
+  expect hold([0, 1], tugs) == 750
+  tugs[1].along = 750
   expect split([0, 1], tugs) == [[0, 1]]
-  tugs[1].along = 1201
+  tugs[1].along = 751
   expect split([0, 1], tugs) == [[0], [1]]
 }
 
 test "a clump tears at its widest gap" {
-  var tugs = fanned(10, capacity / 10)
+  var tugs = fanned(10, capacity / 20)
   for hair in 5..8 { tugs[hair].across += 500 }
   expect split([7, 0, 6, 1, 5, 2, 4, 3], tugs) == [[0, 1, 2, 3, 4], [5, 6, 7]]
 }

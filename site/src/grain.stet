@@ -6,29 +6,30 @@ import ./ink { Percent, Units, capacity }
 const period = 256
 
 // Ink fades in over this much height above a hair's level, which softens the edges of specks.
-pub const full_catch = 40
+pub const full_catch = 70
 
 // Heights run from 0 to 255. Those above this are the bumps, and are under half of the paper.
 pub const bump_height = 135
 
 // A hair with this little is dry, and one with this much is wet.
-pub const dry_units = capacity / 10
-pub const wet_units = capacity * 2 / 3
+pub const dry_units = capacity / 20
+pub const wet_units = capacity * 2 / 5
 
 // How low into the grain a hair reaches. It leaves ink only on paper that's higher than this.
-pub type Level = Int where -300 <= it <= 255
+pub type Level = Int where -600 <= it <= 255
+
+const tooth = perlin.Noise { grid_spacing: 256.0 / 96.0, seed: 5, kind: :tiled(96) }
+const swell = perlin.Noise { grid_spacing: 8.0, seed: 6, kind: :tiled(32) }
 
 const heights: List<u8> = List.filled_by(period * period, index => {
-  noise = perlin.Noise { grid_spacing: 4.0, seed: 5, kind: :tiled(period / 4), octaves: 2 }
-  swell = perlin.Noise { grid_spacing: 16.0, seed: 6, kind: :tiled(period / 16) }
   (x, y) = (F64(index % period) + 0.37, F64(index / period) + 0.61)
-  u8((128.0 + 165.0 * noise.sample(x, y) + 35.0 * swell.sample(x, y)).to_int_clamped(0, 255))
+  u8((128.0 + 125.0 * tooth.sample(x, y) + 55.0 * swell.sample(x, y)).to_int_clamped(0, 255))
 })
 
 pub fn height_at(x: u16, y: u16) -> u8 { heights[Int(y) % period * period + Int(x) % period] }
 
 // Ink lets a hair reach further down. Speed makes it skip over the top.
-pub fn level(units: Units, haste: Percent) -> Level { 175 - units * 400 / capacity + haste * 2 / 5 }
+pub fn level(units: Units, haste: Percent) -> Level { 170 - units * 700 / capacity + haste / 4 }
 
 // How well paper of this height takes ink from a hair at this level, from 0 to `full_catch`.
 pub fn catch_at(height: u8, reached: Level) -> Int { (Int(height) - reached).clamp(0, full_catch) }

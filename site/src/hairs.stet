@@ -31,7 +31,7 @@ fn tie_hairs() -> List<Hair> {
       root,
       length: 1.0 - 0.36 * distance - 0.04 * rng.float(),
       curl: vec2(lock(root, 1) + rng.normal() * 0.35, lock(root, 2) + rng.normal() * 0.35),
-      flow: 1.0 + 0.45 * lock(root, 3) + 0.2 * (rng.float() - 0.5),
+      flow: 1.0 + 0.4 * lock(root, 3) + 0.8 * (rng.float() - 0.5),
     }
   })
 }

@@ -78,7 +78,7 @@ pub data Drop { soot: F64, water: F64 = 0.0, runniness: F64 = 0.0 }
 pub fn Sheet.soak(edit self, contact: Contact, drop: Drop) {
   for at, weight in contact.weights {
     (x, y, share) = (contact.xs[at], contact.ys[at], weight / contact.share)
-    running = max(drop.runniness, 0.7 * ramp(0.05, 0.6, @wash.depth_at(x, y)))
+    running = max(drop.runniness, 0.85 * ramp(0.1, 0.8, @wash.depth_at(x, y)))
     @stain[Int(y) * @width + x] += F32(drop.soot * share * (1.0 - running))
     if running > 0.0 {
       @wash.pour(x, y, drop.water * share * running, drop.soot * share * running)

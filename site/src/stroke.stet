@@ -1,5 +1,4 @@
 // Turns a pointer's jerky reports into the smooth path of a hand, in short steps.
-import vectors { vec2 }
 import ./brush { Bend }
 import ./curves { Point, curve, mix, ramp }
 
@@ -17,7 +16,13 @@ const resting_after = 50.0
 pub data Sample { at: Point, time: F64, pressure: F64? = none }
 
 // Where the brush is, and how it's bent. It took `duration` milliseconds to get here from the last.
-pub data Pose { at: Point, bend: Bend = Bend {}, speed: F64 = 0.0, duration: F64 = 0.0 }
+pub data Pose {
+  at: Point,
+  bend: Bend = Bend {},
+  speed: F64 = 0.0,
+  duration: F64 = 0.0,
+  weight: F64 = 1.0,  // This falls to 0.0 as the brush leaves the paper.
+}
 
 pub type Stroke { radius: F64, pub readonly last: Sample, pub readonly pose: Pose }
 
@@ -57,7 +62,8 @@ pub fn Stroke.finish(self) -> List<Pose> {
   spread = max(@pose.bend.spread, 0.15)
   List.filled_by(steps, step => Pose {
     at: @pose.at + tail * (F64(step + 1) / F64(steps)),
-    bend: Bend { ..@pose.bend, spread: spread * (1.0 - F64(step) / F64(steps)) },
+    bend: Bend { ..@pose.bend, spread: spread * (1.0 - 0.4 * F64(step) / F64(steps)) },
+    weight: 1.0 - F64(step) / F64(steps),
     speed: @pose.speed,
     duration: 16.0 / F64(steps),
   })
@@ -78,7 +84,7 @@ fn Stroke.step_to(edit self, at: Point, speed: F64, duration: F64, spread: F64) 
   @pose = Pose {
     at,
     bend: Bend {
-      spread: mix(@pose.bend.spread, spread, eased(travel * 0.9 + duration / 140.0)),
+      spread: mix(@pose.bend.spread, spread, eased(travel * 1.5 + duration / 140.0)),
       drag: @pose.bend.drag.mix(moved.normalize_or_zero(), eased(travel * 1.6)),
     },
     speed: mix(@pose.speed, speed, eased(duration / 45.0)),

@@ -1,3 +1,5 @@
+import vectors { vec2 }
+
 // A stroke 600 pixels to the right, which is reported every 10 pixels.
 fn straight(speed: F64, pressure: F64? = none) -> (Stroke, List<Pose>) {
   var stroke = Stroke(Sample { at: vec2(0.0, 0.0), time: 0.0, pressure }, 40.0)
@@ -38,7 +40,7 @@ test "a slow stroke ends at the pointer, and a quick one flicks past it and tape
   slow = straight(0.05).0.finish().last() else panic("it has a step")
   quick = straight(3.0).0.finish().last() else panic("it has a step")
   expect slow.at.x.is_near(600.0, 0.01)
-  expect quick.at.x > 650.0 and quick.bend.spread < 0.1
+  expect quick.at.x > 650.0 and quick.weight < 0.1
 }
 
 test "a pause between reports isn't a rest" {

@@ -11,12 +11,16 @@ import ./stroke { Pose }
 // The share of its capacity that a full hair gives for each pixel that it's dragged.
 const flow_rate = 0.00055
 
+// What a hair loses to the air instead, for each pixel that it skips. This is what ends a faint
+// mark.
+const drying_rate = 0.00016
+
 // Resting for a millisecond gives as much ink as moving this many pixels.
 const seepage = 0.09
 
 // The soot and the water that a unit adds to one pixel, for each pixel of the brush's radius. A
 // larger brush has thicker hairs, whose units are larger.
-const soot_density = 0.001
+const soot_density = 0.0007
 const water_depth = 0.00022
 
 // A stroke in progress, with the point of the sheet that each hair has reached.
@@ -29,35 +33,32 @@ pub fn Trail.new(brush: Brush, at: Point, radius: F64) -> Trail {
 // Moves the brush on by one short step.
 pub fn Trail.extend(edit self, pose: Pose, edit brush: Brush, edit sheet: Sheet) {
   brush.bend(pose.bend)
-  effort = (pose.at - @at).length() + pose.duration * seepage
+  travel = (pose.at - @at).length()
+  effort = travel + pose.duration * seepage
   haste = (pose.haste() * 100.0).to_int_clamped(0, 100)
   @at = pose.at
 
   for id in 0..hair_count {
     from = replace(edit @points[id], pose.at + brush.tips[id] * @radius)
-    (held, press) = (brush.loads.inks[id], pressing(hairs[id], pose.bend.spread))
+    (held, press) = (brush.loads.inks[id], pressing(hairs[id], pose.bend.spread * pose.weight))
     if press == 0.0 or held.units() == 0 { continue }
 
     sheet.feel(from, @points[id], grain.level(held.units(), haste), edit @contact)
 
-    // A few bumps scrape off more than their share, which keeps a dry brush's specks dark.
-    wanted = units_of(flow(hairs[id], held) * press * effort * @contact.share.cbrt())
-    given = brush.give(id, wanted)
+    given = brush.give(id, units_of(flow_rate * hairs[id].flow * press * effort * @contact.share))
     sheet.soak(@contact, @drop(given, held))
+    _ = brush.give(id, units_of(drying_rate * hairs[id].flow * travel * (1.0 - @contact.share)))
   }
 }
 
-// Ink from a wet hair runs into the paper, and ink from a dry one stays where it's rubbed.
+// Thin ink from a wet hair runs into the paper. Thick or scant ink stays where it's rubbed.
 fn Trail.drop(self, given: Ink, held: Ink) -> Drop {
   Drop {
     soot: F64(given.soot) * soot_density * @radius,
     water: F64(given.units()) * water_depth * @radius,
-    runniness: 0.92 * ramp(0.3, 0.75, held.wetness()),
+    runniness: ramp(0.25, 0.7, held.wetness()) * mix(0.95, 0.1, ramp(0.3, 1.0, held.darkness())),
   }
 }
 
 // How firmly a hair is on the paper. At first only the longest are, which makes a fine line.
 fn pressing(hair: Hair, spread: F64) -> F64 { ramp(0.0, 0.08, hair.length - (0.9 - 0.62 * spread)) }
-
-// Ink flows more slowly as it runs low.
-fn flow(hair: Hair, held: Ink) -> F64 { flow_rate * hair.flow * mix(0.9, 1.0, held.wetness()) }

@@ -38,7 +38,7 @@ test "a dry brush leaves no mark" {
 
 test "a nearly dry brush marks only the bumps" {
   var brush = dipped(100)
-  for _ in 0..4 { brush.blot() }
+  for _ in 0..5 { brush.blot() }
   picture = drag(edit brush, 200)
   expect mean_shade(picture, 0, 40, 100, 40) > 5.0
   for y in 0..120 {

@@ -4,17 +4,20 @@ import ./curves { mix }
 import ./grain
 
 // A cell is this many pixels each way.
-pub const cell_size = 3
+pub const cell_size = 2
 
 // These are for one tick. A depth of 1.0 is about what a full brush leaves.
 const spreading = 0.2   // The share of a difference in depth that flows to a neighbor.
-const mingling = 0.1    // The share of the water that two wet neighbors swap.
+const mingling = 0.18   // The share of the water that two wet neighbors swap.
 const carrying = 0.8    // Soot lags behind the water, which leaves a pale fringe.
 const settling = 0.006  // The share of the loose soot that sticks to the fibers.
 const evaporation = 0.003
 
+// Soot moves freely only in water that's this deep, so it thins out toward the edge of a wash.
+const free_depth = 0.5
+
 // Water has to be about this deep to creep into dry paper, so a wash has a ragged edge.
-const dry_resistance = 0.5
+const dry_resistance = 0.3
 
 pub type Wash {
   columns: Int,
@@ -59,10 +62,13 @@ pub fn Wash.tick(edit self) {
   for at in 0..@wet_cells.size {
     cell = Int(@wet_cells[at])
     (column, row) = (cell % @columns, cell / @columns)
-    if column > 0 { @seep(cell, column - 1, row) }
-    if row > 0 { @seep(cell, column, row - 1) }
-    if column + 1 < @columns { @seep(cell, column + 1, row) }
-    if row + 1 < @rows { @seep(cell, column, row + 1) }
+
+    // Each neighbor is offered the same, or the ink would drift toward the first.
+    source = Source { cell, depth: F64(@water[cell]), loose: F64(@loose[cell]) }
+    if column > 0 { @seep(source, column - 1, row) }
+    if row > 0 { @seep(source, column, row - 1) }
+    if column + 1 < @columns { @seep(source, column + 1, row) }
+    if row + 1 < @rows { @seep(source, column, row + 1) }
   }
 
   for cell in @wet_cells {
@@ -76,17 +82,20 @@ pub fn Wash.tick(edit self) {
   @wet_cells.reverse()
 }
 
-fn Wash.seep(edit self, from: Int, column: Int, row: Int) {
+data Source { cell: Int, depth: F64, loose: F64 }
+
+fn Wash.seep(edit self, from: Source, column: Int, row: Int) {
   to = row * @columns + column
-  (depth, there) = (F64(@water[from]), F64(@water[to]))
+  (depth, there) = (from.depth, F64(@water[to]))
   tightness = F64(grain.height_at(u16(column), u16(row))) / 255.0
   resistance = if there > 0.0 { 0.0 } else { dry_resistance * 2.0 * tightness }
   water = max(depth - there - resistance, 0.0) * spreading * (1.2 - tightness)
-  soot = F64(@loose[from]) / depth * (water * carrying + min(depth, there) * mingling)
+  carried = (water * carrying + min(depth, there) * mingling) * min(there / free_depth, 1.0)
+  soot = from.loose / depth * carried
 
-  @water[from] -= F32(water)
-  @loose[from] -= F32(soot)
-  @soot[from] -= F32(soot)
+  @water[from.cell] -= F32(water)
+  @loose[from.cell] -= F32(soot)
+  @soot[from.cell] -= F32(soot)
   @add(to, water, soot)
 }
 
@@ -100,8 +109,8 @@ pub fn Wash.density_at(self, x: u16, y: u16) -> F64 {
   mix(upper, lower, below)
 }
 
-// The last cell whose middle is at or before a pixel, and how far on the pixel is toward the next.
+// The last cell whose middle is before a pixel's, and how far on the pixel is toward the next.
 fn nearest(pixel: u16, count: Int) -> (Int, F64) {
-  past_middle = (Int(pixel) - cell_size / 2).clamp(0, (count - 1) * cell_size - 1)
-  (past_middle / cell_size, F64(past_middle % cell_size) / F64(cell_size))
+  cell = ((Int(pixel) - 1) / cell_size).clamp(0, count - 2)
+  (cell, ((F64(pixel) + 0.5) / F64(cell_size) - 0.5 - F64(cell)).clamp(0.0, 1.0))
 }

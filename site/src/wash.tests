@@ -22,6 +22,19 @@ test "a deep puddle bleeds outward, and a shallow one keeps its edge" {
   expect shallow.density_at(70, 60) == 0.0 and shallow.density_at(60, 60) > 0.9
 }
 
+test "a puddle spreads evenly each way" {
+  var wash = Wash(120, 120)
+  wash.puddle(54, 54, 8.0, 1.0)
+  wash.dry_out()
+  var middle = (0.0, 0.0)
+  for cell, soot in wash.soot {
+    (x, y) = wash.corner(u32(cell))
+    middle = (middle.0 + F64(x + 1) * F64(soot) / 36.0, middle.1 + F64(y + 1) * F64(soot) / 36.0)
+  }
+
+  expect middle.0.is_near(60.0, 0.7) and middle.1.is_near(60.0, 0.7)
+}
+
 test "ink runs into wet paper beside it, and not into paper that has dried" (has_dried: Bool) {
   var wash = Wash(120, 120)
   wash.puddle(60, 54, 0.3, 0.0)
@@ -40,6 +53,6 @@ test "water moves soot, but never makes or loses any" (puddles: [(Corner, Corner
     for _ in 0..15 { wash.tick() }
   }
 
-  expect math.sum_of(wash.soot, soot => F64(soot)).is_near(3.0 * 16.0, 0.01)
+  expect math.sum_of(wash.soot, soot => F64(soot)).is_near(3.0 * 36.0, 0.01)
   expect wash.soot.all(soot => soot >= 0.0)
 }
