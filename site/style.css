@@ -1,6 +1,62 @@
 @import "stet/look";
 
-/* The build works out the page's colors from this one. `stet doc PAGE-PARTS.look` has the other settings, and the classes. */
-@palette { color: #2a5bd7 }
+/* The red of a painter's seal, on a table of dark slate. */
+@palette { color: #c4492f; gray: neutral }
 
-#paper { width: 1200px; touch-action: none; cursor: crosshair }
+:root {
+  --font-heading: "Iowan Old Style", "Palatino Linotype", Palatino, Georgia, "Liberation Serif", serif;
+  --radius: 6px;
+  --slate: #1f2226;
+  --panel: #282c31;
+  --paper: #f6f1e5;
+}
+
+body { background: var(--slate) }
+
+.studio {
+  display: grid;
+  grid-template: "header aside" auto "main aside" minmax(0, 1fr) / minmax(0, 1fr) 320px;
+  height: 100dvh;
+  background: var(--slate);
+}
+
+.studio > header {
+  grid-area: header;
+  display: flex;
+  flex-wrap: wrap;
+  align-items: center;
+  justify-content: space-between;
+  gap: 4px 16px;
+  padding: 10px 20px;
+}
+
+h1 { font-size: 1.4rem; font-weight: 400; letter-spacing: 0.01em; color: var(--paper) }
+
+/* The paper is as large as will fit, each way. */
+main {
+  grid-area: main;
+  container-type: size;
+  display: grid;
+  place-content: center;
+  margin: 0 20px 16px;
+}
+
+#paper {
+  display: block;
+  width: min(100cqw, 100cqh * 1.6);
+  background: var(--paper);
+  box-shadow: 0 6px 28px #0008;
+  cursor: crosshair;
+  touch-action: none;
+  user-select: none;
+}
+
+aside {
+  grid-area: aside;
+  display: flex;
+  flex-direction: column;
+  gap: 12px;
+  padding: 16px;
+  overflow-y: auto;
+  background: var(--panel);
+}

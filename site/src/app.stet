@@ -1,5 +1,14 @@
+import ./inkstand { Inkstand }
 import ./paper { Paper }
 
+task load_brush { inkstand.follow(:cloud) }
+
 view Page() {
-  <main><h1>"The Brush That Runs Dry"</h1><Paper/></main>
+  <div class="studio dark">
+    <header>
+      <h1>"The Brush That Runs Dry"</h1>
+    </header>
+    <main><Paper/></main>
+    <aside aria-label="The brush"><Inkstand/></aside>
+  </div>
 }

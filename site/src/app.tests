@@ -24,7 +24,41 @@ fn light_at(tab: BrowserTab, x: F64, y: F64) -> Int {
 
 test "a drag leaves ink where it went, and nowhere else" {
   tab = open_tab("/")
+  tab.click("Dip in black")
   drag(tab, (0.2, 0.3), (0.6, 0.3))
-  expect light_at(tab, 0.3, 0.3) < 170
+  expect light_at(tab, 0.3, 0.3) < 40
   expect light_at(tab, 0.3, 0.5) > 225 and light_at(tab, 0.8, 0.3) > 225
+}
+
+test "a darker dish leaves a darker stroke" {
+  tab = open_tab("/")
+  lights = ["water", "pale", "gray", "black"].map(dish => {
+    y = match dish {
+      "water" => 0.15
+      "pale" => 0.38
+      "gray" => 0.62
+      else => 0.85
+    }
+
+    tab.click("Dip in {dish}")
+    drag(tab, (0.1, y), (0.3, y), moves: 2)
+    light_at(tab, 0.2, y)
+  })
+
+  expect lights[0] > 225 and lights[0] > lights[1] > lights[2] > lights[3]
+}
+
+test "a touch of black on the top darkens the top of the stroke" {
+  tab = open_tab("/")
+  tab.click("Dip in water")
+  tab.click("Touch the top in black")
+  drag(tab, (0.2, 0.5), (0.6, 0.5))
+  expect light_at(tab, 0.4, 0.45) < 120 and light_at(tab, 0.4, 0.55) > 200
+}
+
+test "a brush that's been wiped dry leaves nothing" {
+  tab = open_tab("/")
+  tab.click("Wipe dry")
+  drag(tab, (0.2, 0.5), (0.6, 0.5))
+  expect light_at(tab, 0.3, 0.5) > 225 and light_at(tab, 0.3, 0.53) > 225
 }

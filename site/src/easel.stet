@@ -5,7 +5,7 @@ import ./canvas { draw_tiles }
 import ./picture { Picture }
 import ./studio { Act, Studio }
 
-var waiting: List<Act> = [:care(:dip(100, 30))]
+var waiting: List<Act> = []
 
 pub fn send(act: Act) { @waiting.push(act) }
 

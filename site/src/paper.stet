@@ -2,6 +2,7 @@
 import browser
 import vectors { vec2 }
 import ./easel
+import ./inkstand
 import ./stroke { Sample }
 
 // Only one pointer holds the brush at a time, so a second finger or a palm makes no mark.
@@ -10,7 +11,7 @@ var holder: Int? = none
 fn press(event: PointerEvent) {
   if event.button != 0 or @holder is not none { return }
   @holder = event.id
-  easel.send(:press(sample(event), 50.0))
+  easel.send(:press(sample(event), F64(inkstand.radius)))
 }
 
 fn move(event: PointerEvent) {

@@ -1,0 +1,67 @@
+// The dishes, the cloth and the other controls that get the brush ready.
+import ./brush { Side }
+import ./easel
+import ./ink { Percent }
+import ./recipes { Dish, Recipe }
+
+pub var depth: Percent = Recipe.cloud.depth
+pub var radius = Recipe.cloud.radius
+
+pub fn follow(recipe: Recipe) {
+  @depth = recipe.depth
+  @radius = recipe.radius
+  for care in recipe.steps() { easel.send(:care(care)) }
+}
+
+pub fn dip(dish: Dish) { easel.send(:care(:dip(@depth, dish.strength))) }
+
+pub view Inkstand() {
+  <fieldset>
+    <legend>"Load it for"</legend>
+    <div class="choices">
+      for recipe in Recipe.all {
+        <button on.click={follow(recipe)}>{recipe.label}</button>
+      }
+    </div>
+  </fieldset>
+  <fieldset>
+    <legend>"Or dip it yourself"</legend>
+    <div class="slider">
+      <label for="depth">"Depth"</label>
+      <input id="depth" type="range" min="10" max="100" value={edit @depth}/>
+      <span>"{@depth}%"</span>
+    </div>
+    <div class="choices">
+      for dish in Dish.all {
+        <button class="plain pot" aria-label="Dip in {dish.name}" on.click={dip(dish)}>
+          <span class="dish dish-{dish.name}"></span>
+          {dish.label}
+        </button>
+      }
+    </div>
+  </fieldset>
+  <fieldset>
+    <legend>"Touch one side in black"</legend>
+    <div class="choices">
+      for side in Side.all {
+        <button
+          class="side-touch"
+          aria-label="Touch the {side.name} in black"
+          on.click={easel.send(:care(:touch(side)))}
+        >
+          <span class="moon moon-{side.name}"></span>
+          {side.label}
+        </button>
+      }
+    </div>
+  </fieldset>
+  <div class="choices">
+    <button on.click={easel.send(:care(:blot))}>"Blot half"</button>
+    <button on.click={easel.send(:care(:wipe))}>"Wipe dry"</button>
+  </div>
+  <div class="slider">
+    <label for="size">"Size"</label>
+    <input id="size" type="range" min="3" max="120" value={edit @radius}/>
+    <span>"{@radius}"</span>
+  </div>
+}
