@@ -52,6 +52,7 @@ main {
 }
 
 aside {
+  --button: #383d44;
   grid-area: aside;
   display: flex;
   flex-direction: column;

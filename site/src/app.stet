@@ -1,3 +1,4 @@
+import ./closeup { Closeup }
 import ./inkstand { Inkstand }
 import ./paper { Paper }
 
@@ -9,6 +10,6 @@ view Page() {
       <h1>"The Brush That Runs Dry"</h1>
     </header>
     <main><Paper/></main>
-    <aside aria-label="The brush"><Inkstand/></aside>
+    <aside aria-label="The brush"><Closeup/><Inkstand/></aside>
   </div>
 }

@@ -1,4 +1,5 @@
 import test_tabs { BrowserTab, css, open_tab, wait }
+import ./brush { Brush }
 
 with test_tabs
 
@@ -61,4 +62,38 @@ test "a brush that's been wiped dry leaves nothing" {
   tab.click("Wipe dry")
   drag(tab, (0.2, 0.5), (0.6, 0.5))
   expect light_at(tab, 0.3, 0.5) > 225 and light_at(tab, 0.3, 0.53) > 225
+}
+
+fn figures(tab: BrowserTab) -> List<Text> {
+  wait(50ms)
+  tab.texts(css("figure dd"))
+}
+
+test "the figures follow the brush as it's blotted, wiped and dipped" {
+  tab = open_tab("/")
+  expect figures(tab) == ["100%", "240 of 240", "1"]
+  tab.click("Blot half")
+  tab.click("Blot half")
+  expect figures(tab)[..2] == ["25%", "240 of 240"]
+  tab.click("Wipe dry")
+  expect figures(tab) == ["0%", "0 of 240", "0"]
+
+  // A fifth of the length reaches about a quarter of the hairs, and ink then creeps to some others.
+  tab.type("Depth", "20")
+  tab.click("Dip in black")
+  var brush = Brush.dry()
+  brush.dip(20, 100)
+  inked = brush.loads.inks.count(ink => ink.soot > 0)
+  expect 60 < inked < 240 and figures(tab)[..2] == ["1%", "{inked} of 240"]
+}
+
+test "the close-up shows ink up to the depth of the dip, and bare hair above it" {
+  tab = open_tab("/")
+  tab.click("Wipe dry")
+  tab.type("Depth", "50")
+  tab.click("Dip in black")
+  wait(50ms)
+  (above, below) = (tab.color_at(css("#tip"), 82.0, 100.0), tab.color_at(css("#tip"), 82.0, 132.0))
+  expect above.r > 150 and above.r > above.b + 40
+  expect below.r < 70
 }

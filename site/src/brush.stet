@@ -7,7 +7,7 @@ import ./ink { Ink, Percent, Units, capacity }
 import ./loads { HairId, Loads, Tips, hair_count }
 
 // Hairs are thickest near the handle, so what they hold grows with depth to this power.
-const belly = 1.4
+pub const belly = 1.4
 
 // A lifted brush has come to rest after this many calls of `bend`.
 const settling_steps = 10

@@ -41,9 +41,7 @@ test "blotting takes half the ink" {
 
 test "a wet brush comes to one point, and a dry one is all loose hairs" {
   expect dipped(100).clumps.all.size == 1
-
-  // Two of the hairs curl to the very same place, so nothing pulls them apart.
-  expect Brush.dry().clumps.all.size == hair_count - 1
+  expect Brush.dry().clumps.all.size == hair_count
   expect width(dipped(100)) < width(Brush.dry()) / 3.0
 }
 

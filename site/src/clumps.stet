@@ -28,7 +28,8 @@ spec fn times_among(clumps: [Clump], hair: HairId) -> Int {
   clumps.sum(clump => times_in(clump, hair))
 }
 
-// The pull on a clump is how far apart its hairs are trying to go, either across or along.
+// The pull on a clump is how far apart its hairs are trying to go, either across or along. Hairs
+// are springy, so even two that are bound for the same place push each other a little.
 pub fn pull(clump: [HairId], tugs: Tugs) -> Int {
   claim every a in clump {
     every b in clump {
@@ -36,9 +37,11 @@ pub fn pull(clump: [HairId], tugs: Tugs) -> Int {
     }
   }
 
-  claim clump.size > 1 or result == 0
+  claim (result == 0) == (clump.size <= 1)
 
-  max(span(clump.map(hair => tugs[hair].across)), span(clump.map(hair => tugs[hair].along)))
+  if clump.size <= 1 { return 0 }
+  across = span(clump.map(hair => tugs[hair].across))
+  max(max(across, span(clump.map(hair => tugs[hair].along))), 1)
 }
 
 fn span(places: [Place]) -> Int { (places.max() else 0) - (places.min() else 0) }
@@ -149,6 +152,11 @@ pub fn Clumps.gathered() -> Clumps {
 // Splits the clumps that are pulled too hard, and joins neighbors that are wet enough.
 pub fn Clumps.regroup(edit self, tugs: Tugs) {
   claim every clump in @all { holds(clump, tugs) }
+
+  // Hairs that have no ink never cling to each other.
+  claim every clump in @all {
+    clump.size <= 1 or any hair in clump { tugs[hair].units > 0 }
+  }
 
   var pieces = List<Clump>()
   for at, clump in @all {

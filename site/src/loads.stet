@@ -1,7 +1,7 @@
 // The ink in each hair of a brush. Only the functions here can change it, so their claims cover
 // every way that ink comes, goes or moves.
 import vectors { Vec2 }
-import ./ink { Ink, Percent, Units }
+import ./ink { Ink, Percent, Units, capacity }
 
 pub const hair_count = 240
 
@@ -25,6 +25,13 @@ pub fn Loads.dry() -> Loads {
 pub fn Loads.water(self) -> Int { @inks.sum(ink => ink.water) }
 pub fn Loads.soot(self) -> Int { @inks.sum(ink => ink.soot) }
 pub fn Loads.units(self) -> Int { @water() + @soot() }
+
+// This rounds up, so it says 0 only when nothing is left.
+pub fn Loads.percent_full(self) -> Int {
+  claim (result == 0) == (@units() == 0)
+
+  (@units() * 100).ceil_div(hair_count * capacity)
+}
 
 // Dips one hair. The part that goes under trades what it had for the dish's ink, and the part
 // that stays above keeps its own.

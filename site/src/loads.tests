@@ -1,5 +1,4 @@
 import vectors { vec2 }
-import ./ink { capacity }
 
 // The hairs stand in a row, this far apart.
 fn row(gap: F64) -> Tips {
