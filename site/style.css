@@ -43,7 +43,8 @@ main {
 
 #paper {
   display: block;
-  width: min(100cqw, 100cqh * 1.6);
+  width: min(100cqw, 100cqh * var(--aspect));
+  aspect-ratio: var(--aspect);
   background: var(--paper);
   box-shadow: 0 6px 28px #0008;
   cursor: crosshair;

@@ -1,15 +1,16 @@
 import ./closeup { Closeup }
+import ./easel
 import ./inkstand { Inkstand }
 import ./paper { Paper }
-
-task load_brush { inkstand.follow(:cloud) }
+import ./toolbar { Toolbar }
 
 view Page() {
   <div class="studio dark">
     <header>
       <h1>"The Brush That Runs Dry"</h1>
+      <Toolbar/>
     </header>
-    <main><Paper/></main>
+    <main style.--aspect={F64(easel.size.0) / F64(easel.size.1)}><Paper/></main>
     <aside aria-label="The brush"><Closeup/><Inkstand/></aside>
   </div>
 }

@@ -97,3 +97,35 @@ test "the close-up shows ink up to the depth of the dip, and bare hair above it"
   expect above.r > 150 and above.r > above.b + 40
   expect below.r < 70
 }
+
+fn click_and_wait(tab: BrowserTab, label: Str) {
+  tab.click(label)
+  wait(50ms)
+}
+
+test "a stroke and a new sheet can be undone and redone" {
+  tab = open_tab("/")
+  tab.click("Line")
+  expect tab.is_disabled("Undo") and tab.is_disabled("Redo")
+  loaded = figures(tab)
+  drag(tab, (0.2, 0.3), (0.6, 0.3))
+  expect figures(tab) != loaded
+
+  click_and_wait(tab, "Undo")
+  expect light_at(tab, 0.3, 0.3) > 225 and figures(tab) == loaded and tab.is_disabled("Undo")
+  click_and_wait(tab, "Redo")
+  expect light_at(tab, 0.3, 0.3) < 60 and tab.is_disabled("Redo")
+  click_and_wait(tab, "New sheet")
+  expect light_at(tab, 0.3, 0.3) > 225
+  click_and_wait(tab, "Undo")
+  expect light_at(tab, 0.3, 0.3) < 60
+}
+
+test "the brush can load itself again after each stroke" {
+  tab = open_tab("/")
+  tab.click("Rain")
+  tab.click("Load it again after each stroke")
+  loaded = figures(tab)
+  drag(tab, (0.5, 0.1), (0.4, 0.9))
+  expect figures(tab) == loaded and tab.is_enabled("Undo")
+}

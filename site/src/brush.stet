@@ -19,6 +19,9 @@ pub table Side | label: Str | x: F64 | y: F64 {
   right        | "Right"    | 1.0    | 0.0
 }
 
+// Something that's done to the brush between strokes.
+pub type Care = dip(depth: Percent, strength: Percent) | touch(Side) | blot | wipe
+
 // What the hand is doing to the hairs. The default is a brush in the air.
 pub data Bend {
   spread: F64 = 0.0,  // From 0.0, with only the point on the paper, to 1.0, fully splayed.
@@ -42,6 +45,15 @@ pub fn Brush.dry() -> Brush {
 
   brush.lift()
   brush
+}
+
+pub fn Brush.care(edit self, care: Care) {
+  match care {
+    :dip(depth, strength) => @dip(depth, strength)
+    :touch(side) => @touch_side(side)
+    :blot => @blot()
+    :wipe => self = Brush.dry()
+  }
 }
 
 // Lowers the brush into a dish, by a share of its length. A shallow dip reaches only the long

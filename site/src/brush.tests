@@ -1,8 +1,4 @@
-fn dipped(depth: Percent, strength: Percent = 100) -> Brush {
-  var brush = Brush.dry()
-  brush.dip(depth, strength)
-  brush
-}
+import ./helpers { dipped }
 
 fn pressed(take brush: Brush, spread: F64) -> Brush {
   for _ in 0..20 { brush.bend(Bend { spread, drag: vec2(0.0, 1.0) }) }

@@ -1,26 +1,43 @@
-// Runs the studio, a frame at a time. It holds megabytes, which would be copied at each event if it
-// were in a var. So it stays in the loop, and handlers leave their acts for that to pick up.
+// Runs the session, a frame at a time. It holds megabytes, which would be copied at each event if
+// it were in a var. So it stays in the loop, and handlers leave their requests for that to pick up.
 import browser
 import ./brush { Brush }
 import ./canvas { draw_tiles }
-import ./picture { Picture }
-import ./studio { Act, Studio }
+import ./recipes { Recipe }
+import ./session { Request, Session, Shape }
+import ./studio { Act }
 
-var waiting: List<Act> = []
+var waiting = List<Request>()
 
-// The brush as it was in the last frame, for the rest of the page to show.
+// These are copied from the session after each frame, for the rest of the page to show.
 pub var brush = Brush.dry()
+pub var size: (u16, u16) = (1440, 900)
+pub var can_undo = false
+pub var can_redo = false
 
-pub fn send(act: Act) { @waiting.push(act) }
+pub fn send(request: Request) { @waiting.push(request) }
+pub fn act(done: Act) { send(:act(done)) }
+
+pub fn best_shape() -> Shape {
+  (width, height) = Window.size()
+  if width < height { :tall } else { :wide }
+}
 
 pub fn run(canvas: HTMLCanvasElement) {
-  var studio = Studio(Picture.blank(24, 15))
+  var session = Session(best_shape().blank(), Recipe.cloud.brush())
   loop {
     now = await Window.next_frame()
-    for act in @waiting.take() { studio.apply(act) }
-    changed = studio.advance(now)
-    draw_tiles(canvas, studio.sheet.picture, changed)
-    if @brush != studio.brush { @brush = studio.brush }
-    await until studio.is_busy() or not @waiting.is_empty()
+    for request in @waiting.take() { session.handle(request) }
+    changed = session.advance(now)
+    draw_tiles(canvas, session.studio.sheet.picture, changed)
+    publish(session)
+    await until session.studio.is_busy() or not @waiting.is_empty()
   }
+}
+
+fn publish(session: Session) {
+  if @brush != session.studio.brush { @brush = session.studio.brush }
+  @size = (session.studio.sheet.picture.width(), session.studio.sheet.picture.height())
+  @can_undo = session.history.can_undo()
+  @can_redo = session.history.can_redo()
 }

@@ -1,4 +1,12 @@
+import ./brush { Brush }
+import ./ink { Percent }
 import ./picture { Picture, tile_size }
+
+pub fn dipped(depth: Percent, strength: Percent = 100) -> Brush {
+  var brush = Brush.dry()
+  brush.dip(depth, strength)
+  brush
+}
 
 pub fn shade_at(picture: Picture, x: Int, y: Int) -> u8 {
   tile = y / tile_size * picture.columns + x / tile_size

@@ -7,13 +7,20 @@ import ./recipes { Dish, Recipe }
 pub var depth: Percent = Recipe.cloud.depth
 pub var radius = Recipe.cloud.radius
 
+var is_reloading = false
+
 pub fn follow(recipe: Recipe) {
   @depth = recipe.depth
   @radius = recipe.radius
-  for care in recipe.steps() { easel.send(:care(care)) }
+  for care in recipe.steps() { easel.act(:care(care)) }
 }
 
-pub fn dip(dish: Dish) { easel.send(:care(:dip(@depth, dish.strength))) }
+pub fn dip(dish: Dish) { easel.act(:care(:dip(@depth, dish.strength))) }
+
+fn set_reloading(is_on: Bool) {
+  @is_reloading = is_on
+  easel.send(:set_reloading(is_on))
+}
 
 pub view Inkstand() {
   <fieldset>
@@ -47,7 +54,7 @@ pub view Inkstand() {
         <button
           class="side-touch"
           aria-label="Touch the {side.name} in black"
-          on.click={easel.send(:care(:touch(side)))}
+          on.click={easel.act(:care(:touch(side)))}
         >
           <span class="moon moon-{side.name}"></span>
           {side.label}
@@ -56,12 +63,21 @@ pub view Inkstand() {
     </div>
   </fieldset>
   <div class="choices">
-    <button on.click={easel.send(:care(:blot))}>"Blot half"</button>
-    <button on.click={easel.send(:care(:wipe))}>"Wipe dry"</button>
+    <button on.click={easel.act(:care(:blot))}>"Blot half"</button>
+    <button on.click={easel.act(:care(:wipe))}>"Wipe dry"</button>
   </div>
   <div class="slider">
     <label for="size">"Size"</label>
     <input id="size" type="range" min="3" max="120" value={edit @radius}/>
     <span>"{@radius}"</span>
   </div>
+  <label>
+    <input
+      type="checkbox"
+      role="switch"
+      checked={@is_reloading}
+      on.change={set_reloading(checked)}
+    />
+    "Load it again after each stroke"
+  </label>
 }

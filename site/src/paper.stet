@@ -11,18 +11,18 @@ var holder: Int? = none
 fn press(event: PointerEvent) {
   if event.button != 0 or @holder is not none { return }
   @holder = event.id
-  easel.send(:press(sample(event), F64(inkstand.radius)))
+  easel.act(:press(sample(event), F64(inkstand.radius)))
 }
 
 fn move(event: PointerEvent) {
   if @holder != event.id { return }
-  for report in samples(event) { easel.send(:move(report)) }
+  for report in samples(event) { easel.act(:move(report)) }
 }
 
 fn lift(event: PointerEvent) {
   if @holder != event.id { return }
   @holder = none
-  easel.send(:lift)
+  easel.act(:lift)
 }
 
 // A pen reports more often than the screen is drawn, and the browser packs those into one event.
@@ -41,7 +41,7 @@ fn samples(event: PointerEvent) -> List<Sample> {
 
 fn sample(event: PointerEvent) -> Sample {
   Sample {
-    at: vec2(event.x, event.y) * (1440.0 / event.width),
+    at: vec2(event.x, event.y) * (F64(easel.size.0) / event.width),
     time: event.time_stamp,
     pressure: if event.pen { event.pressure } else { none },
   }
@@ -50,8 +50,6 @@ fn sample(event: PointerEvent) -> Sample {
 pub view Paper() {
   <canvas
     id="paper"
-    width="1440"
-    height="900"
     role="img"
     aria-label="The painting"
     on.mount={await easel.run(element)}

@@ -1,6 +1,6 @@
 // Ways to load the brush that are known to work well.
+import ./brush { Brush, Care }
 import ./ink { Percent }
-import ./studio { Care }
 
 pub table Dish | label: Str | strength: Percent {
   water        | "Water"    | 0
@@ -19,4 +19,10 @@ pub fn Recipe.steps(self) -> List<Care> {
   var steps: List<Care> = [:wipe, :dip(@depth, @dish.strength)]
   if self == :cloud { steps.push(:touch(:bottom)) }
   steps
+}
+
+pub fn Recipe.brush(self) -> Brush {
+  var brush = Brush.dry()
+  for care in @steps() { brush.care(care) }
+  brush
 }

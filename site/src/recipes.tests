@@ -1,13 +1,7 @@
-import ./picture { Picture }
-import ./studio { Studio }
+import ./helpers { dipped }
 
-test "a recipe gives the same brush whatever was on it" (recipe: Recipe) {
-  var clean = Studio(Picture.blank(1, 1)), dirty = Studio(Picture.blank(1, 1))
-  dirty.apply(:care(:dip(100, 100)))
-  for care in recipe.steps() {
-    clean.apply(:care(care))
-    dirty.apply(:care(care))
-  }
-
-  expect clean.brush.loads == dirty.brush.loads and clean.brush.loads.soot() > 0
+test "a recipe gives the same ink whatever was on the brush" (recipe: Recipe) {
+  var dirty = dipped(100)
+  for care in recipe.steps() { dirty.care(care) }
+  expect dirty.loads == recipe.brush().loads and dirty.loads.soot() > 0
 }

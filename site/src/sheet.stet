@@ -121,6 +121,16 @@ pub fn Sheet.develop(edit self) -> List<Int> {
   changed
 }
 
+// How it looks at this moment.
+pub fn Sheet.snapshot(self) -> Picture {
+  var picture = @picture
+  for tile, is_stale in @is_stale {
+    if is_stale { picture.tiles[tile] = Frozen.of(@shades(tile)) }
+  }
+
+  picture
+}
+
 fn Sheet.shades(self, tile: Int) -> Shades {
   (left, top) = @picture.corner(tile)
   var shades = List.filled(tile_area, u8(0))

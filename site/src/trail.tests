@@ -1,14 +1,7 @@
 import vectors { vec2 }
 import ./brush { Bend }
-import ./helpers { mean_shade, shade_at }
-import ./ink { Percent }
+import ./helpers { dipped, mean_shade, shade_at }
 import ./picture { Picture }
-
-fn dipped(depth: Percent, strength: Percent = 100) -> Brush {
-  var brush = Brush.dry()
-  brush.dip(depth, strength)
-  brush
-}
 
 // Drags the brush from the left edge along the middle of a sheet that's 1200 by 120.
 fn drag(edit brush: Brush, length: Int, spread: F64 = 0.9) -> Picture {

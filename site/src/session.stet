@@ -1,0 +1,78 @@
+// A sitting at the table. It adds what a real studio lacks, such as Undo.
+import extra/undo { History }
+import ./brush { Brush }
+import ./picture { Picture, Span }
+import ./studio { Act, Studio }
+
+const undo_steps = 60
+
+pub table Shape | columns: Span | rows: Span {
+  wide          | 24            | 15
+  tall          | 16            | 18
+}
+
+pub fn Shape.blank(self) -> Picture { Picture.blank(@columns, @rows) }
+
+pub type Request = act(Act) | undo | redo | new_sheet(Shape) | set_reloading(Bool)
+
+// Undo puts a stroke's ink back in the brush, so that the stroke can be tried again.
+data Version { picture: Picture, brush: Brush }
+
+pub type Session {
+  pub readonly studio: Studio,
+  pub readonly history: History<Version> = History.new(max_steps: undo_steps),
+  loaded: Brush,               // The brush as it last left the dishes.
+  is_reloading: Bool = false,  // Whether it goes back to that after each stroke.
+}
+
+pub fn Session.new(picture: Picture, brush: Brush) -> Session {
+  Session { studio: Studio(picture, brush), loaded: brush }
+}
+
+// Anything but a move ends the stroke that's under way.
+pub fn Session.handle(edit self, request: Request) {
+  if request is not :act(:move(_)) { @end_stroke() }
+  match request {
+    :act(act) => @act(act)
+    :undo => @travel((edit history, edit version) => history.undo(edit version))
+    :redo => @travel((edit history, edit version) => history.redo(edit version))
+    :new_sheet(shape) => @start_sheet(shape)
+    :set_reloading(is_on) => {
+      @is_reloading = is_on
+      if is_on { @studio.swap_brush(@loaded) }
+    }
+  }
+}
+
+// Lets a frame pass, and returns the tiles of the picture that have changed.
+pub fn Session.advance(edit self, now: F64) -> List<Int> {
+  @studio.apply(:rest(now))
+  @studio.advance(now)
+}
+
+fn Session.act(edit self, act: Act) {
+  if act is :press(_, _) { @history.record(@version()) }
+  @studio.apply(act)
+  if act is :care(_) { @loaded = @studio.brush }
+}
+
+fn Session.end_stroke(edit self) {
+  if not @studio.is_painting() { return }
+  @studio.apply(:lift)
+  if @is_reloading { @studio.swap_brush(@loaded) }
+}
+
+fn Session.version(self) -> Version {
+  Version { picture: @studio.sheet.snapshot(), brush: @studio.brush }
+}
+
+fn Session.travel(edit self, step: fn(edit History<Version>, edit Version) -> Bool) {
+  var version = @version()
+  if step(edit @history, edit version) { @studio = Studio(version.picture, version.brush) }
+}
+
+fn Session.start_sheet(edit self, shape: Shape) {
+  version = @version()
+  if version.picture != shape.blank() { @history.record(version) }
+  @studio = Studio(shape.blank(), @studio.brush)
+}

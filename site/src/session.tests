@@ -1,0 +1,67 @@
+import vectors { vec2 }
+import ./helpers { dipped, shade_at }
+import ./stroke { Sample }
+
+fn small_session() -> Session { Session(Picture.blank(4, 2), dipped(70)) }
+
+fn Session.start_line(edit self, y: F64) {
+  @handle(:act(:press(Sample { at: vec2(10.0, y), time: 0.0 }, 15.0)))
+  @handle(:act(:move(Sample { at: vec2(200.0, y), time: 100.0 })))
+}
+
+fn Session.line(edit self, y: F64) {
+  @start_line(y)
+  @handle(:act(:lift))
+}
+
+test "Undo takes back a stroke and its ink, and Redo makes it again" {
+  var session = small_session()
+  session.line(30.0)
+  first = session.version()
+  session.line(90.0)
+  second = session.version()
+  expect second.brush.loads.units() < first.brush.loads.units()
+
+  session.handle(:undo)
+  expect session.version() == first
+  session.handle(:redo)
+  expect session.version() == second
+  for _ in 0..3 { session.handle(:undo) }
+  expect session.version() == small_session().version()
+}
+
+test "Undo in the middle of a stroke takes it back, and the rest of the drag makes no mark" {
+  var session = small_session()
+  session.start_line(30.0)
+  session.handle(:undo)
+  session.handle(:act(:move(Sample { at: vec2(20.0, 90.0), time: 200.0 })))
+  session.handle(:act(:lift))
+  expect session.version() == small_session().version()
+}
+
+test "a new sheet can be undone, even if it was asked for twice" {
+  var session = small_session()
+  session.line(30.0)
+  session.handle(:new_sheet(:tall))
+  session.handle(:new_sheet(:tall))
+  expect session.version().picture == Picture.blank(16, 18)
+  session.handle(:undo)
+  expect shade_at(session.version().picture, 60, 30) > 200
+}
+
+test "reloading gives each stroke the brush that last left the dishes" {
+  var session = small_session()
+  session.handle(:act(:care(:blot)))
+  blotted = copy session.studio.brush
+  session.line(30.0)
+  expect session.studio.brush != blotted
+
+  session.handle(:set_reloading(true))
+  expect session.studio.brush == blotted
+  session.line(90.0)
+  expect session.studio.brush == blotted
+
+  session.handle(:set_reloading(false))
+  session.line(60.0)
+  expect session.studio.brush != blotted
+}
