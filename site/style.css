@@ -43,7 +43,8 @@ main {
 
 #paper {
   display: block;
-  width: min(100cqw, 100cqh * var(--aspect));
+  justify-self: center;
+  width: min(100cqw, (100cqh - 48px) * var(--aspect));
   aspect-ratio: var(--aspect);
   background: var(--paper);
   box-shadow: 0 6px 28px #0008;

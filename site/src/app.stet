@@ -1,3 +1,4 @@
+import ./caption { Caption }
 import ./closeup { Closeup }
 import ./easel
 import ./inkstand { Inkstand }
@@ -10,7 +11,7 @@ view Page() {
       <h1>"The Brush That Runs Dry"</h1>
       <Toolbar/>
     </header>
-    <main style.--aspect={F64(easel.size.0) / F64(easel.size.1)}><Paper/></main>
+    <main style.--aspect={F64(easel.size.0) / F64(easel.size.1)}><Paper/><Caption/></main>
     <aside aria-label="The brush"><Closeup/><Inkstand/></aside>
   </div>
 }

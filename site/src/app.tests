@@ -1,7 +1,16 @@
-import test_tabs { BrowserTab, css, open_tab, wait }
+import test_tabs { BrowserTab, css, open_blank_tab, open_tab, wait }
 import ./brush { Brush }
 
 with test_tabs
+
+// Someone who has asked for less motion gets a bare sheet, and not a storm.
+fn open_quietly() -> BrowserTab {
+  tab = open_blank_tab()
+  tab.set_reduced_motion(true)
+  tab.visit("/")
+  wait(50ms)
+  tab
+}
 
 // Drags the pointer in a line. The points are shares of the paper's width and height.
 fn drag(tab: BrowserTab, from: (F64, F64), to: (F64, F64), moves: Int = 3) {
@@ -24,7 +33,7 @@ fn light_at(tab: BrowserTab, x: F64, y: F64) -> Int {
 }
 
 test "a drag leaves ink where it went, and nowhere else" {
-  tab = open_tab("/")
+  tab = open_quietly()
   tab.click("Dip in black")
   drag(tab, (0.2, 0.3), (0.6, 0.3))
   expect light_at(tab, 0.3, 0.3) < 40
@@ -32,7 +41,7 @@ test "a drag leaves ink where it went, and nowhere else" {
 }
 
 test "a darker dish leaves a darker stroke" {
-  tab = open_tab("/")
+  tab = open_quietly()
   lights = ["water", "pale", "gray", "black"].map(dish => {
     y = match dish {
       "water" => 0.15
@@ -50,7 +59,7 @@ test "a darker dish leaves a darker stroke" {
 }
 
 test "a touch of black on the top darkens the top of the stroke" {
-  tab = open_tab("/")
+  tab = open_quietly()
   tab.click("Dip in water")
   tab.click("Touch the top in black")
   drag(tab, (0.2, 0.5), (0.6, 0.5))
@@ -58,7 +67,7 @@ test "a touch of black on the top darkens the top of the stroke" {
 }
 
 test "a brush that's been wiped dry leaves nothing" {
-  tab = open_tab("/")
+  tab = open_quietly()
   tab.click("Wipe dry")
   drag(tab, (0.2, 0.5), (0.6, 0.5))
   expect light_at(tab, 0.3, 0.5) > 225 and light_at(tab, 0.3, 0.53) > 225
@@ -70,7 +79,7 @@ fn figures(tab: BrowserTab) -> List<Text> {
 }
 
 test "the figures follow the brush as it's blotted, wiped and dipped" {
-  tab = open_tab("/")
+  tab = open_quietly()
   expect figures(tab) == ["100%", "240 of 240", "1"]
   tab.click("Blot half")
   tab.click("Blot half")
@@ -88,7 +97,7 @@ test "the figures follow the brush as it's blotted, wiped and dipped" {
 }
 
 test "the close-up shows ink up to the depth of the dip, and bare hair above it" {
-  tab = open_tab("/")
+  tab = open_quietly()
   tab.click("Wipe dry")
   tab.type("Depth", "50")
   tab.click("Dip in black")
@@ -104,7 +113,7 @@ fn click_and_wait(tab: BrowserTab, label: Str) {
 }
 
 test "a stroke and a new sheet can be undone and redone" {
-  tab = open_tab("/")
+  tab = open_quietly()
   tab.click("Line")
   expect tab.is_disabled("Undo") and tab.is_disabled("Redo")
   loaded = figures(tab)
@@ -122,10 +131,23 @@ test "a stroke and a new sheet can be undone and redone" {
 }
 
 test "the brush can load itself again after each stroke" {
-  tab = open_tab("/")
+  tab = open_quietly()
   tab.click("Rain")
   tab.click("Load it again after each stroke")
   loaded = figures(tab)
   drag(tab, (0.5, 0.1), (0.4, 0.9))
   expect figures(tab) == loaded and tab.is_enabled("Undo")
 }
+
+test "the page opens by painting a storm, until someone takes the brush" {
+  tab = open_tab("/")
+  wait(600ms)
+  expect tab.texts(css(".caption p")) == ["A full brush of pale ink wets the sky."]
+  expect light_at(tab, 0.2, 0.07) < 232
+  click_and_wait(tab, "Take the brush")
+  expect tab.has_text(css(".caption"), "Drag on the paper") and not tab.is_visible("Take the brush")
+  expect figures(tab) == ["100%", "240 of 240", "1"]
+  click_and_wait(tab, "Wipe dry")
+  expect tab.texts(css(".caption p")) == ["The brush has run dry. Dip it again."]
+}
+

@@ -5,6 +5,7 @@ import ./brush { Brush }
 import ./canvas { draw_tiles }
 import ./recipes { Recipe }
 import ./session { Request, Session, Shape }
+import ./storm { Stage }
 import ./studio { Act }
 
 var waiting = List<Request>()
@@ -14,24 +15,32 @@ pub var brush = Brush.dry()
 pub var size: (u16, u16) = (1440, 900)
 pub var can_undo = false
 pub var can_redo = false
+pub var stage: Stage? = none
 
 pub fn send(request: Request) { @waiting.push(request) }
 pub fn act(done: Act) { send(:act(done)) }
 
-pub fn best_shape() -> Shape {
+pub fn new_sheet() { send(:new_sheet(best_shape())) }
+pub fn watch_storm() { send(:watch(best_shape(), Random.below(1_000_000))) }
+
+fn best_shape() -> Shape {
   (width, height) = Window.size()
   if width < height { :tall } else { :wide }
 }
 
 pub fn run(canvas: HTMLCanvasElement) {
   var session = Session(best_shape().blank(), Recipe.cloud.brush())
+  if not Window.matches_media("(prefers-reduced-motion: reduce)") and @waiting.is_empty() {
+    watch_storm()
+  }
+
   loop {
     now = await Window.next_frame()
     for request in @waiting.take() { session.handle(request) }
     changed = session.advance(now)
     draw_tiles(canvas, session.studio.sheet.picture, changed)
     publish(session)
-    await until session.studio.is_busy() or not @waiting.is_empty()
+    await until session.is_busy() or not @waiting.is_empty()
   }
 }
 
@@ -40,4 +49,5 @@ fn publish(session: Session) {
   @size = (session.studio.sheet.picture.width(), session.studio.sheet.picture.height())
   @can_undo = session.history.can_undo()
   @can_redo = session.history.can_redo()
+  @stage = session.stage()
 }

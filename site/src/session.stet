@@ -2,6 +2,8 @@
 import extra/undo { History }
 import ./brush { Brush }
 import ./picture { Picture, Span }
+import ./show { Show }
+import ./storm { Stage }
 import ./studio { Act, Studio }
 
 const undo_steps = 60
@@ -13,7 +15,14 @@ pub table Shape | columns: Span | rows: Span {
 
 pub fn Shape.blank(self) -> Picture { Picture.blank(@columns, @rows) }
 
-pub type Request = act(Act) | undo | redo | new_sheet(Shape) | set_reloading(Bool)
+pub type Request =
+  | act(Act)
+  | undo
+  | redo
+  | new_sheet(Shape)
+  | set_reloading(Bool)
+  | watch(Shape, seed: Int)
+  | stop_watching
 
 // Undo puts a stroke's ink back in the brush, so that the stroke can be tried again.
 data Version { picture: Picture, brush: Brush }
@@ -23,30 +32,46 @@ pub type Session {
   pub readonly history: History<Version> = History.new(max_steps: undo_steps),
   loaded: Brush,               // The brush as it last left the dishes.
   is_reloading: Bool = false,  // Whether it goes back to that after each stroke.
+  show: Show? = none,
 }
 
 pub fn Session.new(picture: Picture, brush: Brush) -> Session {
   Session { studio: Studio(picture, brush), loaded: brush }
 }
 
-// Anything but a move ends the stroke that's under way.
+// The part of a storm that's being painted, if one is.
+pub fn Session.stage(self) -> Stage? { (try @show).stage() }
+
+// Whether anything would change if it were left alone.
+pub fn Session.is_busy(self) -> Bool {
+  @show is not none or @studio.is_painting() or @studio.sheet.is_wet()
+}
+
+// Any request stops a storm, and any but a move ends the stroke that's under way.
 pub fn Session.handle(edit self, request: Request) {
+  @end_show()
   if request is not :act(:move(_)) { @end_stroke() }
   match request {
     :act(act) => @act(act)
     :undo => @travel((edit history, edit version) => history.undo(edit version))
     :redo => @travel((edit history, edit version) => history.redo(edit version))
-    :new_sheet(shape) => @start_sheet(shape)
+    :new_sheet(shape) => if @studio.sheet.snapshot() != shape.blank() { @start_sheet(shape) }
     :set_reloading(is_on) => {
       @is_reloading = is_on
       if is_on { @studio.swap_brush(@loaded) }
     }
+    :watch(shape, seed) => {
+      @start_sheet(shape)
+      @show = Show(seed, @studio)
+    }
+    :stop_watching => {}
   }
 }
 
 // Lets a frame pass, and returns the tiles of the picture that have changed.
 pub fn Session.advance(edit self, now: F64) -> List<Int> {
-  @studio.apply(:rest(now))
+  if edit @show is some(show) { show.play(now, edit @studio) } else { @studio.apply(:rest(now)) }
+  if @stage() is none { @end_show() }
   @studio.advance(now)
 }
 
@@ -62,6 +87,12 @@ fn Session.end_stroke(edit self) {
   if @is_reloading { @studio.swap_brush(@loaded) }
 }
 
+fn Session.end_show(edit self) {
+  show = @show.take() else return
+  @studio.apply(:lift)
+  @studio.swap_brush(show.borrowed)
+}
+
 fn Session.version(self) -> Version {
   Version { picture: @studio.sheet.snapshot(), brush: @studio.brush }
 }
@@ -72,7 +103,6 @@ fn Session.travel(edit self, step: fn(edit History<Version>, edit Version) -> Bo
 }
 
 fn Session.start_sheet(edit self, shape: Shape) {
-  version = @version()
-  if version.picture != shape.blank() { @history.record(version) }
+  @history.record(@version())
   @studio = Studio(shape.blank(), @studio.brush)
 }

@@ -65,3 +65,18 @@ test "reloading gives each stroke the brush that last left the dishes" {
   session.line(60.0)
   expect session.studio.brush != blotted
 }
+
+test "a storm hands back the brush when it's stopped, and is undone in one step" {
+  var session = small_session()
+  session.line(30.0)
+  before = session.version()
+  session.handle(:watch(:wide, 1))
+  for frame in 0..10 { _ = session.advance(F64(frame) * 40.0) }
+  expect session.stage() == :sky and session.studio.is_painting()
+
+  session.handle(:stop_watching)
+  expect session.stage() is none and not session.studio.is_painting()
+  expect session.studio.brush == before.brush and session.version().picture != Shape.wide.blank()
+  session.handle(:undo)
+  expect session.version() == before
+}

@@ -28,9 +28,6 @@ pub fn Studio.swap_brush(edit self, brush: Brush) { @brush = brush }
 
 pub fn Studio.is_painting(self) -> Bool { @hand is not none }
 
-// Whether anything would change if it were left alone.
-pub fn Studio.is_busy(self) -> Bool { @is_painting() or @sheet.is_wet() }
-
 pub fn Studio.apply(edit self, act: Act) {
   match act {
     :care(care) => @brush.care(care)

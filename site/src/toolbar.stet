@@ -2,17 +2,18 @@
 import icons { Icon }
 import ./easel
 
-pub fn new_sheet() { easel.send(:new_sheet(easel.best_shape())) }
-
 pub view Toolbar() {
   <div class="tools">
+    <button class="ghost" on.click={easel.watch_storm()}>
+      <Icon name={icons.cloud_rain}/><span>"Watch a storm"</span>
+    </button>
     <button class="ghost" disabled={not easel.can_undo} on.click={easel.send(:undo)}>
       <Icon name={icons.undo_2}/><span>"Undo"</span>
     </button>
     <button class="ghost" disabled={not easel.can_redo} on.click={easel.send(:redo)}>
       <Icon name={icons.redo_2}/><span>"Redo"</span>
     </button>
-    <button class="ghost" on.click={new_sheet()}>
+    <button class="ghost" on.click={easel.new_sheet()}>
       <Icon name={icons.file}/><span>"New sheet"</span>
     </button>
   </div>

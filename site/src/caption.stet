@@ -1,0 +1,19 @@
+// A line under the paper, which says what's happening or what to do next.
+import ./easel
+
+pub view Caption() {
+  <div class="caption">
+    <p role="status">{@advice}</p>
+    if easel.stage is not none {
+      <button class="primary" on.click={easel.send(:stop_watching)}>"Take the brush"</button>
+    }
+  </div>
+}
+
+live advice: Text = if easel.stage is some(stage) {
+  stage.caption
+} else if easel.brush.loads.percent_full() <= 1 {
+  "The brush has run dry. Dip it again."
+} else {
+  "Drag on the paper to paint. Move faster, or press a pen harder, to spread the hairs."
+}
