@@ -150,4 +150,3 @@ test "the page opens by painting a storm, until someone takes the brush" {
   click_and_wait(tab, "Wipe dry")
   expect tab.texts(css(".caption p")) == ["The brush has run dry. Dip it again."]
 }
-

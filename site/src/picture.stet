@@ -26,6 +26,17 @@ pub fn Picture.corner(self, tile: Int) -> (u16, u16) {
   (u16(tile % @columns * tile_size), u16(tile / @columns * tile_size))
 }
 
+// A tile, and those that share an edge or a corner with it.
+pub fn Picture.around(self, tile: Int) -> List<Int> {
+  (column, row) = (tile % @columns, tile / @columns)
+  var tiles = List<Int>()
+  for y in max(row - 1, 0)..min(row + 2, @rows) {
+    for x in max(column - 1, 0)..min(column + 2, @columns) { tiles.push(y * @columns + x) }
+  }
+
+  tiles
+}
+
 // Each layer of soot lets through a share of the light that reaches it. This is a table of that
 // curve, with this many entries for each unit of density.
 const steps = 256.0

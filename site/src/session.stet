@@ -44,7 +44,7 @@ pub fn Session.stage(self) -> Stage? { (try @show).stage() }
 
 // Whether anything would change if it were left alone.
 pub fn Session.is_busy(self) -> Bool {
-  @show is not none or @studio.is_painting() or @studio.sheet.is_wet()
+  @show is not none or @studio.is_painting() or not @studio.sheet.is_dry()
 }
 
 // Any request stops a storm, and any but a move ends the stroke that's under way.

@@ -1,8 +1,11 @@
 // A sheet of paper, and the soot that's on it.
-import ./curves { Point, mix, ramp }
+import ./curves { Point, ramp }
 import ./grain { Level, full_catch }
 import ./picture { Picture, Shades, density_of, shade_of, tile_area, tile_size }
 import ./wash { Wash }
+
+// The tiles take turns to bleed, so that a large wash doesn't hold up a frame.
+const turns = 3
 
 // The pixels that a hair has touched in one short move, and how well each takes its ink.
 pub type Contact {
@@ -20,6 +23,8 @@ pub type Sheet {
   height: u16,
   stain: List<F32>,  // The density of the soot that hairs have rubbed into each pixel.
   wash: Wash,
+  is_wet: List<Bool>,  // Which tiles may have water in them, or at their right or bottom edge.
+  turn: Int = 0,
   is_stale: List<Bool>,  // Which tiles have changed since the last `develop`.
 }
 
@@ -34,8 +39,15 @@ pub fn Sheet.new(picture: Picture) -> Sheet {
     }
   }
 
-  is_stale = List.filled(picture.tiles.size, true)
-  Sheet { picture, width, height, stain, wash: Wash(width, height), is_stale }
+  Sheet {
+    picture,
+    width,
+    height,
+    stain,
+    wash: Wash(picture.columns, picture.rows),
+    is_wet: List.filled(picture.tiles.size, false),
+    is_stale: List.filled(picture.tiles.size, true),
+  }
 }
 
 // Finds what a hair at this level would touch between two points. The caller lends the Contact,
@@ -80,32 +92,34 @@ pub fn Sheet.soak(edit self, contact: Contact, drop: Drop) {
     (x, y, share) = (contact.xs[at], contact.ys[at], weight / contact.share)
     running = max(drop.runniness, 0.85 * ramp(0.1, 0.8, @wash.depth_at(x, y)))
     @stain[Int(y) * @width + x] += F32(drop.soot * share * (1.0 - running))
+    tile = Int(y) / tile_size * @picture.columns + Int(x) / tile_size
+    @is_stale[tile] = true
     if running > 0.0 {
       @wash.pour(x, y, drop.water * share * running, drop.soot * share * running)
+      @is_wet[tile] = true
     }
-
-    @mark_stale(x, y)
   }
 }
 
-pub fn Sheet.is_wet(self) -> Bool { not @wash.wet_cells.is_empty() }
+pub fn Sheet.is_dry(self) -> Bool { not @is_wet.has(true) }
 
-// Lets the water in the paper spread and dry for one tick.
+// Lets the water spread and dry for one tick, in the tiles whose turn it is.
 pub fn Sheet.bleed(edit self) {
-  // A cell can wet its neighbor, which then shows in the pixels a little beyond that.
-  reach = 3 * wash.cell_size
-  for cell in copy @wash.wet_cells {
-    (x, y) = @wash.corner(cell)
-    for near_y in [max(y - reach, 0), min(y + reach, @height - 1)] {
-      for near_x in [max(x - reach, 0), min(x + reach, @width - 1)] { @mark_stale(near_x, near_y) }
+  @turn = (@turn + 1) % turns
+  for tile in @turn..@is_wet.size by turns {
+    // Water may have crossed from a tile beside this one, or be about to.
+    around = @picture.around(tile)
+    if not around.any(near => @is_wet[near]) { continue }
+
+    (left, top) = @picture.corner(tile)
+    was_wet = replace(edit @is_wet[tile], @wash.tick(left, top))
+    if @is_wet[tile] {
+      @is_stale[tile] = true
+    } else if was_wet {
+      // The pixels along a neighbor's edge take some of their soot from this tile.
+      for near in around { @is_stale[near] = true }
     }
   }
-
-  @wash.tick()
-}
-
-fn Sheet.mark_stale(edit self, x: Int, y: Int) {
-  @is_stale[y / tile_size * @picture.columns + x / tile_size] = true
 }
 
 // Brings the picture up to date, and returns the tiles that have to be drawn again.
@@ -134,17 +148,19 @@ pub fn Sheet.snapshot(self) -> Picture {
 fn Sheet.shades(self, tile: Int) -> Shades {
   (left, top) = @picture.corner(tile)
   var shades = List.filled(tile_area, u8(0))
+  var washed = List.filled(tile_size, 0.0)
   for row in 0..tile_size {
+    y = top + u16(row)
+    @wash.read_row(left, y, edit washed)
     for column in 0..tile_size {
-      shades[row * tile_size + column] = shade_of(@density_at(left + u16(column), top + u16(row)))
+      x = left + u16(column)
+
+      // Soot from a wash gathers in the paper's hollows, which makes it grainy.
+      gathering = 1.16 - F64(grain.height_at(x, y)) / 800.0
+      density = F64(@stain[Int(y) * @width + x]) + washed[column] * gathering
+      shades[row * tile_size + column] = shade_of(density)
     }
   }
 
   shades
-}
-
-// Soot from a wash gathers in the paper's hollows, which makes it grainy.
-fn Sheet.density_at(self, x: u16, y: u16) -> F64 {
-  gathering = mix(1.16, 0.84, F64(grain.height_at(x, y)) / 255.0)
-  F64(@stain[Int(y) * @width + x]) + @wash.density_at(x, y) * gathering
 }

@@ -55,15 +55,16 @@ test "a sheet that's made from a picture shows that picture" {
   expect remade.picture == sheet.picture
 }
 
-test "the picture keeps up with a wash that spreads over the edges of tiles" {
+test "the picture catches up with a wash that spreads over the edges of tiles" {
   var sheet = bare_sheet(), contact = Contact()
-  sheet.feel(vec2(50.0, 55.0), vec2(58.0, 55.0), soaking, edit contact)
+  y = each(55.0, 64.0)
+  sheet.feel(vec2(50.0, y), vec2(58.0, y), soaking, edit contact)
   sheet.soak(contact, Drop { soot: 400.0, water: 2000.0, runniness: 1.0 })
-  while sheet.is_wet() {
+  while not sheet.is_dry() {
     sheet.bleed()
     _ = sheet.develop()
-    for tile in 0..6 { expect sheet.picture.tiles[tile].value == sheet.shades(tile) }
   }
 
-  expect shade_at(sheet.picture, 62, 62) > 0
+  for tile in 0..6 { expect sheet.picture.tiles[tile].value == sheet.shades(tile) }
+  expect shade_at(sheet.picture, 62, 62) > 0 and shade_at(sheet.picture, 57, 57) > 0
 }

@@ -41,7 +41,7 @@ pub fn Studio.apply(edit self, act: Act) {
 // Lets the paper dry until now, and returns the tiles of the picture that have changed.
 pub fn Studio.advance(edit self, now: F64) -> List<Int> {
   // After a long gap, as in a hidden tab, the water carries on from where it was.
-  @bled_until = max(@bled_until, now - 3.0 * tick_length)
+  @bled_until = max(@bled_until, now - 2.0 * tick_length)
   while @bled_until + tick_length <= now {
     @sheet.bleed()
     @bled_until += tick_length
