@@ -30,9 +30,9 @@ body { background: var(--slate) }
   padding: 10px 20px;
 }
 
-h1 { font-size: 1.4rem; font-weight: 400; letter-spacing: 0.01em; color: var(--paper) }
+h1 { margin: 0; font-size: 1.4rem; font-weight: 400; letter-spacing: 0.01em; color: var(--paper) }
 
-/* The paper is as large as will fit, each way. */
+/* The paper is as large as will fit, with the caption and the scrap below it. */
 main {
   grid-area: main;
   container-type: size;
@@ -41,10 +41,10 @@ main {
   margin: 0 20px 16px;
 }
 
+main > * { width: min(100cqw, (100cqh - 70px) / (1 / var(--aspect) + 1 / 12)) }
+
 #paper {
   display: block;
-  justify-self: center;
-  width: min(100cqw, (100cqh - 48px) * var(--aspect));
   aspect-ratio: var(--aspect);
   background: var(--paper);
   box-shadow: 0 6px 28px #0008;

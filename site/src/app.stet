@@ -3,6 +3,7 @@ import ./closeup { Closeup }
 import ./easel
 import ./inkstand { Inkstand }
 import ./paper { Paper }
+import ./scrap { Scrap }
 import ./toolbar { Toolbar }
 
 view Page() {
@@ -11,7 +12,7 @@ view Page() {
       <h1>"The Brush That Runs Dry"</h1>
       <Toolbar/>
     </header>
-    <main style.--aspect={F64(easel.size.0) / F64(easel.size.1)}><Paper/><Caption/></main>
+    <main style.--aspect={F64(easel.size.0) / F64(easel.size.1)}><Paper/><Caption/><Scrap/></main>
     <aside aria-label="The brush"><Closeup/><Inkstand/></aside>
   </div>
 }

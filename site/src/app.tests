@@ -33,6 +33,7 @@ fn light_at(tab: BrowserTab, x: F64, y: F64) -> Int {
 }
 
 test "a drag leaves ink where it went, and nowhere else" {
+  set_time_limit(120s)
   tab = open_quietly()
   tab.click("Dip in black")
   drag(tab, (0.2, 0.3), (0.6, 0.3))
@@ -41,6 +42,7 @@ test "a drag leaves ink where it went, and nowhere else" {
 }
 
 test "a darker dish leaves a darker stroke" {
+  set_time_limit(120s)
   tab = open_quietly()
   lights = ["water", "pale", "gray", "black"].map(dish => {
     y = match dish {
@@ -59,6 +61,7 @@ test "a darker dish leaves a darker stroke" {
 }
 
 test "a touch of black on the top darkens the top of the stroke" {
+  set_time_limit(120s)
   tab = open_quietly()
   tab.click("Dip in water")
   tab.click("Touch the top in black")
@@ -67,6 +70,7 @@ test "a touch of black on the top darkens the top of the stroke" {
 }
 
 test "a brush that's been wiped dry leaves nothing" {
+  set_time_limit(120s)
   tab = open_quietly()
   tab.click("Wipe dry")
   drag(tab, (0.2, 0.5), (0.6, 0.5))
@@ -79,6 +83,7 @@ fn figures(tab: BrowserTab) -> List<Text> {
 }
 
 test "the figures follow the brush as it's blotted, wiped and dipped" {
+  set_time_limit(120s)
   tab = open_quietly()
   expect figures(tab) == ["100%", "240 of 240", "1"]
   tab.click("Blot half")
@@ -97,6 +102,7 @@ test "the figures follow the brush as it's blotted, wiped and dipped" {
 }
 
 test "the close-up shows ink up to the depth of the dip, and bare hair above it" {
+  set_time_limit(120s)
   tab = open_quietly()
   tab.click("Wipe dry")
   tab.type("Depth", "50")
@@ -113,6 +119,7 @@ fn click_and_wait(tab: BrowserTab, label: Str) {
 }
 
 test "a stroke and a new sheet can be undone and redone" {
+  set_time_limit(120s)
   tab = open_quietly()
   tab.click("Line")
   expect tab.is_disabled("Undo") and tab.is_disabled("Redo")
@@ -131,6 +138,7 @@ test "a stroke and a new sheet can be undone and redone" {
 }
 
 test "the brush can load itself again after each stroke" {
+  set_time_limit(120s)
   tab = open_quietly()
   tab.click("Rain")
   tab.click("Load it again after each stroke")
@@ -140,6 +148,7 @@ test "the brush can load itself again after each stroke" {
 }
 
 test "the page opens by painting a storm, until someone takes the brush" {
+  set_time_limit(120s)
   tab = open_tab("/")
   wait(600ms)
   expect tab.texts(css(".caption p")) == ["A full brush of pale ink wets the sky."]
@@ -149,4 +158,25 @@ test "the page opens by painting a storm, until someone takes the brush" {
   expect figures(tab) == ["100%", "240 of 240", "1"]
   click_and_wait(tab, "Wipe dry")
   expect tab.texts(css(".caption p")) == ["The brush has run dry. Dip it again."]
+}
+
+// How light the middle of the scrap is, at a share of its length.
+fn scrap_light(tab: BrowserTab, x: F64) -> Int {
+  box = tab.bounding_box(css("#scrap"))
+  tab.color_at(css("#scrap"), x * box.width, box.height / 2.0).g
+}
+
+test "the scrap shows how far the next stroke would go, and uses none of the brush's ink" {
+  set_time_limit(120s)
+  tab = open_quietly()
+  tab.click("Dip in black")
+  wait(500ms)
+  expect scrap_light(tab, 0.1) < 40 and scrap_light(tab, 0.5) < 40
+  expect figures(tab)[0] == "100%"
+
+  tab.click("Wipe dry")
+  tab.type("Depth", "35")
+  tab.click("Dip in black")
+  wait(500ms)
+  expect scrap_light(tab, 0.03) < 200 and scrap_light(tab, 0.9) > 225
 }

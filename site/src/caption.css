@@ -1,6 +1,8 @@
-.caption { display: flex; align-items: center; justify-content: center; gap: 16px; height: 48px }
+.caption { display: flex; align-items: center; justify-content: space-between; gap: 16px; height: 48px }
 
 p {
+  flex: 1;
+  margin: 0;
   font: italic 1.05rem / 1.2 var(--font-heading);
   text-align: center;
   color: #d9d3c4;

@@ -13,6 +13,7 @@ var waiting = List<Request>()
 // These are copied from the session after each frame, for the rest of the page to show.
 pub var brush = Brush.dry()
 pub var size: (u16, u16) = (1440, 900)
+pub var is_at_rest = false
 pub var can_undo = false
 pub var can_redo = false
 pub var stage: Stage? = none
@@ -47,6 +48,7 @@ pub fn run(canvas: HTMLCanvasElement) {
 fn publish(session: Session) {
   if @brush != session.studio.brush { @brush = session.studio.brush }
   @size = (session.studio.sheet.picture.width(), session.studio.sheet.picture.height())
+  @is_at_rest = not session.studio.is_painting() and session.stage() is none
   @can_undo = session.history.can_undo()
   @can_redo = session.history.can_redo()
   @stage = session.stage()
