@@ -26,8 +26,8 @@ pub fn draw(pen: CanvasRenderingContext2D, brush: Brush, depth: Percent) {
   pen.fill_style = "#efe9da"
   pen.fill_rect(0, 0, width, height)
   pen.line_cap = :round
-  rightward = side_axis(brush)
-  for id in back_to_front(rightward) { draw_hair(pen, brush, id, rightward) }
+  (rightward, scale) = (side_axis(brush), zoom(brush, 3.0) * 76.0)
+  for id in back_to_front(rightward) { draw_hair(pen, brush, id, rightward, scale) }
   draw_handle(pen)
   draw_depth(pen, depth)
   draw_end(pen, brush)
@@ -45,14 +45,25 @@ fn back_to_front(rightward: Point) -> List<HairId> {
   ids.sorted_by(id => (rightward.cross(hairs[id].root) * 1000.0).to_int_clamped())
 }
 
-// The middle is magnified more than the rim, so that a wet point and a splayed fan both fit.
-fn magnified(tip: Point, power: F64) -> Point { tip * power / (1.0 + (power - 0.9) * tip.length()) }
+// The view zooms in part of the way as the tips gather, so that a point and a fan both show well.
+// `most` is the zoom for tips that are all in one place.
+fn zoom(brush: Brush, most: F64) -> F64 {
+  var widest = 0.0
+  for tip in brush.tips { widest = max(widest, tip.length()) }
+  most / (1.0 + most * widest * 0.92)
+}
 
 // A hair is bare at the top, and inked from its tip up to the depth that would hold what it has.
-fn draw_hair(pen: CanvasRenderingContext2D, brush: Brush, id: HairId, rightward: Point) {
+fn draw_hair(
+  pen: CanvasRenderingContext2D,
+  brush: Brush,
+  id: HairId,
+  rightward: Point,
+  scale: F64,
+) {
   (hair, ink) = (hairs[id], brush.loads.inks[id])
   (across, length) = (hair.root.dot(rightward), hair.length * hair_length)
-  out = magnified(brush.tips[id], 3.0).dot(rightward) * 74.0
+  out = brush.tips[id].dot(rightward) * scale
   path = (
     ferrule + vec2(across * handle_radius, 0.0),
     ferrule + vec2(across * handle_radius * 1.5 + out * 0.2, length * 0.5),
@@ -113,9 +124,10 @@ fn draw_depth(pen: CanvasRenderingContext2D, depth: Percent) {
 fn draw_end(pen: CanvasRenderingContext2D, brush: Brush) {
   pen.fill_style = "#faf6ec"
   fill_circle(pen, end_middle, end_radius + 2.0)
+  scale = zoom(brush, 14.0) * end_radius * 0.88
   for id, ink in brush.loads.inks {
     pen.fill_style = if ink.units() == 0 { dry_color } else { ink_color(ink) }
-    at = end_middle + magnified(brush.tips[id], 9.0) * end_radius * 0.9
+    at = end_middle + brush.tips[id] * scale
     fill_circle(pen, at, mix(1.0, 3.4, ink.wetness().sqrt()))
   }
 
