@@ -1,3 +1,4 @@
+import widgets/toasts
 import ./caption { Caption }
 import ./closeup { Closeup }
 import ./easel
@@ -14,5 +15,6 @@ view Page() {
     </header>
     <main style.--aspect={F64(easel.size.0) / F64(easel.size.1)}><Paper/><Caption/><Scrap/></main>
     <aside aria-label="The brush"><Closeup/><Inkstand/></aside>
+    <toasts.ToastList/>
   </div>
 }

@@ -1,4 +1,4 @@
-import test_tabs { BrowserTab, css, open_blank_tab, open_tab, wait }
+import test_tabs { BrowserTab, becomes_true, css, open_blank_tab, open_tab, wait }
 import ./brush { Brush }
 
 with test_tabs
@@ -179,4 +179,40 @@ test "the scrap shows how far the next stroke would go, and uses none of the bru
   tab.click("Dip in black")
   wait(500ms)
   expect scrap_light(tab, 0.03) < 200 and scrap_light(tab, 0.9) > 225
+}
+
+test "a painting is still there after a reload, and no storm is painted over it" {
+  set_time_limit(120s)
+  tab = open_quietly()
+  tab.click("Line")
+  drag(tab, (0.2, 0.6), (0.6, 0.6))
+  wait(500ms)
+  tab.set_reduced_motion(false)
+  tab.reload()
+  wait(200ms)
+  expect light_at(tab, 0.3, 0.6) < 60 and light_at(tab, 0.3, 0.7) > 225
+  expect tab.has_text(css(".caption"), "Drag on the paper")
+}
+
+test "a damaged painting gives a bare sheet, and a full device gives a warning" {
+  set_time_limit(120s)
+  tab = open_quietly()
+  tab.store_file("painting", [24, 15, 255, 255])
+  tab.reload()
+  wait(200ms)
+  expect light_at(tab, 0.01, 0.01) > 225
+  tab.set_storage_full(true)
+  drag(tab, (0.2, 0.6), (0.3, 0.6), moves: 1)
+  wait(500ms)
+  expect tab.is_visible("This browser can't keep your painting. Use Save to download it.")
+}
+
+test "Save downloads the whole sheet as a PNG" {
+  set_time_limit(120s)
+  tab = open_quietly()
+  tab.click("Save")
+  expect becomes_true(5s, () => tab.downloads().size == 1)
+  file = tab.downloads()[0]
+  expect file.name == "ink-painting.png" and file.body[1..].starts_with("PNG")
+  expect file.body.be32(16) == 1440 and file.body.be32(20) == 900
 }

@@ -3,6 +3,7 @@
 import browser
 import ./brush { Brush }
 import ./canvas { draw_tiles }
+import ./keeping
 import ./recipes { Recipe }
 import ./session { Request, Session, Shape }
 import ./storm { Stage }
@@ -30,19 +31,24 @@ fn best_shape() -> Shape {
 }
 
 pub fn run(canvas: HTMLCanvasElement) {
-  var session = Session(best_shape().blank(), Recipe.cloud.brush())
-  if not Window.matches_media("(prefers-reduced-motion: reduce)") and @waiting.is_empty() {
-    watch_storm()
-  }
-
+  var session = await open_session()
   loop {
     now = await Window.next_frame()
     for request in @waiting.take() { session.handle(request) }
     changed = session.advance(now)
     draw_tiles(canvas, session.studio.sheet.picture, changed)
     publish(session)
+    if session.picture_to_keep() is some(picture) { keeping.save(picture) }
     await until session.is_busy() or not @waiting.is_empty()
   }
+}
+
+// With no painting to come back to, the page shows what the brush can do.
+fn open_session() -> Session {
+  kept = await keeping.load()
+  likes_motion = not Window.matches_media("(prefers-reduced-motion: reduce)")
+  if kept is none and likes_motion and @waiting.is_empty() { watch_storm() }
+  Session(kept else best_shape().blank(), Recipe.cloud.brush())
 }
 
 fn publish(session: Session) {

@@ -37,6 +37,24 @@ pub fn Picture.around(self, tile: Int) -> List<Int> {
   tiles
 }
 
+// A saved picture is its columns, its rows, and then the shades of each tile.
+pub fn Picture.to_bytes(self) -> List<u8> {
+  var bytes: List<u8> = [u8(@columns), u8(@rows)]
+  for tile in @tiles { bytes.extend(tile.value) }
+  bytes
+}
+
+pub fn Picture.from_bytes(bytes: [u8]) -> Picture? {
+  columns = try Span.of(Int(try bytes.get(0)))
+  rows = try Span.of(Int(try bytes.get(1)))
+  if bytes.size != 2 + columns * rows * tile_area { return none }
+  tiles = List.filled_by(columns * rows, tile => {
+    Frozen.of(Shades(bytes[2 + tile * tile_area..][..tile_area].list()))
+  })
+
+  Picture { columns, rows, tiles }
+}
+
 // Each layer of soot lets through a share of the light that reaches it. This is a table of that
 // curve, with this many entries for each unit of density.
 const steps = 256.0
@@ -87,6 +105,14 @@ pub fn Picture.color(self, tile: Int, edit pixels: [u8]) {
 
 test "a picture that's turned back into soot looks the same" {
   for shade in 0..256 { expect shade_of(density_of(u8(shade))) == u8(shade) }
+}
+
+test "a saved picture reads back, unless it's been cut short" {
+  var picture = Picture.blank(3, 2)
+  picture.tiles[4] = Frozen.of(Shades(List.filled_by(tile_area, at => u8.wrap(at))))
+  bytes = picture.to_bytes()
+  expect Picture.from_bytes(bytes) == picture
+  expect Picture.from_bytes(bytes[..each(0, 1, 2, bytes.size - 1)]) is none
 }
 
 expect [shade_of(0.0), shade_of(0.695), shade_of(1000.0)] == [0, 127, 255]

@@ -27,12 +27,16 @@ pub type Request =
 // Undo puts a stroke's ink back in the brush, so that the stroke can be tried again.
 data Version { picture: Picture, brush: Brush }
 
+// A change is kept as soon as the brush lifts, and again once the paper has dried.
+type Keeping = up_to_date | due | due_when_dry
+
 pub type Session {
   pub readonly studio: Studio,
   pub readonly history: History<Version> = History.new(max_steps: undo_steps),
   loaded: Brush,               // The brush as it last left the dishes.
   is_reloading: Bool = false,  // Whether it goes back to that after each stroke.
   show: Show? = none,
+  keeping: Keeping = :up_to_date,
 }
 
 pub fn Session.new(picture: Picture, brush: Brush) -> Session {
@@ -63,6 +67,7 @@ pub fn Session.handle(edit self, request: Request) {
     :watch(shape, seed) => {
       @start_sheet(shape)
       @show = Show(seed, @studio)
+      @keeping = :up_to_date
     }
     :stop_watching => {}
   }
@@ -75,8 +80,17 @@ pub fn Session.advance(edit self, now: F64) -> List<Int> {
   @studio.advance(now)
 }
 
+// The picture, if it's time to save it. A storm that was only watched never replaces a painting.
+pub fn Session.picture_to_keep(edit self) -> Picture? {
+  is_dry = @studio.sheet.is_dry()
+  is_due = @keeping == :due or (@keeping == :due_when_dry and is_dry)
+  if not is_due or @studio.is_painting() { return none }
+  @keeping = if is_dry { :up_to_date } else { :due_when_dry }
+  @studio.sheet.snapshot()
+}
+
 fn Session.act(edit self, act: Act) {
-  if act is :press(_, _) { @history.record(@version()) }
+  if act is :press(_, _) { @begin_change() }
   @studio.apply(act)
   if act is :care(_) { @loaded = @studio.brush }
 }
@@ -93,16 +107,23 @@ fn Session.end_show(edit self) {
   @studio.swap_brush(show.borrowed)
 }
 
+fn Session.begin_change(edit self) {
+  @history.record(@version())
+  @keeping = :due
+}
+
 fn Session.version(self) -> Version {
   Version { picture: @studio.sheet.snapshot(), brush: @studio.brush }
 }
 
 fn Session.travel(edit self, step: fn(edit History<Version>, edit Version) -> Bool) {
   var version = @version()
-  if step(edit @history, edit version) { @studio = Studio(version.picture, version.brush) }
+  if not step(edit @history, edit version) { return }
+  @studio = Studio(version.picture, version.brush)
+  @keeping = :due
 }
 
 fn Session.start_sheet(edit self, shape: Shape) {
-  @history.record(@version())
+  @begin_change()
   @studio = Studio(shape.blank(), @studio.brush)
 }

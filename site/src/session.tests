@@ -80,3 +80,28 @@ test "a storm hands back the brush when it's stopped, and is undone in one step"
   session.handle(:undo)
   expect session.version() == before
 }
+
+test "a wet stroke is kept when the brush lifts, and once more when it has dried" {
+  var session = Session(Picture.blank(4, 2), dipped(100, 10))
+  session.start_line(30.0)
+  expect session.picture_to_keep() is none
+  session.handle(:act(:lift))
+
+  var kept = List<Picture>()
+  for frame in 0..600 {
+    _ = session.advance(F64(frame) * 16.0)
+    if session.picture_to_keep() is some(picture) { kept.push(picture) }
+  }
+
+  expect kept.size == 2 and kept[0] != kept[1] and kept[1] == session.version().picture
+}
+
+test "a storm isn't kept until someone paints on it" {
+  var session = small_session()
+  session.handle(:watch(:wide, 1))
+  _ = session.advance(0.0)
+  session.handle(:stop_watching)
+  expect session.picture_to_keep() is none
+  session.line(30.0)
+  expect session.picture_to_keep() is not none
+}

@@ -1,6 +1,18 @@
 // What can be done with the whole sheet.
+import browser
 import icons { Icon }
+import widgets/toasts
 import ./easel
+
+pub fn download() {
+  document.element("canvas#paper").to_blob(blob => {
+    if blob is some(png) {
+      Files.download(File([png], "ink-painting.png", type: "image/png"))
+    } else {
+      toasts.show("This browser couldn't make the picture.", kind: :error)
+    }
+  })
+}
 
 pub view Toolbar() {
   <div class="tools">
@@ -15,6 +27,9 @@ pub view Toolbar() {
     </button>
     <button class="ghost" on.click={easel.new_sheet()}>
       <Icon name={icons.file}/><span>"New sheet"</span>
+    </button>
+    <button class="ghost" on.click={download()}>
+      <Icon name={icons.download}/><span>"Save"</span>
     </button>
   </div>
 }

@@ -1,0 +1,33 @@
+// Keeps the painting in the browser, so that it's still there after a reload.
+import widgets/toasts
+import ./picture { Picture }
+
+const key = "painting"
+
+// This is false if the browser couldn't say what it has, since saving might then replace a
+// painting.
+var may_save = true
+var has_warned = false
+
+pub fn load() -> Picture? {
+  bytes = match await Storage.get_file(key) {
+    :found(file) => await Files.read_bytes(file)
+    :missing => return none
+    :failed(_) => none
+  }
+
+  @may_save = bytes is not none
+  Picture.from_bytes(try bytes)
+}
+
+pub action save(picture: Picture) {
+  restart if running
+
+  // A run of quick strokes is saved once.
+  await sleep(300ms)
+  file = Files.from_bytes(key, "application/octet-stream", picture.to_bytes())
+  if @may_save and await Storage.set_file(key, file) { return }
+  if @has_warned { return }
+  @has_warned = true
+  toasts.show("This browser can't keep your painting. Use Save to download it.", kind: :warning)
+}
