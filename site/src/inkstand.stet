@@ -4,6 +4,9 @@ import ./easel
 import ./ink { Percent }
 import ./recipes { Dish, Recipe }
 
+const smallest_radius = 3
+const largest_radius = 120
+
 pub var depth: Percent = Recipe.cloud.depth
 pub var radius = Recipe.cloud.radius
 
@@ -15,7 +18,11 @@ pub fn follow(recipe: Recipe) {
   for care in recipe.steps() { easel.act(:care(care)) }
 }
 
-pub fn dip(dish: Dish) { easel.act(:care(:dip(@depth, dish.strength))) }
+pub fn resize(step: Int) {
+  @radius = (@radius + step).clamp(smallest_radius, largest_radius)
+}
+
+fn dip(dish: Dish) { easel.act(:care(:dip(@depth, dish.strength))) }
 
 fn set_reloading(is_on: Bool) {
   @is_reloading = is_on
@@ -68,7 +75,7 @@ pub view Inkstand() {
   </div>
   <div class="slider">
     <label for="size">"Size"</label>
-    <input id="size" type="range" min="3" max="120" value={edit @radius}/>
+    <input id="size" type="range" min={smallest_radius} max={largest_radius} value={edit @radius}/>
     <span>"{@radius}"</span>
   </div>
   <label>

@@ -2,9 +2,10 @@
 import browser
 import icons { Icon }
 import widgets/toasts
+import ./commands
 import ./easel
 
-pub fn download() {
+fn download() {
   document.element("canvas#paper").to_blob(blob => {
     if blob is some(png) {
       Files.download(File([png], "ink-painting.png", type: "image/png"))
@@ -30,6 +31,9 @@ pub view Toolbar() {
     </button>
     <button class="ghost" on.click={download()}>
       <Icon name={icons.download}/><span>"Save"</span>
+    </button>
+    <button class="ghost" on.click={commands.open_help()}>
+      <Icon name={icons.circle_help}/><span>"Help"</span>
     </button>
   </div>
 }

@@ -1,0 +1,64 @@
+// The keyboard's shortcuts, and the help that lists them.
+import widgets/dialog
+import widgets/shortcuts { Command }
+import ./easel
+import ./inkstand
+import ./recipes { Recipe }
+
+type Order = load(Recipe) | blot | resize(Int) | undo | redo | help
+
+const commands: List<Command<Order>> = [
+  Command { id: :load(:cloud), label: "Load for a cloud", keys: "1" },
+  Command { id: :load(:rain), label: "Load for rain", keys: "2" },
+  Command { id: :load(:line), label: "Load for a line", keys: "3" },
+  Command { id: :blot, label: "Blot half", keys: "b" },
+  Command { id: :resize(-5), label: "Smaller brush", keys: "[" },
+  Command { id: :resize(5), label: "Larger brush", keys: "]" },
+  Command { id: :undo, label: "Undo", keys: "mod+z" },
+  Command { id: :redo, label: "Redo", keys: "mod+shift+z" },
+  Command { id: :help, label: "Help", keys: "?" },
+]
+
+var listener = shortcuts.Listener()
+var shows_help = false
+
+pub fn open_help() { @shows_help = true }
+
+pub fn press(key: KeyEvent) {
+  order = @listener.press(key, commands) else return
+  match order {
+    :load(recipe) => inkstand.follow(recipe)
+    :blot => easel.act(:care(:blot))
+    :resize(step) => inkstand.resize(step)
+    :undo => easel.send(:undo)
+    :redo => easel.send(:redo)
+    :help => open_help()
+  }
+}
+
+pub view Help() {
+  if not @shows_help { return }
+  <dialog.Dialog aria-label="How to paint a storm" on.close={@shows_help = false}>
+    <h2>"How to paint a storm"</h2>
+    <ol>
+      <li>
+        <strong>"Cloud. "</strong>
+        "Roll the full brush along in loops. Ink bleeds into paper that's still wet, so go quickly "
+        "from one stroke to the next, or wet the sky with water first."
+      </li>
+      <li>
+        <strong>"Rain. "</strong>
+        "Flick down from the cloud. Speed spreads the hairs, and a shallow dip runs out on the way."
+      </li>
+      <li>
+        <strong>"Line. "</strong>
+        "Move slowly, or press a pen lightly, and only the longest hairs touch."
+      </li>
+    </ol>
+    <p>
+      "A dip replaces only the ink below the dashed line. For a drier brush, blot it or wipe it first."
+    </p>
+    <shortcuts.Sheet commands={commands} class="wide-only"/>
+    <footer><button class="primary" on.click={@shows_help = false}>"Close"</button></footer>
+  </dialog.Dialog>
+}
