@@ -43,16 +43,6 @@ main {
 
 main > * { width: min(100cqw, (100cqh - 70px) / (1 / var(--aspect) + 1 / 12)) }
 
-#paper {
-  display: block;
-  aspect-ratio: var(--aspect);
-  background: var(--paper);
-  box-shadow: 0 6px 28px #0008;
-  cursor: crosshair;
-  touch-action: none;
-  user-select: none;
-}
-
 aside {
   --button: #383d44;
   grid-area: aside;

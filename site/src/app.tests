@@ -233,3 +233,35 @@ test "the keys load, blot and resize the brush, even from a slider, and open the
   tab.click("Close")
   expect tab.count(css("dialog")) == 0
 }
+
+test "a second finger makes no mark, and an interrupted touch ends its stroke" {
+  set_time_limit(120s)
+  tab = open_quietly()
+  tab.click("Line")
+  (sheet, box) = (css("#paper"), tab.bounding_box(css("#paper")))
+  tab.finger_down(sheet, 0.1 * box.width, 0.2 * box.height)
+  tab.finger_down(sheet, 0.1 * box.width, 0.8 * box.height, finger: 2)
+  tab.finger_move(sheet, 0.3 * box.width, 0.8 * box.height, finger: 2)
+  tab.finger_move(sheet, 0.3 * box.width, 0.2 * box.height)
+  tab.cancel_touch()
+  left = figures(tab)
+  expect light_at(tab, 0.2, 0.2) < 60 and light_at(tab, 0.2, 0.8) > 225
+
+  // A brush that was still down would go on seeping, and would ignore the next finger.
+  wait(300ms)
+  expect figures(tab) == left
+  tab.finger_down(sheet, 0.5 * box.width, 0.5 * box.height, finger: 3)
+  wait(300ms)
+  expect light_at(tab, 0.5, 0.5) < 60
+}
+
+test "hovering shows the brush's width, and neither that nor a right click paints" {
+  set_time_limit(120s)
+  tab = open_quietly()
+  tab.type("Size", "72")
+  tab.right_click(css("#paper"))
+  tab.point_at(css("#paper"), 200.0, 200.0)
+  expect tab.bounding_box(css(".ring")).width
+    .is_near(tab.bounding_box(css("#paper")).width / 10.0, 0.5)
+  expect figures(tab)[0] == "100%" and tab.is_disabled("Undo")
+}

@@ -8,21 +8,40 @@ import ./stroke { Sample }
 // Only one pointer holds the brush at a time, so a second finger or a palm makes no mark.
 var holder: Int? = none
 
+// Where a mouse or a pen is hovering, in the page's pixels from the paper's corner.
+var hover: (F64, F64)? = none
+
 fn press(event: PointerEvent) {
-  if event.button != 0 or @holder is not none { return }
+  // A palm often lands just before the pen does, so only a finger has to wait for its turn.
+  if event.button != 0 or (event.touch and @holder is not none) { return }
   @holder = event.id
+  @hover = none
   easel.act(:press(sample(event), F64(inkstand.radius)))
 }
 
 fn move(event: PointerEvent) {
-  if @holder != event.id { return }
-  for report in samples(event) { easel.act(:move(report)) }
+  if @holder == event.id {
+    for report in samples(event) { easel.act(:move(report)) }
+  } else if @holder is none and not event.touch {
+    @hover = (event.x, event.y)
+  }
 }
 
-fn lift(event: PointerEvent) {
-  if @holder != event.id { return }
+fn release(event: PointerEvent) {
+  if @holder == event.id { lift() }
+}
+
+fn lift() {
   @holder = none
   easel.act(:lift)
+}
+
+// A button that's let go in another window may never be reported.
+task lift_on_blur {
+  run while @holder is not none
+
+  await Window.wait_for(["blur"])
+  lift()
 }
 
 // A pen reports more often than the screen is drawn, and the browser packs those into one event.
@@ -48,14 +67,27 @@ fn sample(event: PointerEvent) -> Sample {
 }
 
 pub view Paper() {
-  <canvas
-    id="paper"
-    role="img"
-    aria-label="The painting"
-    on.mount={await easel.run(element)}
-    on.pointerdown={press(event)}
-    on.pointermove={move(event)}
-    on.pointerup={lift(event)}
-    on.pointercancel={lift(event)}
-  ></canvas>
+  <div class="paper">
+    <canvas
+      id="paper"
+      role="img"
+      aria-label="The painting"
+      on.mount={await easel.run(element)}
+      on.pointerdown={press(event)}
+      on.pointermove={move(event)}
+      on.pointerup={release(event)}
+      on.pointercancel={release(event)}
+      on.pointerleave={@hover = none}
+      on.contextmenu={if @holder is not none { event.prevent_default() }}
+    ></canvas>
+    // The ring is as wide as the brush when it's fully spread.
+    if @hover is some((x, y)) {
+      <div
+        class="ring"
+        style.left="{x}px"
+        style.top="{y}px"
+        style.width="{F64(inkstand.radius) * 200.0 / F64(easel.size.0)}%"
+      ></div>
+    }
+  </div>
 }
