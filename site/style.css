@@ -53,3 +53,31 @@ aside {
   overflow-y: auto;
   background: var(--panel);
 }
+
+/* An upright phone or tablet has the controls under the paper, with the quickest of them first. */
+@media (orientation: portrait), (width < 640px) {
+  .studio { display: block; height: auto; min-height: 100dvh }
+  .studio > header { justify-content: center; padding: 8px 12px 4px }
+  main { container-type: normal; display: block; margin: 0 12px 12px }
+  main > * { width: min(100%, 62dvh * var(--aspect)); margin-inline: auto }
+
+  aside {
+    display: grid;
+    grid-template-columns: repeat(auto-fit, minmax(280px, 1fr));
+    align-items: start;
+    gap: 14px 28px;
+  }
+
+  aside > fieldset:first-of-type { order: -1; grid-column: 1 / -1 }
+  aside > figure { grid-row: span 5 }
+}
+
+/* A phone on its side has no room for the scrap. */
+@media (orientation: landscape) and (width >= 640px) and (height < 520px) {
+  .studio { grid-template-columns: minmax(0, 1fr) 290px }
+  .studio > header { padding-block: 4px }
+  h1 { font-size: 1.05rem }
+  main { margin-bottom: 0 }
+  main > * { width: min(100cqw, (100cqh - 48px) * var(--aspect)) }
+  main > figure { display: none }
+}

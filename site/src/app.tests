@@ -265,3 +265,17 @@ test "hovering shows the brush's width, and neither that nor a right click paint
     .is_near(tab.bounding_box(css("#paper")).width / 10.0, 0.5)
   expect figures(tab)[0] == "100%" and tab.is_disabled("Undo")
 }
+
+test "a phone gets a tall sheet that fits, and ink lands under the pointer" {
+  set_time_limit(120s)
+  tab = open_quietly()
+  tab.resize(360, 740)
+  click_and_wait(tab, "New sheet")
+  box = tab.bounding_box(css("#paper"))
+  expect box.height > box.width and not tab.overflows_horizontally(css("html"))
+  expect tab.bounding_box("Rain").y < 700.0
+
+  tab.click("Line")
+  drag(tab, (0.8, 0.5), (0.8, 0.95))
+  expect light_at(tab, 0.8, 0.7) < 60 and light_at(tab, 0.7, 0.7) > 225
+}

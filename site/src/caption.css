@@ -1,4 +1,10 @@
-.caption { display: flex; align-items: center; justify-content: space-between; gap: 16px; height: 48px }
+.caption {
+  position: relative;  /* This keeps it above the paper's shadow. */
+  display: flex;
+  align-items: center;
+  gap: 16px;
+  height: 48px;
+}
 
 p {
   flex: 1;
@@ -9,3 +15,8 @@ p {
 }
 
 button { flex: none }
+
+@media (width < 900px) {
+  .caption { gap: 8px }
+  p { font-size: 0.85rem }
+}

@@ -52,7 +52,7 @@ pub view Help() {
       </li>
       <li>
         <strong>"Line. "</strong>
-        "Move slowly, or press a pen lightly, and only the longest hairs touch."
+        "Move slowly, or press a pen lightly, and the hairs stay together in a fine point."
       </li>
     </ol>
     <p>

@@ -17,23 +17,25 @@ fn download() {
 
 pub view Toolbar() {
   <div class="tools">
-    <button class="ghost" on.click={easel.watch_storm()}>
-      <Icon name={icons.cloud_rain}/><span>"Watch a storm"</span>
-    </button>
-    <button class="ghost" disabled={not easel.can_undo} on.click={easel.send(:undo)}>
-      <Icon name={icons.undo_2}/><span>"Undo"</span>
-    </button>
-    <button class="ghost" disabled={not easel.can_redo} on.click={easel.send(:redo)}>
-      <Icon name={icons.redo_2}/><span>"Redo"</span>
-    </button>
-    <button class="ghost" on.click={easel.new_sheet()}>
-      <Icon name={icons.file}/><span>"New sheet"</span>
-    </button>
-    <button class="ghost" on.click={download()}>
-      <Icon name={icons.download}/><span>"Save"</span>
-    </button>
-    <button class="ghost" on.click={commands.open_help()}>
-      <Icon name={icons.circle_help}/><span>"Help"</span>
-    </button>
+    <Tool label="Watch a storm" icon={icons.cloud_rain} on.click={easel.watch_storm()}/>
+    <Tool
+      label="Undo"
+      icon={icons.undo_2}
+      disabled={not easel.can_undo}
+      on.click={easel.send(:undo)}
+    />
+    <Tool
+      label="Redo"
+      icon={icons.redo_2}
+      disabled={not easel.can_redo}
+      on.click={easel.send(:redo)}
+    />
+    <Tool label="New sheet" icon={icons.file} on.click={easel.new_sheet()}/>
+    <Tool label="Save" icon={icons.download} on.click={download()}/>
+    <Tool label="Help" icon={icons.circle_help} on.click={commands.open_help()}/>
   </div>
+}
+
+view Tool(label: Str, icon: icons.Drawing, ...button) {
+  <button class="ghost" title={label} ...><Icon name={icon}/><span>{label}</span></button>
 }
