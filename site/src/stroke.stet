@@ -33,6 +33,9 @@ pub fn Stroke.new(first: Sample, radius: F64) -> Stroke {
 
 // Curves past the last report, to halfway between it and this one, which rounds off the corners.
 pub fn Stroke.follow(edit self, sample: Sample) -> List<Pose> {
+  // Some mice report a thousand times a second, and each step costs as much however short it is.
+  if (sample.at - @last.at).length() < step_length and sample.time - @last.time < 12.0 { return [] }
+
   (from, via, to) = (@pose.at, @last.at, @last.at.mix(sample.at, 0.5))
   duration = (sample.time - @last.time).clamp(0.5, 100.0)
   speed = (sample.at - @last.at).length() / duration

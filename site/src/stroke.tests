@@ -43,6 +43,19 @@ test "a slow stroke ends at the pointer, and a quick one flicks past it and tape
   expect quick.at.x > 650.0 and quick.weight < 0.1
 }
 
+test "a mouse that reports every millisecond takes no more steps than it needs" {
+  var stroke = Stroke(Sample { at: vec2(0.0, 0.0), time: 0.0 }, 40.0), steps = 0
+  for time in 1..=1000 {
+    steps += stroke.follow(Sample {
+      at: vec2((F64(time) * 0.6).round(), 0.0),
+      time: F64(time),
+    }).size
+  }
+
+  expect 140 <= steps <= 300
+  expect stroke.pose.bend.spread.is_near(spread_at(0.6), 0.02)
+}
+
 test "a pause between reports isn't a rest" {
   var stroke = straight(1.0).0
   expect stroke.wait(630.0).is_empty()
