@@ -158,6 +158,9 @@ test "the page opens by painting a storm, until someone takes the brush" {
   expect figures(tab) == ["100%", "240 of 240", "1"]
   click_and_wait(tab, "Wipe dry")
   expect tab.texts(css(".caption p")) == ["The brush has run dry. Dip it again."]
+  tab.type("Depth", "20")
+  click_and_wait(tab, "Dip in gray")
+  expect tab.texts(css(".caption p")) == ["The brush is nearly dry. Dip it for more ink."]
 }
 
 // How light the middle of the scrap is, at a share of its length.

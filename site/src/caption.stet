@@ -12,8 +12,10 @@ pub view Caption() {
 
 live advice: Text = if easel.stage is some(stage) {
   stage.caption
-} else if easel.brush.loads.percent_full() <= 1 {
+} else if easel.brush.loads.percent_full() == 0 {
   "The brush has run dry. Dip it again."
+} else if easel.brush.loads.percent_full() <= 3 {
+  "The brush is nearly dry. Dip it for more ink."
 } else {
   "Drag on the paper to paint. Move faster, or press a pen harder, to spread the hairs."
 }
