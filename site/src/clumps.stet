@@ -49,6 +49,7 @@ fn span(places: [Place]) -> Int { (places.max() else 0) - (places.min() else 0) 
 // The most pull that a clump's wetness can hold.
 pub fn hold(clump: [HairId], tugs: Tugs) -> Int {
   claim result >= 0
+  claim result == hold_of(clump.sum(hair => Int(tugs[hair].units)) / max(clump.size, 1))
   claim if clump.all(hair => tugs[hair].units == 0) { result == 0 }
 
   mean_units = clump.sum(hair => Int(tugs[hair].units)) / max(clump.size, 1)
@@ -59,11 +60,17 @@ fn hold_of(units: Int) -> Int {
   min(units / 10, film_hold) + units * units / capacity * soaked_hold / capacity
 }
 
+pub proof fn wetter_holds_no_less(drier: Units, wetter: Units) {
+  claim if drier <= wetter { hold_of(drier) <= hold_of(wetter) }
+  claim hold_of(0) == 0 and hold_of(capacity) == film_hold + soaked_hold
+}
+
 pub fn holds(clump: [HairId], tugs: Tugs) -> Bool { pull(clump, tugs) <= hold(clump, tugs) }
 
 // Leaves a clump whole if it can hold the pull on it, and otherwise tears it until every piece can.
 pub fn split(take clump: Clump, tugs: Tugs) -> List<Clump> {
-  claim if holds(old clump, tugs) { result == [old clump] } else { result.size >= 2 }
+  spec is_too_much = pull(old clump, tugs) > hold(old clump, tugs)
+  claim if is_too_much { result.size >= 2 } else { result == [old clump] }
   claim every piece in result { holds(piece, tugs) }
   claim every hair: HairId { times_among(result, hair) == times_in(old clump, hair) }
 

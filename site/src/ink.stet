@@ -43,7 +43,7 @@ pub fn Ink.draw_off(edit self, wanted: Units) -> Ink {
 }
 
 pub fn Ink.plus(self, more: Ink) -> Ink {
-  require @units() + more.units() <= capacity
+  proved require @units() + more.units() <= capacity
 
   Ink { water: @water + more.water, soot: @soot + more.soot }
 }

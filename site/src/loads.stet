@@ -121,6 +121,10 @@ spec fn share(group: Set<Int>, inks: [Ink], hair: HairId) -> Ink {
 fn Loads.level(edit self, a: HairId, b: HairId) {
   claim @inks[a].water + @inks[b].water == old (@inks[a].water + @inks[b].water)
   claim @inks[a].soot + @inks[b].soot == old (@inks[a].soot + @inks[b].soot)
+
+  // The gap between the two closes by a part of itself, so ink never runs uphill or overshoots.
+  spec gap = old (@inks[a].units() - @inks[b].units())
+  claim @inks[a].units() == old @inks[a].units() - gap / wicking_slowness
   claim every other in 0..hair_count {
     other == a or other == b or @inks[other] == old @inks[other]
   }
