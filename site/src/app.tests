@@ -282,3 +282,26 @@ test "a phone gets a tall sheet that fits, and ink lands under the pointer" {
   drag(tab, (0.8, 0.5), (0.8, 0.95))
   expect light_at(tab, 0.8, 0.7) < 60 and light_at(tab, 0.7, 0.7) > 225
 }
+
+test "when two tabs paint, each keeps its own sheet, and the later one is what's saved" {
+  set_time_limit(120s)
+  (first, second) = (open_quietly(), open_quietly())
+  for (tab, y) in [(first, 0.3), (second, 0.7)] {
+    tab.click("Line")
+    drag(tab, (0.2, y), (0.5, y), moves: 2)
+    wait(500ms)
+  }
+
+  wait(3s)
+  expect light_at(first, 0.3, 0.3) < 60 and light_at(first, 0.3, 0.7) > 225
+  first.reload()
+  wait(200ms)
+  expect light_at(first, 0.3, 0.3) > 225 and light_at(first, 0.3, 0.7) < 60
+}
+
+test "random clicks and keys break nothing" {
+  set_time_limit(240s)
+  tab = open_quietly()
+  tab.set_frame_rate(5)
+  tab.run_random_steps(25)
+}

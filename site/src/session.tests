@@ -1,5 +1,6 @@
 import vectors { vec2 }
 import ./helpers { dipped, shade_at }
+import ./ink { Percent }
 import ./stroke { Sample }
 
 fn small_session() -> Session { Session(Picture.blank(4, 2), dipped(70)) }
@@ -104,4 +105,39 @@ test "a storm isn't kept until someone paints on it" {
   expect session.picture_to_keep() is none
   session.line(30.0)
   expect session.picture_to_keep() is not none
+}
+
+type Step =
+  | down(x: i8, y: i8, radius: u8)
+  | to(x: i8, y: i8)
+  | rest
+  | up
+  | back
+  | forward
+  | dip(Percent)
+
+fn request_for(step: Step, time: F64) -> Request {
+  match step {
+    :down(x, y, radius) =>
+      :act(:press(Sample { at: vec2(F64(x), F64(y)), time }, F64(radius) / 2.0 + 3.0))
+    :to(x, y) => :act(:move(Sample { at: vec2(F64(x), F64(y)), time }))
+    :rest => :act(:rest(time))
+    :up => :act(:lift)
+    :back => :undo
+    :forward => :redo
+    :dip(depth) => :act(:care(:dip(depth, 30)))
+  }
+}
+
+test "in any order of steps, only a dip, Undo or Redo puts ink in the brush" (steps: [Step; 8]) {
+  set_time_limit(120s)
+  var session = small_session()
+  session.start_line(60.0)
+  for at, step in steps {
+    before = copy session.studio.brush.loads
+    session.handle(request_for(step, 100.0 + 60.0 * F64(at)))
+    after = session.studio.brush.loads
+    if step is :dip(_) | :back | :forward { continue }
+    expect after.soot() <= before.soot() and after.water() <= before.water()
+  }
 }

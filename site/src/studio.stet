@@ -24,7 +24,7 @@ pub fn Studio.new(picture: Picture, brush: Brush) -> Studio {
   Studio { brush, sheet: Sheet(picture) }
 }
 
-pub fn Studio.swap_brush(edit self, brush: Brush) { @brush = brush }
+pub fn Studio.swap_brush(edit self, take brush: Brush) { @brush = brush }
 
 pub fn Studio.is_painting(self) -> Bool { @hand is not none }
 

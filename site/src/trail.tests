@@ -1,7 +1,8 @@
+import math
 import vectors { vec2 }
 import ./brush { Bend }
 import ./helpers { dipped, mean_shade, shade_at }
-import ./picture { Picture }
+import ./picture { Picture, density_of }
 
 // Drags the brush from the left edge along the middle of a sheet that's 1200 by 120.
 fn drag(edit brush: Brush, length: Int, spread: F64 = 0.9) -> Picture {
@@ -22,6 +23,15 @@ test "a shallow dip fades away, where a deep one is still dark" {
   shades = [60, 300, 1100].map(x => mean_shade(rain, x, 40, 60, 40))
   expect shades[0] > 60.0 and shades[0] > shades[1] > shades[2] and shades[2] < 5.0
   expect mean_shade(cloud, 700, 40, 60, 40) > 180.0
+}
+
+test "the soot on the paper is what the hairs gave, less a little that dried on them" {
+  var brush = dipped(100, 5)
+  before = brush.loads.soot()
+  picture = drag(edit brush, 600)
+  given = F64(before - brush.loads.soot()) * soot_density * 40.0
+  seen = math.sum_of(picture.tiles, tile => math.sum_of(tile.value, shade => density_of(shade)))
+  expect 0.9 * given < seen < 1.02 * given
 }
 
 test "a dry brush leaves no mark" {
