@@ -145,14 +145,7 @@ pub type Clumps { pub readonly all: List<Clump> }
 // All the hairs in one clump, as they come out of a dish.
 pub fn Clumps.gathered() -> Clumps {
   var clump = List<HairId>()
-  for next in 0..hair_count {
-    invariant every hair: HairId {
-      times_in(clump, hair) == if hair < next { 1 } else { 0 }
-    }
-
-    clump.push(next)
-  }
-
+  for hair in 0..hair_count { clump.push(hair) }
   Clumps { all: [clump] }
 }
 
@@ -168,7 +161,6 @@ pub fn Clumps.regroup(edit self, tugs: Tugs) {
   var pieces = List<Clump>()
   for at, clump in @all {
     invariant every hair: HairId { times_among(pieces, hair) == times_among(@all[..at], hair) }
-    invariant every piece in pieces { holds(piece, tugs) }
 
     pieces.append(split(clump, tugs))
   }

@@ -20,7 +20,7 @@ pub type Studio {
   bled_until: F64 = 0.0,
 }
 
-pub fn Studio.new(picture: Picture, brush: Brush) -> Studio {
+pub fn Studio.new(picture: Picture, take brush: Brush) -> Studio {
   Studio { brush, sheet: Sheet(picture) }
 }
 
