@@ -51,3 +51,32 @@ test "pressing spreads the hairs and splits a damp brush, which joins up again i
   expect lifted.clumps.all.size < hard.clumps.all.size
   expect lifted.loads.units() == dipped(60).loads.units()
 }
+
+test "water holds a clump as well as ink does, and the sideways pull is what splits it" {
+  (water, black) = (pressed(dipped(85, 0), 1.0), pressed(dipped(85, 100), 1.0))
+  expect water.clumps == black.clumps and 2 <= water.clumps.all.size <= 4
+}
+
+test "as the brush bends, ink creeps, but only in hairs whose tips touch another's" {
+  var brush = pressed(dipped(25), 1.0)
+  before = copy brush.loads.inks
+  brush.bend(Bend { spread: 1.0 })
+  expect brush.loads.inks != before
+
+  var lone_hairs = 0
+  for id, tip in brush.tips {
+    if brush.tips.count(other => (other - tip).length() <= 0.09) > 1 { continue }
+    lone_hairs += 1
+    expect brush.loads.inks[id] == before[id]
+  }
+
+  expect lone_hairs > 5
+}
+
+test "a damp brush's clumps share no ink across the gaps between them" {
+  var brush = dipped(55)
+  held = brush.clumps.all.map(clump => clump.sum(id => Int(brush.loads.inks[id].units())))
+  brush.bend(Bend {})
+  expect held.size > 1
+  expect held == brush.clumps.all.map(clump => clump.sum(id => Int(brush.loads.inks[id].units())))
+}

@@ -1,5 +1,5 @@
 import vectors { vec2 }
-import ./helpers { dipped, shade_at }
+import ./helpers { dipped, mean_shade, shade_at }
 import ./ink { Percent }
 import ./stroke { Sample }
 
@@ -140,4 +140,15 @@ test "in any order of steps, only a dip, Undo or Redo puts ink in the brush" (st
     if step is :dip(_) | :back | :forward { continue }
     expect after.soot() <= before.soot() and after.water() <= before.water()
   }
+}
+
+test "a brush that's held still makes a blot that grows" {
+  var session = Session(Picture.blank(4, 2), dipped(100, 20))
+  session.handle(:act(:press(Sample { at: vec2(120.0, 60.0), time: 0.0 }, 50.0)))
+  inked = [0, 20].map(first => {
+    for frame in first..first + 20 { _ = session.advance(F64(frame) * 32.0) }
+    mean_shade(session.version().picture, 70, 10, 100, 100)
+  })
+
+  expect inked[0] > 10.0 and inked[1] > 1.15 * inked[0]
 }

@@ -68,3 +68,17 @@ test "the picture catches up with a wash that spreads over the edges of tiles" {
   for tile in 0..6 { expect sheet.picture.tiles[tile].value == sheet.shades(tile) }
   expect shade_at(sheet.picture, 62, 62) > 0 and shade_at(sheet.picture, 57, 57) > 0
 }
+
+test "a dry hair's mark blurs if the paper is wet" (is_wet: Bool) {
+  var sheet = bare_sheet(), contact = Contact()
+  for y in 20..40 {
+    sheet.feel(vec2(10.0, F64(y)), vec2(50.0, F64(y)), soaking, edit contact)
+    if is_wet {
+      sheet.soak(contact, Drop { soot: 0.0, water: 40.0, runniness: 1.0 })
+    }
+  }
+
+  sheet.line(vec2(20.0, 30.0), vec2(40.0, 30.0), soaking, 60.0)
+  while not sheet.is_dry() { sheet.bleed() }
+  expect (shade_at(sheet.snapshot(), 30, 34) > 10) == is_wet
+}

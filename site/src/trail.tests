@@ -5,11 +5,11 @@ import ./helpers { dipped, mean_shade, shade_at }
 import ./picture { Picture, density_of }
 
 // Drags the brush from the left edge along the middle of a sheet that's 1200 by 120.
-fn drag(edit brush: Brush, length: Int, spread: F64 = 0.9) -> Picture {
+fn drag(edit brush: Brush, length: Int, spread: F64 = 0.9, speed: F64 = 1.0) -> Picture {
   var sheet = Sheet(Picture.blank(20, 2)), trail = Trail(brush, vec2(0.0, 60.0), 40.0)
   bend = Bend { spread, drag: vec2(1.0, 0.0) }
   for x in 0..length by 4 {
-    pose = Pose { at: vec2(F64(x), 60.0), bend, speed: 1.0, duration: 4.0 }
+    pose = Pose { at: vec2(F64(x), 60.0), bend, speed, duration: 4.0 }
     trail.extend(pose, edit brush, edit sheet)
   }
 
@@ -63,4 +63,10 @@ test "a light touch makes a fine line, and a hard one a broad band" {
   (line, band) = (drag(edit light, 200, spread: 0.1), drag(edit hard, 200, spread: 1.0))
   expect mean_shade(line, 100, 58, 50, 4) > 100.0 and mean_shade(line, 100, 70, 50, 20) == 0.0
   expect mean_shade(band, 100, 70, 50, 15) > 100.0
+}
+
+test "a fast stroke skips over more of the paper" {
+  var slow = dipped(40), fast = dipped(40)
+  (dragged, flicked) = (drag(edit slow, 200, speed: 0.3), drag(edit fast, 200, speed: 3.0))
+  expect mean_shade(flicked, 20, 30, 160, 60) < 0.85 * mean_shade(dragged, 20, 30, 160, 60)
 }
