@@ -55,9 +55,9 @@ gives these rules the right places for its hairs.
 reach the hollows, that one at least two fifths full reaches them all, and that drying never lets
 it catch more (grain.stet). It's only tested that strokes use this. On wet paper, a dry mark blurs.
 
-Everything else is only tested: dipping, speed and pressure, bleeding, Undo, saving and what the page
-shows. Page tests read back pixels of the paper, the close-up and the strip. A pen is tested only as
-numbers that are given to a stroke, and no real one has been tried.
+Nothing else is proved. Tests cover dipping, speed and pressure, bleeding, Undo and saving, and page
+tests read back the figures and some pixels of the paper, the close-up and the strip. A pen is tested
+only as numbers that are given to a stroke, and no real one has been tried.
 
 ## The code
 
