@@ -54,6 +54,11 @@ aside {
   background: var(--panel);
 }
 
+/* This keeps every control in sight on a small laptop. */
+@media (orientation: landscape) and (height < 720px) {
+  aside { gap: 6px; padding-block: 8px }
+}
+
 /* An upright phone or tablet has the controls under the paper, with the quickest of them first. */
 @media (orientation: portrait), (width < 640px) {
   .studio { display: block; height: auto; min-height: 100dvh }
