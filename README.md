@@ -33,7 +33,7 @@ an upright window, and wide otherwise. If you've asked for reduced motion, no st
 **Each hair holds a whole number of ink units, and never gives more than it has.** A unit is water
 or soot, and a hair holds up to 100,000. It's proved that a hair gives what's asked of it or else
 all that it has, that it loses just what it gives, and that no other hair changes (ink.stet,
-loads.stet). It's only tested that the paper gets that soot, less a little that dries on the hair.
+loads.stet). It's only tested that the paper gets that soot, less what dries on a hair as it skips.
 
 **Ink passes only between touching hairs.** Two hairs touch if their tips are within 0.09 of the
 brush's radius. It's proved that no ink is made or lost as it creeps, and that none enters or leaves

@@ -13,7 +13,7 @@ const flow_rate = 0.00055
 
 // What a hair loses to the air instead, for each pixel that it skips. This is what ends a faint
 // mark.
-const drying_rate = 0.00016
+const drying_rate = 0.00034
 
 // Resting for a millisecond gives as much ink as moving this many pixels.
 const seepage = 0.09

@@ -3,6 +3,7 @@ import vectors { vec2 }
 import ./brush { Bend }
 import ./helpers { dipped, mean_shade, shade_at }
 import ./picture { Picture, density_of }
+import ./recipes { Recipe }
 
 // Drags the brush from the left edge along the middle of a sheet that's 1200 by 120.
 fn drag(edit brush: Brush, length: Int, spread: F64 = 0.9, speed: F64 = 1.0) -> Picture {
@@ -32,6 +33,13 @@ test "the soot on the paper is what the hairs gave, less a little that dried on 
   given = F64(before - brush.loads.soot()) * soot_density * 40.0
   seen = math.sum_of(picture.tiles, tile => math.sum_of(tile.value, shade => density_of(shade)))
   expect 0.9 * given < seen < 1.02 * given
+}
+
+test "a brush that's loaded for rain runs out within 600 pixels, however far it's dragged" {
+  var brush = Recipe.rain.brush()
+  picture = drag(edit brush, 1200, speed: each(0.5, 3.0))
+  expect mean_shade(picture, 50, 30, 100, 60) > 30.0
+  expect mean_shade(picture, 500, 0, 100, 120) < 1.5 and mean_shade(picture, 600, 0, 600, 120) < 0.1
 }
 
 test "a dry brush leaves no mark" {
