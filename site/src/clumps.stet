@@ -28,12 +28,26 @@ spec fn times_among(clumps: [Clump], hair: HairId) -> Int {
   clumps.sum(clump => times_in(clump, hair))
 }
 
+// Whether one of the clumps has all of these hairs.
+pub spec fn is_whole_among(clumps: [Clump], hairs: [HairId]) -> Bool {
+  any clump in clumps {
+    every hair in hairs { clump.has(hair) }
+  }
+}
+
 // The pull on a clump is how far apart its hairs are trying to go, either across or along. Hairs
 // are springy, so even two that are bound for the same place push each other a little.
 pub fn pull(clump: [HairId], tugs: Tugs) -> Int {
   claim every a in clump {
     every b in clump {
       tugs[a].across - tugs[b].across <= result and tugs[a].along - tugs[b].along <= result
+    }
+  }
+
+  // It's never overstated, or a clump could split when it should have held.
+  claim result <= 1 or any a in clump {
+    any b in clump {
+      tugs[a].across - tugs[b].across == result or tugs[a].along - tugs[b].along == result
     }
   }
 
@@ -118,11 +132,13 @@ fn join(clumps: [Clump], tugs: Tugs) -> List<Clump> {
   proved require every clump in clumps { holds(clump, tugs) }
   claim every hair: HairId { times_among(result, hair) == times_among(clumps, hair) }
   claim every clump in result { holds(clump, tugs) }
+  claim every clump in clumps { is_whole_among(result, clump) }
 
   var joined = List<Clump>()
   for at, clump in clumps {
     invariant every hair: HairId { times_among(joined, hair) == times_among(clumps[..at], hair) }
     invariant every earlier in joined { holds(earlier, tugs) }
+    invariant every done in clumps[..at] { is_whole_among(joined, done) }
 
     if joined.last() is some(previous) and holds_easily(previous + clump, tugs) {
       joined[joined.size - 1].extend(clump)
@@ -153,6 +169,11 @@ pub fn Clumps.gathered() -> Clumps {
 pub fn Clumps.regroup(edit self, tugs: Tugs) {
   claim every clump in @all { holds(clump, tugs) }
 
+  // A clump that can hold its pull stays whole, though it may be joined to others.
+  claim every clump in old @all {
+    if holds(clump, tugs) { is_whole_among(@all, clump) }
+  }
+
   // Hairs that have no ink never cling to each other.
   claim every clump in @all {
     clump.size <= 1 or any hair in clump { tugs[hair].units > 0 }
@@ -161,6 +182,9 @@ pub fn Clumps.regroup(edit self, tugs: Tugs) {
   var pieces = List<Clump>()
   for at, clump in @all {
     invariant every hair: HairId { times_among(pieces, hair) == times_among(@all[..at], hair) }
+    invariant every done in @all[..at] {
+      if holds(done, tugs) { pieces.has(done) }
+    }
 
     pieces.append(split(clump, tugs))
   }

@@ -40,6 +40,25 @@ test "wet clumps join again when the pull eases, and dry hairs stay apart" {
   expect clumps.all.size == hair_count
 }
 
+test "a clump at its limit stays whole, though its pieces wouldn't join again" {
+  var tugs = fanned(0, capacity / 2), clumps = Clumps.gathered()
+  tugs[1].along = 750
+  clumps.regroup(tugs)
+  expect clumps == Clumps.gathered()
+
+  tugs[1].along = 751
+  clumps.regroup(tugs)
+  expect clumps.all.size == 2
+
+  // They join at 85% of the hold, which is 637.5.
+  tugs[1].along = 638
+  clumps.regroup(tugs)
+  expect clumps.all.size == 2
+  tugs[1].along = 637
+  clumps.regroup(tugs)
+  expect clumps.all.size == 1
+}
+
 test "the pull is the greatest distance between two hairs" (pulled: List<Tug>) {
   var tugs = fanned(0, 0), widest = 0
   clump: Clump = List.filled_by(min(pulled.size, hair_count), hair => hair)
