@@ -1,6 +1,6 @@
 // A bundle of hairs, which can be dipped, blotted and bent against the paper.
 import vectors { vec2 }
-import ./clumps { Clumps, Place, Tug, Tugs }
+import ./clumps { Clumps, Place, Tug, Tugs, holds, is_whole_among }
 import ./curves { Point, mix, ramp }
 import ./hairs { Hair, hairs, neighbors }
 import ./ink { Ink, Percent, Units, capacity }
@@ -93,8 +93,21 @@ pub fn Brush.lift(edit self) {
 
 // Moves the hairs on by one moment. Clumps split and join, tips move, and ink creeps.
 pub fn Brush.bend(edit self, bend: Bend) {
+  // Each clump is judged by where its own hairs are aiming, and by their own ink.
+  spec felt = tugs_on(old @loads, bend)
+  claim every clump in @clumps.all { holds(clump, felt) }
+  claim every clump in old @clumps.all {
+    if holds(clump, felt) { is_whole_among(@clumps.all, clump) }
+  }
+
+  // Hairs that have no ink never cling to each other.
+  claim every clump in @clumps.all {
+    clump.size <= 1 or any id in clump { (old @loads.inks)[id].units() > 0 }
+  }
+
   aims = hairs.map(hair => aim(hair, bend))
   tugs = @tugs(aims, bend)
+  prove tugs == tugs_on(@loads, bend)
   @clumps.regroup(tugs)
 
   // The paper's friction makes a clump part slowly, over the length of a few brush widths.
@@ -130,6 +143,18 @@ fn Brush.tugs(self, aims: [Point], bend: Bend) -> Tugs {
     across: place_of(aims[id].cross(heading)),
     along: place_of(aims[id].dot(heading)),
     units: @loads.inks[id].units(),
+  })
+}
+
+// What each hair feels: where it's aiming, across the stroke and along it, and its own wetness.
+spec fn tugs_on(loads: Loads, bend: Bend) -> Tugs {
+  claim result.size == hair_count
+
+  heading = bend.drag.normalize() else vec2(0.0, 1.0)
+  List.filled_by(hair_count, id => Tug {
+    across: place_of(aim(hairs[id], bend).cross(heading)),
+    along: place_of(aim(hairs[id], bend).dot(heading)),
+    units: loads.inks[id].units(),
   })
 }
 

@@ -57,6 +57,30 @@ test "water holds a clump as well as ink does, and the sideways pull is what spl
   expect water.clumps == black.clumps and 2 <= water.clumps.all.size <= 4
 }
 
+test "a shallow dip clings in the middle, where it's wet, and its dry rim is loose" {
+  // A trace of ink creeps to the rim, which is enough to hold a pair.
+  for clump in dipped(20).clumps.all {
+    if clump.any(id => hairs[id].root.length() < 0.2) { expect clump.size >= 10 }
+    if clump.any(id => hairs[id].root.length() > 0.9) { expect clump.size <= 2 }
+  }
+}
+
+test "a damp brush is torn along the stroke, as well as across it" {
+  bend = Bend { spread: 1.0, drag: vec2(0.0, 1.0) }
+  brush = pressed(dipped(45), 1.0)
+
+  // No hair is over a third full, and a clump of those holds less than 0.45 of the radius.
+  expect brush.loads.inks.all(ink => ink.units() < capacity / 3)
+  for clump in brush.clumps.all {
+    for a in clump {
+      for b in clump {
+        apart = aim(hairs[a], bend) - aim(hairs[b], bend)
+        expect apart.x < 0.45 and apart.y < 0.45
+      }
+    }
+  }
+}
+
 test "as the brush bends, ink creeps, but only in hairs whose tips touch another's" {
   var brush = pressed(dipped(25), 1.0)
   before = copy brush.loads.inks
