@@ -4,7 +4,7 @@ import ./clumps { Clumps, Place, Tug, Tugs, holds, is_whole_among }
 import ./curves { Point, mix, ramp }
 import ./hairs { Hair, hairs, neighbors }
 import ./ink { Ink, Percent, Units, capacity }
-import ./loads { HairId, Loads, Tips, hair_count }
+import ./loads { HairId, Loads, Tips, after_creeping, amount_of, hair_count }
 
 // Hairs are thickest near the handle, so what they hold grows with depth to this power.
 pub const belly = 1.4
@@ -88,6 +88,8 @@ pub fn Brush.give(edit self, hair: HairId, wanted: Units) -> Ink { @loads.give(h
 
 // Lets the hairs spring back, as they do off the paper.
 pub fn Brush.lift(edit self) {
+  claim @loads.water() == old @loads.water() and @loads.soot() == old @loads.soot()
+
   for _ in 0..settling_steps { @bend(Bend {}) }
 }
 
@@ -103,6 +105,12 @@ pub fn Brush.bend(edit self, bend: Bend) {
   // Hairs that have no ink never cling to each other.
   claim every clump in @clumps.all {
     clump.size <= 1 or any id in clump { (old @loads.inks)[id].units() > 0 }
+  }
+
+  // Ink moves only by creeping between tips that touch, in the places where they've ended up.
+  claim @loads.water() == old @loads.water() and @loads.soot() == old @loads.soot()
+  claim every id: HairId {
+    amount_of(@loads.inks[id]) == after_creeping(old @loads.inks, neighbors, @tips, id)
   }
 
   aims = hairs.map(hair => aim(hair, bend))

@@ -55,12 +55,19 @@ pub fn Loads.give(edit self, hair: HairId, wanted: Units) -> Ink {
 }
 
 pub fn are_touching(a: Vec2<F64>, b: Vec2<F64>) -> Bool {
+  claim result == ((a.x - b.x) * (a.x - b.x) + (a.y - b.y) * (a.y - b.y) <= 0.09 * 0.09)
+
   (dx, dy) = (a.x - b.x, a.y - b.y)
   dx * dx + dy * dy <= touching_distance * touching_distance
 }
 
 // Lets ink creep from the wetter to the drier hair of each pair, if they touch.
 pub fn Loads.wick(edit self, pairs: [(HairId, HairId)], tips: Tips) {
+  // Each hair ends with just what the touching pairs have handed on, one pair at a time.
+  claim every hair: HairId {
+    amount_of(@inks[hair]) == after_creeping(old @inks, pairs, tips, hair)
+  }
+
   claim @water() == old @water() and @soot() == old @soot()
 
   // Choose any group of hairs. If none touches a hair outside it, no ink enters or leaves it.
@@ -68,7 +75,11 @@ pub fn Loads.wick(edit self, pairs: [(HairId, HairId)], tips: Tips) {
     if is_apart(group, tips) { held_by(group, @inks) == held_by(group, old @inks) }
   }
 
-  for (a, b) in pairs {
+  for at, (a, b) in pairs {
+    invariant every hair: HairId {
+      amount_of(@inks[hair]) == after_creeping(old @inks, pairs[..at], tips, hair)
+    }
+
     invariant every group: Set<Int> {
       if is_apart(group, tips) { held_by(group, @inks) == held_by(group, old @inks) }
     }
@@ -82,6 +93,43 @@ pub fn Loads.wick(edit self, pairs: [(HairId, HairId)], tips: Tips) {
       if a != b { only_two_differ(group, earlier, @inks, a, b) }
     }
   }
+}
+
+// An Ink for proofs, whose numbers have no limits.
+pub spec data Amount { water: Int, soot: Int }
+
+pub spec fn amount_of(ink: Ink) -> Amount { Amount { water: ink.water, soot: ink.soot } }
+
+// What a hair has once each pair has had its turn. A turn changes only the two hairs of its pair,
+// and only if they touch, so ink reaches a third hair only by being handed on.
+pub spec fn after_creeping(
+  inks: [Ink],
+  pairs: [(HairId, HairId)],
+  tips: Tips,
+  hair: HairId,
+) -> Amount {
+  require inks.size == hair_count
+
+  (a, b) = pairs.last() else return amount_of(inks[hair])
+  earlier = pairs[..pairs.size - 1]
+  own = after_creeping(inks, earlier, tips, hair)
+  if (hair != a and hair != b) or not are_touching(tips[a], tips[b]) { return own }
+  after_turn(own, after_creeping(inks, earlier, tips, if hair == a { b } else { a }))
+}
+
+// What a hair has after one turn with another that it touches.
+spec fn after_turn(own: Amount, other: Amount) -> Amount {
+  (out, back) = (passed_on(own, other), passed_on(other, own))
+  Amount { water: own.water - out.water + back.water, soot: own.soot - out.soot + back.soot }
+}
+
+// Only the wetter hair passes anything on: a part of its lead, in its own mix to the nearest unit.
+spec fn passed_on(from: Amount, to: Amount) -> Amount {
+  held = from.water + from.soot
+  units = (held - to.water - to.soot) / wicking_slowness
+  if units <= 0 or held <= 0 { return Amount { water: 0, soot: 0 } }
+  soot = (units * from.soot + held / 2) / held
+  Amount { water: units - soot, soot }
 }
 
 spec fn is_apart(group: Set<Int>, tips: Tips) -> Bool {
@@ -121,6 +169,9 @@ spec fn share(group: Set<Int>, inks: [Ink], hair: HairId) -> Ink {
 fn Loads.level(edit self, a: HairId, b: HairId) {
   claim @inks[a].water + @inks[b].water == old (@inks[a].water + @inks[b].water)
   claim @inks[a].soot + @inks[b].soot == old (@inks[a].soot + @inks[b].soot)
+
+  claim amount_of(@inks[a]) == after_turn(amount_of(old @inks[a]), amount_of(old @inks[b]))
+  claim amount_of(@inks[b]) == after_turn(amount_of(old @inks[b]), amount_of(old @inks[a]))
 
   // The gap between the two closes by a part of itself, so ink never runs uphill or overshoots.
   spec gap = old (@inks[a].units() - @inks[b].units())

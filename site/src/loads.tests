@@ -33,3 +33,20 @@ test "ink doesn't jump a gap" {
   loads.wick([(0, 2)], row(0.05))
   expect loads.inks[0].units() == 2400
 }
+
+test "ink reaches a third hair only through the one between them" {
+  var loads = Loads.dry()
+  loads.dip(0, 57_600, 100)
+
+  // Each touches the next, but the first doesn't touch the third.
+  loads.wick([(0, 2), (1, 2), (0, 1)], row(0.06))
+  expect loads.inks[..3].map(ink => ink.soot) == [55_200, 2400, 0]
+  loads.wick([(0, 2), (1, 2)], row(0.06))
+  expect loads.inks[..3].map(ink => ink.soot) == [55_200, 2300, 100]
+}
+
+test "tips touch at the same distance in every direction" {
+  angle = F64(each(0..12)) / 2.0
+  (from, way) = (vec2(0.3, -0.5), vec2(angle.cos(), angle.sin()))
+  expect are_touching(from, from + way * 0.089) and not are_touching(from, from + way * 0.091)
+}
