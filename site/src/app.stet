@@ -6,7 +6,14 @@ import ./easel
 import ./inkstand { Inkstand }
 import ./paper { Paper }
 import ./scrap { Scrap }
+import ./sheet
 import ./toolbar { Toolbar }
+import ./trail
+import ./wash
+
+// All the ink on the paper comes by way of `Trail.rub`, whose claims say that a hair has lost it.
+claim never uses sheet.Sheet.soak except [trail.Trail.rub]
+claim never uses wash.Wash.pour except [sheet.Sheet.soak]
 
 view Page() {
   <div class="studio dark" on.keydown={commands.press(event)}>

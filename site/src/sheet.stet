@@ -17,6 +17,12 @@ pub type Contact {
 
 pub fn Contact.new() -> Contact { Contact {} }
 
+// Whether all of its pixels are higher than this.
+pub spec fn Contact.is_above(self, level: Int) -> Bool {
+  @xs.size == @ys.size == @weights.size
+    and every at, x in @xs { grain.height_at(x, @ys[at]) > level }
+}
+
 pub type Sheet {
   pub readonly picture: Picture,  // How it looked at the last `develop`.
   width: u16,
@@ -53,6 +59,8 @@ pub fn Sheet.new(picture: Picture) -> Sheet {
 // Finds what a hair at this level would touch between two points. The caller lends the Contact,
 // since a fast stroke needs a hundred thousand of them a second.
 pub fn Sheet.feel(self, from: Point, to: Point, level: Level, edit contact: Contact) {
+  claim contact.is_above(level)
+
   contact.xs.clear()
   contact.ys.clear()
   contact.weights.clear()
@@ -88,6 +96,14 @@ pub data Drop { soot: F64, water: F64 = 0.0, runniness: F64 = 0.0 }
 
 // Shares a drop among the pixels that a hair has touched. Even a dry mark blurs on wet paper.
 pub fn Sheet.soak(edit self, contact: Contact, drop: Drop) {
+  // No other pixel is stained.
+  claim @stain.size == old @stain.size
+  claim every pixel, density in @stain {
+    identical(density, (old @stain)[pixel]) or any at, x in contact.xs {
+      at < contact.ys.size and pixel == contact.ys[at] * @width + x
+    }
+  }
+
   for at, weight in contact.weights {
     (x, y, share) = (contact.xs[at], contact.ys[at], weight / contact.share)
     running = max(drop.runniness, 0.85 * ramp(0.1, 0.8, @wash.depth_at(x, y)))

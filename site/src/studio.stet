@@ -29,6 +29,10 @@ pub fn Studio.swap_brush(edit self, take brush: Brush) { @brush = brush }
 pub fn Studio.is_painting(self) -> Bool { @hand is not none }
 
 pub fn Studio.apply(edit self, act: Act) {
+  // Nothing that's done on the paper puts ink in the brush.
+  claim act is :care(_) or @brush.loads.water() <= old @brush.loads.water()
+  claim act is :care(_) or @brush.loads.soot() <= old @brush.loads.soot()
+
   match act {
     :care(care) => @brush.care(care)
     :press(sample, radius) => @press(sample, radius)

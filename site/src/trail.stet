@@ -3,8 +3,8 @@ import ./brush { Brush, units_of }
 import ./curves { Point, mix, ramp }
 import ./grain
 import ./hairs { Hair, hairs }
-import ./ink { Ink }
-import ./loads { hair_count }
+import ./ink { Ink, Percent }
+import ./loads { HairId, hair_count }
 import ./sheet { Contact, Drop, Sheet }
 import ./stroke { Pose }
 
@@ -32,6 +32,9 @@ pub fn Trail.new(brush: Brush, at: Point, radius: F64) -> Trail {
 
 // Moves the brush on by one short step.
 pub fn Trail.extend(edit self, pose: Pose, edit brush: Brush, edit sheet: Sheet) {
+  claim brush.loads.water() <= old brush.loads.water()
+  claim brush.loads.soot() <= old brush.loads.soot()
+
   brush.bend(pose.bend)
   travel = (pose.at - @at).length()
   effort = travel + pose.duration * seepage
@@ -39,16 +42,62 @@ pub fn Trail.extend(edit self, pose: Pose, edit brush: Brush, edit sheet: Sheet)
   @at = pose.at
 
   for id in 0..hair_count {
+    invariant brush.loads.water() <= old brush.loads.water()
+    invariant brush.loads.soot() <= old brush.loads.soot()
+
     from = replace(edit @points[id], pose.at + brush.tips[id] * @radius)
     (held, press) = (brush.loads.inks[id], pressing(hairs[id], pose.bend.spread * pose.weight))
     if press == 0.0 or held.units() == 0 { continue }
 
-    sheet.feel(from, @points[id], grain.level(held.units(), haste), edit @contact)
-
-    given = brush.give(id, units_of(flow_rate * hairs[id].flow * press * effort * @contact.share))
-    sheet.soak(@contact, @drop(given, held))
+    @rub(id, from, press * effort, haste, edit brush, edit sheet)
     _ = brush.give(id, units_of(drying_rate * hairs[id].flow * travel * (1.0 - @contact.share)))
   }
+}
+
+// Drags one hair from a point to where it is now. This is the only way that ink gets to the paper.
+fn Trail.rub(
+  edit self,
+  id: HairId,
+  from: Point,
+  effort: F64,
+  haste: Percent,
+  edit brush: Brush,
+  edit sheet: Sheet,
+) {
+  spec had = old brush.loads.inks[id]
+
+  // The paper is soaked once, with just what this hair has lost.
+  claim Sheet.soak.calls.size == 1
+  claim every Sheet.soak(_, _, drop) returned _ {
+    is_loss(drop, had, brush.loads.inks[id], @radius)
+  }
+
+  claim every other in 0..hair_count {
+    other == id or brush.loads.inks[other] == old brush.loads.inks[other]
+  }
+
+  claim brush.loads.water() <= old brush.loads.water()
+  claim brush.loads.soot() <= old brush.loads.soot()
+
+  // How far it reaches goes by its own ink, and a dry hair's ink goes only to the bumps.
+  claim before Sheet.feel(_, _, _, level, _) { level == grain.level(had.units(), haste) }
+  claim before Sheet.soak(_, contact, _) {
+    if had.units() <= grain.dry_units { contact.is_above(grain.bump_height) }
+  }
+
+  held = brush.loads.inks[id]
+  sheet.feel(from, @points[id], grain.level(held.units(), haste), edit @contact)
+  given = brush.give(id, units_of(flow_rate * hairs[id].flow * effort * @contact.share))
+  sheet.soak(@contact, @drop(given, held))
+}
+
+// Whether a drop is just the units that a hair has lost, as a brush of this radius leaves them.
+spec fn is_loss(drop: Drop, had: Ink, has: Ink, radius: F64) -> Bool {
+  (water, soot) = (had.water - has.water, had.soot - has.soot)
+  water >= 0
+    and soot >= 0
+    and identical(drop.soot, F64(soot) * soot_density * radius)
+    and identical(drop.water, F64(water + soot) * water_depth * radius)
 }
 
 // Thin ink from a wet hair runs into the paper. Thick or scant ink stays where it's rubbed.

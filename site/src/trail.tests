@@ -2,6 +2,7 @@ import math
 import vectors { vec2 }
 import ./brush { Bend }
 import ./helpers { dipped, mean_shade, shade_at }
+import ./ink { Units, capacity }
 import ./picture { Picture, density_of }
 import ./recipes { Recipe }
 
@@ -18,6 +19,26 @@ fn drag(edit brush: Brush, length: Int, spread: F64 = 0.9, speed: F64 = 1.0) -> 
   sheet.picture
 }
 
+// The density of the soot, summed over every pixel.
+fn soot_in(picture: Picture) -> F64 {
+  math.sum_of(picture.tiles, tile => math.sum_of(tile.value, shade => density_of(shade)))
+}
+
+// Every hair has this many units, so that none creeps.
+fn evenly_loaded(units: Units, strength: Percent = 100) -> Brush {
+  var brush = dipped(100, strength)
+  for id in 0..hair_count { _ = brush.give(id, capacity - units) }
+  brush
+}
+
+// Moves the brush on by one step from the middle of a sheet that's 240 each way.
+fn step(edit brush: Brush, spread: F64, travel: F64, duration: F64) -> Sheet {
+  var sheet = Sheet(Picture.blank(4, 4)), trail = Trail(brush, vec2(120.0, 120.0), 100.0)
+  pose = Pose { at: vec2(120.0 + travel, 120.0), bend: Bend { spread }, duration }
+  trail.extend(pose, edit brush, edit sheet)
+  sheet
+}
+
 test "a shallow dip fades away, where a deep one is still dark" {
   var shallow = dipped(35), deep = dipped(100)
   (rain, cloud) = (drag(edit shallow, 1200), drag(edit deep, 1200))
@@ -31,8 +52,55 @@ test "the soot on the paper is what the hairs gave, less a little that dried on 
   before = brush.loads.soot()
   picture = drag(edit brush, 600)
   given = F64(before - brush.loads.soot()) * soot_density * 40.0
-  seen = math.sum_of(picture.tiles, tile => math.sum_of(tile.value, shade => density_of(shade)))
-  expect 0.9 * given < seen < 1.02 * given
+  expect 0.9 * given < soot_in(picture) < 1.02 * given
+}
+
+test "hairs that are asked for more than they have leave only what they had" {
+  var brush = evenly_loaded(20)
+  sheet = step(edit brush, 1.0, travel: 0.0, duration: 1000.0)
+  given = F64(20 * hair_count - brush.loads.soot()) * soot_density * 100.0
+  expect brush.loads.inks.count(ink => ink.units() == 0) > hair_count / 2
+  expect 0.9 * given < soot_in(sheet.snapshot()) < 1.02 * given
+}
+
+test "only the hairs that are on the paper give ink, or dry as they skip" {
+  var brush = evenly_loaded(3000)
+  _ = step(edit brush, 0.1, travel: 4.0, duration: 4.0)
+  for id, hair in hairs {
+    if hair.length < 0.83 { expect brush.loads.inks[id].units() == 3000 }
+    if hair.length > 0.87 { expect brush.loads.inks[id].units() < 3000 }
+  }
+}
+
+test "a clumped brush marks the paper where its tips are, and not in the gaps" {
+  var brush = evenly_loaded(20_000)
+  for _ in 0..200 { brush.bend(Bend { spread: 1.0 }) }
+  picture = step(edit brush, 1.0, travel: 0.0, duration: 30.0).snapshot()
+  tips = brush.tips.map(tip => vec2(120.0, 120.0) + tip * 100.0)
+  var inked = 0
+  for y in 0..240 {
+    for x in 0..240 {
+      if shade_at(picture, x, y) == 0 { continue }
+      inked += 1
+      expect tips.any(tip => (tip - vec2(F64(x), F64(y))).length() < 1.5)
+    }
+  }
+
+  expect inked > hair_count
+}
+
+test "thin ink from a full brush runs into the paper, and scant ink stays where it's rubbed" {
+  var full = evenly_loaded(capacity, 10), scant = evenly_loaded(capacity / 5, 10)
+  var wet = step(edit full, 1.0, travel: 4.0, duration: 400.0)
+  rubbed = wet.snapshot()
+  while not wet.is_dry() { wet.bleed() }
+  expect wet.snapshot() != rubbed
+  expect step(edit scant, 1.0, travel: 4.0, duration: 400.0).is_dry()
+
+  given = Ink { water: 90, soot: 10 }
+  trail = Trail(full, vec2(0.0, 0.0), 40.0)
+  expect trail.drop(given, Ink.mixed(capacity, 10)).runniness > 0.9
+  expect trail.drop(given, Ink.mixed(capacity, 100)).runniness < 0.2
 }
 
 test "a brush that's loaded for rain runs out within 600 pixels, however far it's dragged" {
