@@ -1,7 +1,64 @@
+import vectors { vec2 }
+import ./curves { Point }
 import ./helpers { dipped }
+import ./picture { Picture, tile_size }
+import ./stroke { Sample }
+import ./studio { Studio }
 
 test "a recipe gives the same ink whatever was on the brush" (recipe: Recipe) {
   var dirty = dipped(100)
   for care in recipe.steps() { dirty.care(care) }
   expect dirty.loads == recipe.brush().loads and dirty.loads.soot() > 0
+}
+
+// The shade that a stroke has left in each 200 pixels of its length, and the units still in the
+// brush.
+data Fall { bands: List<Int>, left: Int }
+
+// A whole stroke of 1,400 pixels with the Rain load, at a steady speed in pixels a millisecond.
+fn rain(way: Point, speed: F64, pressure: F64?) -> Fall {
+  start = vec2(80.0, 80.0)
+  end = start + way * 1400.0
+  span = (end.x / 60.0 + 3.0, end.y / 60.0 + 3.0)
+  blank = Picture.blank(span.0.to_int_clamped(1, 32), span.1.to_int_clamped(1, 32))
+  var studio = Studio(blank, Recipe.rain.brush()), time = 0.0
+  studio.apply(:press(Sample { at: start, time, pressure }, F64(Recipe.rain.radius)))
+  while time * speed < 1400.0 {
+    time += 8.0
+    studio.apply(:move(Sample { at: start + way * (time * speed), time, pressure }))
+  }
+
+  studio.apply(:lift)
+  Fall { bands: bands_of(studio.sheet.snapshot(), start, way), left: studio.brush.loads.units() }
+}
+
+fn bands_of(picture: Picture, start: Point, way: Point) -> List<Int> {
+  var bands = List.filled(7, 0)
+  for tile, shades in picture.tiles {
+    (left, top) = picture.corner(tile)
+    for at, shade in shades.value {
+      if shade == 0 { continue }
+      pixel = vec2(F64(left + at % tile_size), F64(top + at / tile_size))
+      bands[((pixel - start).dot(way) / 200.0).to_int_clamped(0, 6)] += shade
+    }
+  }
+
+  bands
+}
+
+test "rain from a mouse or a firm pen leaves 99% in 600 pixels, and its last specks within 1,200" {
+  set_time_limit(120s)
+  way = each(vec2(0.0, 1.0), vec2(1.0, 0.0), vec2(0.6, 0.8))
+  fall = rain(way, speed: each(0.2, 1.0, 3.0), pressure: each(none, some(0.5), some(1.0)))
+  expect fall.bands[0] > fall.bands[1] > fall.bands[2] > fall.bands[3]
+  expect fall.bands[..3].sum() * 100 > fall.bands.sum() * 99
+  expect fall.bands[6] == 0 and fall.left == 0
+}
+
+// Only the longest hairs are on the paper, and the others keep passing them ink.
+test "rain from a light pen thins too, but still leaves a trace past 1,200 pixels" {
+  set_time_limit(120s)
+  fall = rain(vec2(0.0, 1.0), speed: each(0.2, 1.0, 3.0), pressure: 0.2)
+  expect fall.bands[0] > fall.bands[1] > fall.bands[2] > fall.bands[3]
+  expect 0 < fall.bands[6] < fall.bands[0] / 20 and fall.left > 0
 }

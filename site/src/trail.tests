@@ -103,7 +103,7 @@ test "thin ink from a full brush runs into the paper, and scant ink stays where 
   expect trail.drop(given, Ink.mixed(capacity, 100)).runniness < 0.2
 }
 
-test "a brush that's loaded for rain runs out within 600 pixels, however far it's dragged" {
+test "at a fixed spread of 0.9, the Rain load has all but faded by 600 pixels" {
   var brush = Recipe.rain.brush()
   picture = drag(edit brush, 1200, speed: each(0.5, 3.0))
   expect mean_shade(picture, 50, 30, 100, 60) > 30.0
