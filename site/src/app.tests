@@ -1,16 +1,8 @@
-import test_tabs { BrowserTab, becomes_true, css, open_blank_tab, open_tab, wait }
+import test_tabs { BrowserTab, becomes_true, css, open_tab, wait }
 import ./brush { Brush }
+import ./helpers { open_quietly }
 
 with test_tabs
-
-// Someone who has asked for less motion gets a bare sheet, and not a storm.
-fn open_quietly() -> BrowserTab {
-  tab = open_blank_tab()
-  tab.set_reduced_motion(true)
-  tab.visit("/")
-  wait(50ms)
-  tab
-}
 
 // Drags the pointer in a line. The points are shares of the paper's width and height.
 fn drag(tab: BrowserTab, from: (F64, F64), to: (F64, F64), moves: Int = 3) {

@@ -1,3 +1,4 @@
+import test_tabs { BrowserTab, open_blank_tab, wait }
 import ./brush { Brush }
 import ./ink { Percent }
 import ./picture { Picture, tile_size }
@@ -21,4 +22,13 @@ pub fn mean_shade(picture: Picture, left: Int, top: Int, width: Int, height: Int
   }
 
   F64(total) / F64(width * height)
+}
+
+// Someone who has asked for less motion gets a bare sheet, and not a storm.
+pub fn open_quietly() -> BrowserTab {
+  tab = open_blank_tab()
+  tab.set_reduced_motion(true)
+  tab.visit("/")
+  wait(50ms)
+  tab
 }
