@@ -33,6 +33,35 @@ test "a drag leaves ink where it went, and nowhere else" {
   expect light_at(tab, 0.3, 0.5) > 225 and light_at(tab, 0.8, 0.3) > 225
 }
 
+// Draws a level line from a full dip in black, and gives its width in the sheet's pixels.
+fn line_width(tab: BrowserTab, pixels_a_frame: Int) -> Int {
+  tab.click("New sheet")
+  tab.click("Dip in black")
+  scale = tab.bounding_box(css("#paper")).width / 1440.0
+  for x in 0..=240 by pixels_a_frame {
+    tab.point_at(css("#paper"), F64(100 + x) * scale, 450.0 * scale)
+    if x == 0 { tab.pointer_down() }
+    wait(16ms)
+  }
+
+  tab.pointer_up()
+  wait(50ms)
+  var black = List<Int>()
+  for y in 380..=520 by 4 {
+    if light_at(tab, 270.0 / 1440.0, F64(y) / 900.0) < 100 { black.push(y) }
+  }
+
+  (black.max() else 0) - (black.min() else 0)
+}
+
+test "a fast mouse spreads the hairs to the brush's size, and a slow one doesn't" {
+  set_time_limit(240s)
+  tab = open_quietly()
+  tab.type("Size", "50")
+  (slow, fast) = (line_width(tab, 6), line_width(tab, 40))
+  expect 45 < slow < 75 and 85 < fast < 115
+}
+
 test "a darker dish leaves a darker stroke" {
   set_time_limit(120s)
   tab = open_quietly()

@@ -59,6 +59,13 @@ fn samples(event: PointerEvent) -> List<Sample> {
 }
 
 fn sample(event: PointerEvent) -> Sample {
+  // A mouse reports a pressure too, which would stop its speed from spreading the hairs.
+  claim if event.pen {
+    identical(result.pressure, some(event.pressure))
+  } else {
+    result.pressure is none
+  }
+
   Sample {
     at: vec2(event.x, event.y) * (F64(easel.size.0) / event.width),
     time: event.time_stamp,

@@ -1,0 +1,193 @@
+#!/usr/bin/env python3
+"""Paints on the built site with Chromium's emulated pen, since a page test has no pen step.
+
+This runs in real time, so it waits for what it expects, and never relies on a stroke's speed.
+"""
+import functools
+import http.server
+import json
+import os
+import shutil
+import signal
+import subprocess
+import sys
+import tempfile
+import threading
+import time
+
+PATIENCE = 60  # The seconds to wait for the page, which is ample on a busy machine.
+
+
+class Tab:
+    """A tab in Chromium, which takes commands on its descriptor 3 and answers on 4."""
+
+    def __init__(self, program, profile):
+        flags = ["--headless", "--remote-debugging-pipe", "--disable-background-networking",
+                 "--force-prefers-reduced-motion", "--window-size=1280,900",
+                 f"--user-data-dir={profile}"]
+        if os.geteuid() == 0:
+            flags.append("--no-sandbox")  # Chromium won't start as root without this.
+        self.process = subprocess.Popen(
+            ["sh", "-c", 'exec "$@" 3<&0 4>&1 </dev/null >/dev/null 2>&1', "sh", program, *flags],
+            stdin=subprocess.PIPE, stdout=subprocess.PIPE)
+        self.sent, self.unread, self.session = 0, b"", {}
+
+    def open(self, address):
+        target = self.call("Target.createTarget", url=address)["targetId"]
+        self.session = self.call("Target.attachToTarget", targetId=target, flatten=True)
+
+    def close(self):
+        self.process.terminate()
+        self.process.wait()
+
+    def call(self, method, **params):
+        self.sent += 1
+        command = {"id": self.sent, "method": method, "params": params, **self.session}
+        self.process.stdin.write(json.dumps(command).encode() + b"\0")
+        self.process.stdin.flush()
+        while True:
+            while b"\0" not in self.unread:
+                more = self.process.stdout.read1()
+                assert more, "Chromium has quit"
+                self.unread += more
+            message, self.unread = self.unread.split(b"\0", 1)
+            reply = json.loads(message)
+            if reply.get("id") == self.sent:
+                assert "error" not in reply, reply
+                return reply["result"]
+
+    def run(self, script):
+        reply = self.call("Runtime.evaluate", expression=f"{{ {script} }}", returnByValue=True,
+                          awaitPromise=True)
+        assert "exceptionDetails" not in reply, reply
+        return reply["result"].get("value")
+
+    def settle(self):
+        """Lets the page draw all that it has been sent."""
+        for _ in range(3):
+            self.run("new Promise(done => requestAnimationFrame(done))")
+
+    def click(self, label):
+        self.run(f"""[...document.querySelectorAll("button")]
+            .find(button => (button.ariaLabel ?? button.textContent) == "{label}").click()""")
+        self.settle()
+
+    def place(self, x, y):
+        """Where a pixel of the sheet is in the window."""
+        box = self.run("paper.getBoundingClientRect().toJSON()")
+        scale = box["width"] / self.run("paper.width")
+        return {"x": box["x"] + x * scale, "y": box["y"] + y * scale}
+
+    def pen(self, kind, x, y, pressure):
+        self.call("Input.dispatchMouseEvent", type=f"mouse{kind}", pointerType="pen",
+                  force=pressure, button="left", buttons=int(kind != "Released"),
+                  **self.place(x, y))
+
+    def black_width(self, x):
+        """How far it is from the first black pixel to the last, in one column of the sheet."""
+        self.settle()
+        reds = self.run(f"""[...paper.getContext("2d")
+            .getImageData({x}, 0, 1, paper.height).data].filter((_, at) => at % 4 == 0)""")
+        rows = [y for y, red in enumerate(reds) if red < 100]
+        return rows[-1] - rows[0] + 1 if rows else 0
+
+
+def pressure_spreads_the_hairs(tab):
+    widths = []
+    for pressure in [0.1, 0.5, 0.9]:
+        tab.click("New sheet")
+        tab.click("Dip in black")
+        tab.pen("Pressed", 100, 450, pressure)
+        for x in range(130, 401, 30):
+            tab.pen("Moved", x, 450, pressure)
+        tab.pen("Released", 400, 450, 0)
+        widths.append(tab.black_width(300))
+
+    # The brush is 160 wide when it's fully spread.
+    light, middling, hard = widths
+    assert 0 < light < 50 and light + 20 < middling < hard - 20 and hard > 120, widths
+
+
+def each_report_in_one_event_has_its_own_place_and_pressure(tab):
+    tab.run("paper.addEventListener('pointerdown', event => window.penId = event.pointerId)")
+    tab.pen("Pressed", 100, 450, 0.9)
+    reports = []
+    for x in range(120, 901, 20):
+        at = tab.place(x, 450)
+        reports.append({"clientX": at["x"], "clientY": at["y"], "pressure": 0.9 if x < 450 else 0.1})
+
+    # A browser packs reports together only when it's busy, so this event is made by hand.
+    tab.run(f"""
+        const move = report => new PointerEvent("pointermove",
+            {{ bubbles: true, pointerId: penId, pointerType: "pen", buttons: 1, ...report }})
+        const reports = {json.dumps(reports)}
+        paper.dispatchEvent(move({{ ...reports.at(-1), coalescedEvents: reports.map(move) }}))""")
+    tab.pen("Released", 900, 450, 0)
+    widths = tab.black_width(350), tab.black_width(750)
+    assert widths[0] > 120 and 0 < widths[1] < 70, widths
+
+
+def a_pen_takes_the_brush_from_a_palm(tab):
+    tab.call("Input.dispatchTouchEvent", type="touchStart", touchPoints=[tab.place(1000, 700)])
+    tab.pen("Pressed", 100, 200, 0.5)
+    tab.call("Input.dispatchTouchEvent", type="touchMove", touchPoints=[tab.place(600, 700)])
+    tab.call("Input.dispatchTouchEvent", type="touchEnd", touchPoints=[])
+    for x in [200, 300, 400]:
+        tab.pen("Moved", x, 200, 0.5)
+    tab.pen("Released", 400, 200, 0)
+    widths = tab.black_width(250), tab.black_width(800)
+    assert widths[0] > 0 and widths[1] == 0, widths
+
+
+def the_brush_lifts_when_the_window_loses_focus(tab):
+    tab.pen("Pressed", 100, 450, 0.5)
+    for x in [200, 300]:
+        tab.pen("Moved", x, 450, 0.5)
+    tab.settle()
+    tab.run("dispatchEvent(new Event('blur'))")
+    tab.settle()
+    for x in [600, 900]:
+        tab.pen("Moved", x, 450, 0.5)
+    tab.pen("Released", 900, 450, 0)
+    widths = tab.black_width(200), tab.black_width(600)
+    assert widths[0] > 0 and widths[1] == 0, widths
+
+
+class QuietHandler(http.server.SimpleHTTPRequestHandler):
+    def log_message(self, *_):
+        pass
+
+
+def main():
+    names = [os.environ.get("CHROME"), os.environ.get("CHROME_PATH"), "chromium", "google-chrome"]
+    program = next(filter(None, (name and shutil.which(name) for name in names)), None)
+    if program is None:
+        with open(os.environ["SKIP_FILE"], "w") as reason:
+            reason.write("Chromium isn't installed.")
+        return
+
+    signal.signal(signal.SIGALRM, lambda *_: sys.exit("The page has stopped answering."))
+    handler = functools.partial(QuietHandler, directory=os.environ["SITE"])
+    server = http.server.ThreadingHTTPServer(("127.0.0.1", 0), handler)
+    threading.Thread(target=server.serve_forever, daemon=True).start()
+    with tempfile.TemporaryDirectory(ignore_cleanup_errors=True) as profile:
+        tab = Tab(program, profile)
+        try:
+            signal.alarm(PATIENCE)
+            tab.open(f"http://127.0.0.1:{server.server_port}/")
+            while tab.run("window.paper?.width") != 1440:
+                time.sleep(0.1)
+            for check in [pressure_spreads_the_hairs,
+                          each_report_in_one_event_has_its_own_place_and_pressure,
+                          a_pen_takes_the_brush_from_a_palm,
+                          the_brush_lifts_when_the_window_loses_focus]:
+                signal.alarm(PATIENCE)
+                tab.click("New sheet")
+                tab.click("Dip in black")
+                check(tab)
+                print("ok:", check.__name__.replace("_", " "))
+        finally:
+            tab.close()
+
+
+main()
