@@ -19,6 +19,13 @@ test "a full dip fills every hair, and a deeper dip always takes up more" {
   }
 }
 
+test "a shallow dip in black darkens a brush full of water, and leaves the water above it" {
+  var brush = dipped(100, 0)
+  brush.dip(40, 100)
+  expect brush.loads.units() == hair_count * capacity
+  expect brush.loads.soot() == dipped(40).loads.soot() and brush.loads.soot() > 0
+}
+
 test "a touch of black darkens that side, and leaves the other as it was" (side: Side) {
   var brush = dipped(100, 0)
   brush.touch_side(side)

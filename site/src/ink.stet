@@ -32,6 +32,7 @@ pub fn Ink.draw_off(edit self, wanted: Units) -> Ink {
   claim result.units() == min(wanted, old @units())
   claim result.water <= old @water and result.soot <= old @soot
   claim @water + result.water == old @water and @soot + result.soot == old @soot
+  claim (result.soot * old @units() - result.units() * old @soot).abs() * 2 <= old @units()
 
   held = @units()
   if wanted >= held { return replace(edit self, Ink {}) }

@@ -29,6 +29,7 @@ pub fn Loads.units(self) -> Int { @water() + @soot() }
 // This rounds up, so it says 0 only when nothing is left.
 pub fn Loads.percent_full(self) -> Int {
   claim (result == 0) == (@units() == 0)
+  claim (result - 1) * hair_count * capacity < @units() * 100 <= result * hair_count * capacity
 
   (@units() * 100).ceil_div(hair_count * capacity)
 }
@@ -37,6 +38,11 @@ pub fn Loads.percent_full(self) -> Int {
 // that stays above keeps its own.
 pub fn Loads.dip(edit self, hair: HairId, submerged: Units, strength: Percent) {
   claim @inks[hair].units() == max(old @inks[hair].units(), submerged)
+
+  // It has all of the dish's ink that it took up, and the rest is ink that it had.
+  spec taken = Ink.mixed(submerged, strength)
+  claim 0 <= @inks[hair].soot - taken.soot <= old @inks[hair].soot
+  claim 0 <= @inks[hair].water - taken.water <= old @inks[hair].water
   claim every other in 0..hair_count { other == hair or @inks[other] == old @inks[other] }
 
   _ = @inks[hair].draw_off(submerged)
