@@ -184,10 +184,10 @@ test "the page opens by painting a storm, until someone takes the brush" {
   expect tab.texts(css(".caption p")) == ["The brush is nearly dry. Dip it for more ink."]
 }
 
-// How light the middle of the scrap is, at a share of its length.
-fn scrap_light(tab: BrowserTab, x: F64) -> Int {
+// How light the scrap is, at shares of its length and height.
+fn scrap_light(tab: BrowserTab, x: F64, y: F64 = 0.5) -> Int {
   box = tab.bounding_box(css("#scrap"))
-  tab.color_at(css("#scrap"), x * box.width, box.height / 2.0).g
+  tab.color_at(css("#scrap"), x * box.width, y * box.height).g
 }
 
 test "the scrap shows how far the next stroke would go, and uses none of the brush's ink" {
@@ -203,6 +203,17 @@ test "the scrap shows how far the next stroke would go, and uses none of the bru
   tab.click("Dip in black")
   wait(500ms)
   expect scrap_light(tab, 0.03) < 200 and scrap_light(tab, 0.9) > 225
+}
+
+test "the scrap is tried again when the brush's size changes" {
+  set_time_limit(120s)
+  tab = open_quietly()
+  tab.click("Dip in black")
+  wait(200ms)
+  expect scrap_light(tab, 0.15, y: 0.3) < 60
+  tab.type("Size", "10")
+  wait(200ms)
+  expect scrap_light(tab, 0.15, y: 0.3) > 225 and scrap_light(tab, 0.15) < 60
 }
 
 test "a painting is still there after a reload, and no storm is painted over it" {

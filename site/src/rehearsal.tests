@@ -17,3 +17,11 @@ test "the scrap shows what the same stroke then leaves on a sheet" {
     expect mean_shade(scrap, left, 0, 200, 120).is_near(mean_shade(sheet, left, 0, 200, 120), 4.0)
   }
 }
+
+test "the largest brush is tried narrower, so that its stroke fits on the scrap" {
+  var rehearsal = Rehearsal(dipped(100), 120.0)
+  for _ in 0..8 { _ = rehearsal.advance() }
+  scrap = rehearsal.studio.sheet.picture
+  expect mean_shade(scrap, 200, 20, 200, 10) > 100.0 and mean_shade(scrap, 200, 90, 200, 10) > 100.0
+  expect mean_shade(scrap, 200, 0, 200, 2) < 5.0 and mean_shade(scrap, 200, 118, 200, 2) < 5.0
+}

@@ -40,6 +40,33 @@ test "Undo in the middle of a stroke takes it back, and the rest of the drag mak
   expect session.version() == small_session().version()
 }
 
+test "Undo goes back 60 steps, and no further" {
+  set_time_limit(120s)
+  var session = small_session(), versions = List<Version>()
+  for dot in 0..61 {
+    versions.push(session.version())
+    session.handle(:act(:press(Sample { at: vec2(F64(dot) * 3.0 + 20.0, 60.0), time: 0.0 }, 15.0)))
+    session.handle(:act(:lift))
+  }
+
+  for earlier in reverse versions[1..] {
+    expect session.version() != earlier
+    session.handle(:undo)
+    expect session.version() == earlier
+  }
+
+  expect not session.history.can_undo()
+}
+
+test "Undo dries the sheet" {
+  var session = Session(Picture.blank(4, 2), dipped(100, 10))
+  session.line(30.0)
+  session.line(90.0)
+  expect not session.studio.sheet.is_dry()
+  session.handle(:undo)
+  expect session.studio.sheet.is_dry() and shade_at(session.version().picture, 60, 30) > 0
+}
+
 test "a new sheet can be undone, even if it was asked for twice" {
   var session = small_session()
   session.line(30.0)

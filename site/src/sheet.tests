@@ -45,6 +45,23 @@ test "all of a hair's soot lands on the sheet, unless it touches none" (x: i8, y
   expect sheet.soot().is_near(if contact.share > 0.0 { 7.0 } else { 0.0 }, 0.001)
 }
 
+test "the share of a drop that runs goes into the wash, and the rest stains the paper" {
+  var sheet = bare_sheet(), contact = Contact()
+  sheet.feel(vec2(50.2, 30.7), vec2(53.5, 33.1), soaking, edit contact)
+  sheet.soak(contact, Drop { soot: 8.0, water: 0.2, runniness: 0.75 })
+  var water = 0.0, loose = 0.0, row = List.filled(tile_size, 0.0)
+  for y in 0..60 {
+    sheet.wash.read_row(0, u16(y), edit row)
+    for x, density in row {
+      water += sheet.wash.depth_at(u16(x), u16(y))
+      loose += density
+    }
+  }
+
+  expect sheet.soot().is_near(2.0, 0.001) and loose.is_near(6.0, 0.001)
+  expect water.is_near(0.15, 0.001)
+}
+
 test "a sheet that's made from a picture shows that picture" {
   var sheet = bare_sheet()
   sheet.line(vec2(100.0, 20.0), vec2(140.0, 90.0), 100, 90.0)
