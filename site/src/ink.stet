@@ -26,13 +26,18 @@ pub fn Ink.wetness(self) -> F64 { F64(@units()) / F64(capacity) }
 // This runs from 0.0 for clear water to 1.0 for pure soot.
 pub fn Ink.darkness(self) -> F64 { F64(@soot) / F64(max(@units(), 1)) }
 
+// Whether it has the same share of soot as some other ink, to the nearest unit.
+pub spec fn Ink.is_mixed_like(self, other: Ink) -> Bool {
+  (@soot * other.units() - @units() * other.soot).abs() * 2 <= other.units()
+}
+
 // Removes the units that are wanted, or all that there are if that's fewer. They have the same mix
 // as the rest, to the nearest unit.
 pub fn Ink.draw_off(edit self, wanted: Units) -> Ink {
   claim result.units() == min(wanted, old @units())
   claim result.water <= old @water and result.soot <= old @soot
   claim @water + result.water == old @water and @soot + result.soot == old @soot
-  claim (result.soot * old @units() - result.units() * old @soot).abs() * 2 <= old @units()
+  claim result.is_mixed_like(old self)
 
   held = @units()
   if wanted >= held { return replace(edit self, Ink {}) }

@@ -55,6 +55,7 @@ pub fn Loads.give(edit self, hair: HairId, wanted: Units) -> Ink {
   claim result.water <= old @inks[hair].water and result.soot <= old @inks[hair].soot
   claim @inks[hair].water == old @inks[hair].water - result.water
   claim @inks[hair].soot == old @inks[hair].soot - result.soot
+  claim result.is_mixed_like(old @inks[hair])
   claim every other in 0..hair_count { other == hair or @inks[other] == old @inks[other] }
 
   @inks[hair].draw_off(wanted)
