@@ -2,10 +2,11 @@
 
 A page for ink painting, with a brush of 240 hairs that are each simulated. Wet hairs cling
 together and bleed into the paper. As they run low they split into streaks, then catch only the
-paper's bumps, and then leave nothing. So rain fades before it reaches the ground.
+paper's bumps, and then leave nothing. So rain can fade before it reaches the ground.
 
     stet run --watch    # serves it at http://127.0.0.1:8080
-    stet test           # needs Node 22.15 or later, and Chromium
+    stet prove          # proves the claims
+    stet test --scripts # needs Node 22.15 or later, Chromium, and Python 3.10 for the pen
     stet release        # writes the site to site/dist
 
 It's written in Stet, whose pages are experimental. It has been tried only in Chromium.
@@ -35,33 +36,59 @@ an upright window, and wide otherwise. If you've asked for reduced motion, no st
 ## Its rules
 
 **Each hair holds a whole number of ink units, and never gives more than it has.** A unit is water
-or soot, and a hair holds up to 100,000. It's proved that a hair gives what's asked of it or else
-all that it has, that it loses just what it gives, and that no other hair changes (ink.stet,
-loads.stet). It's only tested that the paper gets that soot, less what dries on a hair as it skips.
+or soot, and a hair holds up to 100,000. These are proved (ink, loads, trail, studio, app):
+
+- A hair gives what's asked of it or else all that it has, in its own mix. It loses just what it
+  gives, and no other hair changes.
+- Each drop that's put on the paper is just what one hair has lost. `Trail.rub` does that, and no
+  other code on the page may call `Sheet.soak`.
+- No stroke adds to the brush's water or soot. Undo and reloading swap in an earlier brush.
+- A dipped hair has all the ink that it took from the dish, and the rest is ink that it had.
+
+It's only tested that a drop is all there once it's been shared among pixels and has bled. So is how
+much is asked of a hair, how much dries on it as it skips, and how much a depth takes up.
 
 **Ink passes only between touching hairs.** Two hairs touch if their tips are within 0.09 of the
-brush's radius. It's proved that no ink is made or lost as it creeps, and that none enters or leaves
-any group of hairs that touches no other (loads.stet). It's only tested that touching hairs do
-share. Only hairs whose roots are close are tried.
+brush's radius. Each time that the brush bends, the pairs of hairs whose roots are close take turns.
+These are proved, for the places where the tips then are (loads, brush):
 
-**A clump splits when the pull on it exceeds what its wetness can hold.** The pull is how far apart
-its hairs are trying to go. These are proved (clumps.stet):
+- If a pair touches, the wetter hair passes the drier a 24th of its lead, rounded down. If it
+  doesn't, nothing passes. No other ink moves, so ink gets to a third hair only by being handed on.
+- No ink is made or lost, and none enters or leaves a group of hairs that touches no other.
 
-- Asked to split, a clump stays whole if the pull is within its hold, and comes apart if it isn't.
-- After the hairs are regrouped, no clump is pulled harder than it can hold.
+It's only tested that every hair is in some pairs.
+
+**A clump splits when the pull on it exceeds what its wetness can hold.** The pull is the furthest
+that two of its hairs are trying to go apart, across the stroke or along it. Each time that the
+brush bends, a clump is judged by its own hairs, with the ink that they had just before. These are
+proved (clumps, brush):
+
+- A clump that can hold its pull stays whole, though it may be joined to others.
+- No clump is left that's pulled harder than it can hold. The pieces of a torn one may at once join
+  other hairs, if together they can hold.
 - A greater mean wetness never holds less, and hairs that all have no ink are never left in a clump.
 - Every hair is in exactly one clump.
 
-It's only tested that the pull is never overstated, that wet clumps join again, and that the brush
-gives these rules the right places for its hairs.
+The proofs take the code's word for where a hair is trying to go, and for the curve from wetness to
+hold. Those are only tested. So is where a clump tears, that wet clumps join again, and that a
+clump's tips draw together.
 
-**Dry hairs catch only the bumps.** It's proved that a hair that's at most a twentieth full can't
-reach the hollows, that one at least two fifths full reaches them all, and that drying never lets
-it catch more (grain.stet). It's only tested that strokes use this. On wet paper, a dry mark blurs.
+**Dry hairs catch only the bumps.** These are proved (grain, sheet, trail):
 
-Nothing else is proved. Tests cover dipping, speed and pressure, bleeding, Undo and saving, and page
-tests read back the figures and some pixels of the paper, the close-up and the strip. A pen is tested
-only as numbers that are given to a stroke, and no real one has been tried.
+- In a stroke, how far a hair reaches into the grain goes by its own ink and the hand's speed.
+- A hair that's at most a twentieth full puts its drop only on bumps, and stains no other pixel.
+- One that's at least two fifths full can reach every hollow, and drying never lets it catch more.
+
+It's only tested that a hair does mark what it can reach, along its tip's path, and that the picture
+shows the stain. On wet paper, a dry mark blurs into the hollows.
+
+It's also proved that the "Ink left" figure is worked out as the true percent, rounded up, and that
+a report from the pointer is given a pressure only if it's a pen's. A proof says nothing about a
+call that panics, and none shows that the page never does.
+
+The rest is only tested: speed and pressure, how far rain goes, bleeding, Undo and saving. Page
+tests read back the figures and some pixels of the paper, the strip, and both views of the close-up.
+test/pen.py paints with Chromium's emulated pen, but no real one has been tried.
 
 ## The code
 
