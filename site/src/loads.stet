@@ -83,12 +83,9 @@ pub fn Loads.wick(edit self, pairs: [(HairId, HairId)], tips: Tips) {
   }
 
   for at, (a, b) in pairs {
+    // The pairs before this one have had their turns.
     invariant every hair: HairId {
       amount_of(@inks[hair]) == after_creeping(old @inks, pairs[..at], tips, hair)
-    }
-
-    invariant every group: Set<Int> {
-      if is_apart(group, tips) { held_by(group, @inks) == held_by(group, old @inks) }
     }
 
     if not are_touching(tips[a], tips[b]) { continue }

@@ -42,8 +42,9 @@ pub fn Trail.extend(edit self, pose: Pose, edit brush: Brush, edit sheet: Sheet)
   @at = pose.at
 
   for id in 0..hair_count {
+    // Bending has kept both totals, and each hair's turn can only lower them.
     invariant brush.loads.water() <= old brush.loads.water()
-    invariant brush.loads.soot() <= old brush.loads.soot()
+      and brush.loads.soot() <= old brush.loads.soot()
 
     from = replace(edit @points[id], pose.at + brush.tips[id] * @radius)
     (held, press) = (brush.loads.inks[id], pressing(hairs[id], pose.bend.spread * pose.weight))
