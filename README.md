@@ -21,7 +21,7 @@ The page opens by painting a storm with the same brush that you get. Take the br
 - **Drag on the paper.** Speed spreads the hairs, and so does a pen's pressure. Holding still makes a
   blot, and ink runs into paper that's still wet. Painting needs a mouse, a pen or a finger.
 - **Rain** from a mouse, or a pen at half pressure or more, leaves 99% of its mark in the first 600
-  of the sheet's pixels. A few specks go further, but the brush is empty by 1,200. That's tested for
+  of the sheet's pixels. A few specks go further, but none goes past 1,200. That's tested for
   straight, steady strokes at the Rain size. A light pen has no such limit. It uses only the longest
   hairs, which the others keep feeding, so its faint trail can cross the whole sheet.
 - **The close-up** shows what each hair has left, and the strip under the paper tries out your next
