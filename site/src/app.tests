@@ -1,28 +1,8 @@
 import test_tabs { BrowserTab, becomes_true, css, open_tab, wait }
 import ./brush { Brush }
-import ./helpers { open_quietly }
+import ./helpers { click_and_wait, drag, light_at, open_quietly }
 
 with test_tabs
-
-// Drags the pointer in a line. The points are shares of the paper's width and height.
-fn drag(tab: BrowserTab, from: (F64, F64), to: (F64, F64), moves: Int = 3) {
-  box = tab.bounding_box(css("#paper"))
-  for move in 0..=moves {
-    done = F64(move) / F64(moves)
-    (x, y) = (from.0 + (to.0 - from.0) * done, from.1 + (to.1 - from.1) * done)
-    tab.point_at(css("#paper"), x * box.width, y * box.height)
-    if move == 0 { tab.pointer_down() }
-  }
-
-  tab.pointer_up()
-  wait(50ms)
-}
-
-// How light the paper is at a point, from about 20 for black to about 240 for bare.
-fn light_at(tab: BrowserTab, x: F64, y: F64) -> Int {
-  box = tab.bounding_box(css("#paper"))
-  tab.color_at(css("#paper"), x * box.width, y * box.height).g
-}
 
 test "a drag leaves ink where it went, and nowhere else" {
   set_time_limit(120s)
@@ -134,11 +114,6 @@ test "the close-up shows ink up to the depth of the dip, and bare hair above it"
   expect below.r < 70
 }
 
-fn click_and_wait(tab: BrowserTab, label: Str) {
-  tab.click(label)
-  wait(50ms)
-}
-
 test "a stroke and a new sheet can be undone and redone" {
   set_time_limit(120s)
   tab = open_quietly()
@@ -216,32 +191,6 @@ test "the scrap is tried again when the brush's size changes" {
   expect scrap_light(tab, 0.15, y: 0.3) > 225 and scrap_light(tab, 0.15) < 60
 }
 
-test "a painting is still there after a reload, and no storm is painted over it" {
-  set_time_limit(120s)
-  tab = open_quietly()
-  tab.click("Line")
-  drag(tab, (0.2, 0.6), (0.6, 0.6))
-  wait(500ms)
-  tab.set_reduced_motion(false)
-  tab.reload()
-  wait(200ms)
-  expect light_at(tab, 0.3, 0.6) < 60 and light_at(tab, 0.3, 0.7) > 225
-  expect tab.has_text(css(".caption"), "Drag on the paper")
-}
-
-test "a damaged painting gives a bare sheet, and a full device gives a warning" {
-  set_time_limit(120s)
-  tab = open_quietly()
-  tab.store_file("painting", [24, 15, 255, 255])
-  tab.reload()
-  wait(200ms)
-  expect light_at(tab, 0.01, 0.01) > 225
-  tab.set_storage_full(true)
-  drag(tab, (0.2, 0.6), (0.3, 0.6), moves: 1)
-  wait(500ms)
-  expect tab.is_visible("This browser can't keep your painting. Use Save to download it.")
-}
-
 test "Save downloads the whole sheet as a PNG" {
   set_time_limit(120s)
   tab = open_quietly()
@@ -313,22 +262,6 @@ test "a phone gets a tall sheet that fits, and ink lands under the pointer" {
   tab.click("Line")
   drag(tab, (0.8, 0.5), (0.8, 0.95))
   expect light_at(tab, 0.8, 0.7) < 60 and light_at(tab, 0.7, 0.7) > 225
-}
-
-test "when two tabs paint, each keeps its own sheet, and the later one is what's saved" {
-  set_time_limit(120s)
-  (first, second) = (open_quietly(), open_quietly())
-  for (tab, y) in [(first, 0.3), (second, 0.7)] {
-    tab.click("Line")
-    drag(tab, (0.2, y), (0.5, y), moves: 2)
-    wait(500ms)
-  }
-
-  wait(3s)
-  expect light_at(first, 0.3, 0.3) < 60 and light_at(first, 0.3, 0.7) > 225
-  first.reload()
-  wait(200ms)
-  expect light_at(first, 0.3, 0.3) > 225 and light_at(first, 0.3, 0.7) < 60
 }
 
 test "random clicks and keys break nothing" {

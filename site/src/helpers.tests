@@ -1,4 +1,4 @@
-import test_tabs { BrowserTab, open_blank_tab, wait }
+import test_tabs { BrowserTab, css, open_blank_tab, wait }
 import ./brush { Brush }
 import ./ink { Percent }
 import ./picture { Picture, tile_size }
@@ -31,4 +31,29 @@ pub fn open_quietly() -> BrowserTab {
   tab.visit("/")
   wait(50ms)
   tab
+}
+
+// Drags the pointer in a line. The points are shares of the paper's width and height.
+pub fn drag(tab: BrowserTab, from: (F64, F64), to: (F64, F64), moves: Int = 3) {
+  box = tab.bounding_box(css("#paper"))
+  for move in 0..=moves {
+    done = F64(move) / F64(moves)
+    (x, y) = (from.0 + (to.0 - from.0) * done, from.1 + (to.1 - from.1) * done)
+    tab.point_at(css("#paper"), x * box.width, y * box.height)
+    if move == 0 { tab.pointer_down() }
+  }
+
+  tab.pointer_up()
+  wait(50ms)
+}
+
+// How light the paper is at a point, from about 20 for black to about 240 for bare.
+pub fn light_at(tab: BrowserTab, x: F64, y: F64) -> Int {
+  box = tab.bounding_box(css("#paper"))
+  tab.color_at(css("#paper"), x * box.width, y * box.height).g
+}
+
+pub fn click_and_wait(tab: BrowserTab, label: Str) {
+  tab.click(label)
+  wait(50ms)
 }

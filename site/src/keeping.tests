@@ -1,0 +1,46 @@
+import test_tabs { css, wait }
+import ./helpers { drag, light_at, open_quietly }
+
+with test_tabs
+
+test "a painting is still there after a reload, and no storm is painted over it" {
+  set_time_limit(120s)
+  tab = open_quietly()
+  tab.click("Line")
+  drag(tab, (0.2, 0.6), (0.6, 0.6))
+  wait(500ms)
+  tab.set_reduced_motion(false)
+  tab.reload()
+  wait(200ms)
+  expect light_at(tab, 0.3, 0.6) < 60 and light_at(tab, 0.3, 0.7) > 225
+  expect tab.has_text(css(".caption"), "Drag on the paper")
+}
+
+test "a damaged painting gives a bare sheet, and a full device gives a warning" {
+  set_time_limit(120s)
+  tab = open_quietly()
+  tab.store_file("painting", [24, 15, 255, 255])
+  tab.reload()
+  wait(200ms)
+  expect light_at(tab, 0.01, 0.01) > 225
+  tab.set_storage_full(true)
+  drag(tab, (0.2, 0.6), (0.3, 0.6), moves: 1)
+  wait(500ms)
+  expect tab.is_visible("This browser can't keep your painting. Use Save to download it.")
+}
+
+test "when two tabs paint, each keeps its own sheet, and the later one is what's saved" {
+  set_time_limit(120s)
+  (first, second) = (open_quietly(), open_quietly())
+  for (tab, y) in [(first, 0.3), (second, 0.7)] {
+    tab.click("Line")
+    drag(tab, (0.2, y), (0.5, y), moves: 2)
+    wait(500ms)
+  }
+
+  wait(3s)
+  expect light_at(first, 0.3, 0.3) < 60 and light_at(first, 0.3, 0.7) > 225
+  first.reload()
+  wait(200ms)
+  expect light_at(first, 0.3, 0.3) > 225 and light_at(first, 0.3, 0.7) < 60
+}
