@@ -16,6 +16,17 @@ test "a painting is still there after a reload, and no storm is painted over it"
   expect tab.has_text(css(".caption"), "Drag on the paper")
 }
 
+test "a run of quick strokes is still there after a reload" {
+  set_time_limit(120s)
+  tab = open_quietly()
+  tab.click("Line")
+  rows = [0.1, 0.2, 0.3, 0.4, 0.5]
+  for y in rows { drag(tab, (0.2, y), (0.3, y), moves: 1) }
+  tab.reload()
+  wait(200ms)
+  for y in rows { expect light_at(tab, 0.24, y) < 60 }
+}
+
 test "a damaged painting gives a bare sheet, and a full device gives a warning" {
   set_time_limit(120s)
   tab = open_quietly()
