@@ -1,5 +1,5 @@
-import test_tabs { css, wait }
-import ./helpers { drag, light_at, open_quietly }
+import test_tabs { BrowserTab, css, wait }
+import ./helpers { click_and_wait, drag, light_at, open_quietly, shade_at }
 
 with test_tabs
 
@@ -25,6 +25,35 @@ test "a run of quick strokes is still there after a reload" {
   tab.reload()
   wait(200ms)
   for y in rows { expect light_at(tab, 0.24, y) < 60 }
+}
+
+// Whether the painting that the browser has is black at shares of its width and height.
+fn is_kept_black(tab: BrowserTab, x: F64, y: F64) -> Bool {
+  file = tab.stored_file(key) else return false
+  picture = Picture.from_bytes(file.body) else panic("the page saves whole pictures")
+  (column, row) = (x * F64(picture.width()), y * F64(picture.height()))
+  shade_at(picture, column.to_int_clamped(), row.to_int_clamped()) > 200
+}
+
+test "the browser has each kind of change as soon as the paper shows it" {
+  set_time_limit(120s)
+  tab = open_quietly()
+  tab.click("Line")
+  changes = ["stroke", "stroke", "Undo", "Undo", "Redo", "New sheet", "stroke", "Undo", "Undo"]
+  var rows = List<F64>()
+  for change in changes {
+    if change == "stroke" {
+      y = 0.2 * F64(rows.size + 1)
+      rows.push(y)
+      drag(tab, (0.2, y), (0.3, y), moves: 1)
+    } else {
+      click_and_wait(tab, change)
+    }
+
+    for y in rows {
+      expect is_kept_black(tab, 0.24, y) == (light_at(tab, 0.24, y) < 60)
+    }
+  }
 }
 
 test "a damaged painting gives a bare sheet, and a full device gives a warning" {
