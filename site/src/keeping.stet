@@ -20,11 +20,10 @@ pub fn load() -> Picture? {
   Picture.from_bytes(try bytes)
 }
 
+// The page may close at any moment, so this starts at once. The browser keeps its writes in order.
 pub action save(picture: Picture) {
   restart if running
 
-  // A run of quick strokes is saved once.
-  await sleep(300ms)
   file = Files.from_bytes(key, "application/octet-stream", picture.to_bytes())
   if @may_save and await Storage.set_file(key, file) { return }
   if @has_warned { return }
