@@ -134,6 +134,13 @@ test "a storm isn't kept until someone paints on it" {
   expect session.picture_to_keep() is not none
 }
 
+test "a stroke that's still down when a storm starts is kept" {
+  var session = small_session()
+  session.start_line(30.0)
+  session.handle(:watch(:wide, 1))
+  expect session.picture_to_keep() is some(kept) and shade_at(kept, 60, 30) > 200
+}
+
 type Step =
   | down(x: i8, y: i8, radius: u8)
   | to(x: i8, y: i8)
