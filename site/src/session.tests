@@ -141,6 +141,44 @@ test "a stroke that's still down when a storm starts is kept" {
   expect session.picture_to_keep() is some(kept) and shade_at(kept, 60, 30) > 200
 }
 
+// A session, and the last picture that it gave the browser.
+type Sitting { session: Session, kept: Picture, now: F64 = 0.0 }
+
+// Several of these may come between one frame and the next.
+type Work = start_line(y: u8) | lift | undo | redo | frame
+
+fn Sitting.after(works: [Work]) -> Sitting {
+  bare = Picture.blank(4, 2)
+  var sitting = Sitting { session: Session(bare, dipped(100, 10)), kept: bare }
+  sitting.session.line(60.0)
+  for work in works {
+    match work {
+      :start_line(y) => sitting.session.start_line(F64(y) / 2.0)
+      :lift => sitting.session.handle(:act(:lift))
+      :undo => sitting.session.handle(:undo)
+      :redo => sitting.session.handle(:redo)
+      :frame => sitting.frame()
+    }
+  }
+
+  sitting
+}
+
+fn Sitting.frame(edit self) {
+  @now += 40.0
+  _ = @session.advance(@now)
+  if @session.picture_to_keep() is some(picture) { @kept = picture }
+}
+
+test "whatever a storm interrupts, the painting that it covers is kept" (works: [Work; 5]) {
+  set_time_limit(120s)
+  var sitting = Sitting.after(works)
+  sitting.session.handle(:watch(:tall, 1))
+  sitting.frame()
+  sitting.session.handle(:undo)
+  expect sitting.kept == sitting.session.version().picture
+}
+
 type Step =
   | down(x: i8, y: i8, radius: u8)
   | to(x: i8, y: i8)
