@@ -27,8 +27,9 @@ pub type Request =
 // Undo puts a stroke's ink back in the brush, so that the stroke can be tried again.
 data Version { picture: Picture, brush: Brush }
 
-// A change is kept as soon as the brush lifts, and again once the paper has dried.
-type Keeping = up_to_date | due | due_when_dry
+// A change is kept as soon as the brush lifts, and again once the paper has dried. If a storm
+// takes the sheet's place before then, the painting is set aside to be kept as it was.
+type Keeping = up_to_date | due | due_when_dry | set_aside(Picture)
 
 pub type Session {
   pub readonly studio: Studio,
@@ -65,9 +66,10 @@ pub fn Session.handle(edit self, request: Request) {
       if is_on { @studio.swap_brush(@loaded) }
     }
     :watch(shape, seed) => {
-      @start_sheet(shape)
+      @history.record(@version())
+      if @keeping is :due | :due_when_dry { @keeping = :set_aside(@studio.sheet.snapshot()) }
+      @studio = Studio(shape.blank(), @studio.brush)
       @show = Show(seed, @studio)
-      @keeping = :up_to_date
     }
     :stop_watching => {}
   }
@@ -82,6 +84,11 @@ pub fn Session.advance(edit self, now: F64) -> List<Int> {
 
 // The picture, if it's time to save it. A storm that was only watched never replaces a painting.
 pub fn Session.picture_to_keep(edit self) -> Picture? {
+  if copy @keeping is :set_aside(painting) {
+    @keeping = :up_to_date
+    return painting
+  }
+
   is_dry = @studio.sheet.is_dry()
   is_due = @keeping == :due or (@keeping == :due_when_dry and is_dry)
   if not is_due or @studio.is_painting() { return none }
