@@ -56,6 +56,17 @@ test "the browser has each kind of change as soon as the paper shows it" {
   }
 }
 
+test "a storm that's undone and redone doesn't replace the painting" {
+  set_time_limit(120s)
+  tab = open_quietly()
+  tab.click("Line")
+  drag(tab, (0.2, 0.6), (0.6, 0.6))
+  for label in ["Watch a storm", "Undo", "Redo"] { click_and_wait(tab, label) }
+  tab.reload()
+  wait(200ms)
+  expect light_at(tab, 0.3, 0.6) < 60
+}
+
 test "a damaged painting gives a bare sheet, and a full device gives a warning" {
   set_time_limit(120s)
   tab = open_quietly()
