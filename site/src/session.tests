@@ -179,6 +179,43 @@ test "whatever a storm interrupts, the painting that it covers is kept" (works: 
   expect sitting.kept == sitting.session.version().picture
 }
 
+type Look = watch | undo | redo | frame
+
+test "among storms that are only watched, the last painting shown is kept" (looks: [Look; 5]) {
+  set_time_limit(120s)
+  var sitting = Sitting.after([:start_line(30), :lift])
+  var painting = sitting.session.version().picture
+  sitting.session.handle(:watch(:tall, 1))
+  for look in looks {
+    match look {
+      :watch => sitting.session.handle(:watch(:tall, 2))
+      :undo => sitting.session.handle(:undo)
+      :redo => sitting.session.handle(:redo)
+      :frame => sitting.frame()
+    }
+
+    // Only the storms are on tall sheets.
+    sheet = sitting.session.studio.sheet
+    if sheet.picture.rows != Shape.tall.rows { painting = sheet.snapshot() }
+  }
+
+  sitting.frame()
+  expect sitting.kept == painting
+}
+
+test "a storm that's been painted on is a painting, even once that stroke is undone" {
+  var sitting = Sitting.after([])
+  sitting.session.handle(:watch(:tall, 1))
+  for _ in 0..10 { sitting.frame() }
+  sitting.session.line(600.0)
+  for request in [Request.undo, Request.redo] {
+    sitting.frame()
+    sitting.session.handle(request)
+    sitting.frame()
+    expect sitting.kept == sitting.session.version().picture
+  }
+}
+
 type Step =
   | down(x: i8, y: i8, radius: u8)
   | to(x: i8, y: i8)
