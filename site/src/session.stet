@@ -25,7 +25,7 @@ pub type Request =
   | stop_watching
 
 // Undo puts a stroke's ink back in the brush, so that the stroke can be tried again.
-data Version { picture: Picture, brush: Brush }
+data Version { picture: Picture, brush: Brush, is_only_watched: Bool }
 
 // A change is kept as soon as the brush lifts, and again once the paper has dried. If a storm
 // takes the sheet's place before then, the painting is set aside to be kept as it was.
@@ -37,6 +37,7 @@ pub type Session {
   loaded: Brush,               // The brush as it last left the dishes.
   is_reloading: Bool = false,  // Whether it goes back to that after each stroke.
   show: Show? = none,
+  is_only_watched: Bool = false,  // Whether the sheet is a storm that nobody has painted on.
   keeping: Keeping = :up_to_date,
 }
 
@@ -66,9 +67,7 @@ pub fn Session.handle(edit self, request: Request) {
       if is_on { @studio.swap_brush(@loaded) }
     }
     :watch(shape, seed) => {
-      @history.record(@version())
-      if @keeping is :due | :due_when_dry { @keeping = :set_aside(@studio.sheet.snapshot()) }
-      @studio = Studio(shape.blank(), @studio.brush)
+      @start_sheet(shape, is_only_watched: true)
       @show = Show(seed, @studio)
     }
     :stop_watching => {}
@@ -97,7 +96,7 @@ pub fn Session.picture_to_keep(edit self) -> Picture? {
 }
 
 fn Session.act(edit self, act: Act) {
-  if act is :press(_, _) { @begin_change() }
+  if act is :press(_, _) { @begin_stroke() }
   @studio.apply(act)
   if act is :care(_) { @loaded = @studio.brush }
 }
@@ -114,23 +113,39 @@ fn Session.end_show(edit self) {
   @studio.swap_brush(show.borrowed)
 }
 
-fn Session.begin_change(edit self) {
+// Painting on a storm makes it the painter's own, even if the stroke is then undone.
+fn Session.begin_stroke(edit self) {
+  @is_only_watched = false
   @history.record(@version())
   @keeping = :due
 }
 
 fn Session.version(self) -> Version {
-  Version { picture: @studio.sheet.snapshot(), brush: @studio.brush }
+  Version {
+    picture: @studio.sheet.snapshot(),
+    brush: @studio.brush,
+    is_only_watched: @is_only_watched,
+  }
 }
 
 fn Session.travel(edit self, step: fn(edit History<Version>, edit Version) -> Bool) {
   var version = @version()
-  if not step(edit @history, edit version) { return }
-  @studio = Studio(version.picture, version.brush)
-  @keeping = :due
+  if step(edit @history, edit version) { @lay_out(version) }
 }
 
-fn Session.start_sheet(edit self, shape: Shape) {
-  @begin_change()
-  @studio = Studio(shape.blank(), @studio.brush)
+fn Session.start_sheet(edit self, shape: Shape, is_only_watched: Bool = false) {
+  @history.record(@version())
+  @lay_out(Version { picture: shape.blank(), brush: @studio.brush, is_only_watched })
+}
+
+// Every change of sheet comes here, so that what's to be kept is decided in one place.
+fn Session.lay_out(edit self, version: Version) {
+  if not version.is_only_watched {
+    @keeping = :due
+  } else if @keeping is :due | :due_when_dry {
+    @keeping = :set_aside(@studio.sheet.snapshot())
+  }
+
+  @studio = Studio(version.picture, version.brush)
+  @is_only_watched = version.is_only_watched
 }
