@@ -77,6 +77,14 @@ test "a new sheet can be undone, even if it was asked for twice" {
   expect shade_at(session.version().picture, 60, 30) > 200
 }
 
+test "a new sheet takes the place of one that has only clear water on it" {
+  var session = Session(Shape.tall.blank(), dipped(100, 0))
+  session.line(30.0)
+  expect not session.studio.sheet.is_dry()
+  session.handle(:new_sheet(:tall))
+  expect session.studio.sheet.is_dry()
+}
+
 test "reloading gives each stroke the brush that last left the dishes" {
   var session = small_session()
   session.handle(:act(:care(:blot)))
