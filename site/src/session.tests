@@ -85,6 +85,22 @@ test "a new sheet takes the place of one that has only clear water on it" {
   expect session.studio.sheet.is_dry()
 }
 
+test "a new sheet takes ink as an unused one does, whatever was on the last" {
+  set_time_limit(120s)
+  var used = Session(each(Shape.wide, Shape.tall).blank(), dipped(each(0, 30, 100), each(0, 100)))
+  var unused = Session(Shape.tall.blank(), Brush.dry())
+  used.line(30.0)
+  used.handle(:new_sheet(:tall))
+  expect used.try_in_black() == unused.try_in_black()
+}
+
+fn Session.try_in_black(edit self) -> Picture {
+  @handle(:act(:care(:wipe)))
+  @handle(:act(:care(:dip(50, 100))))
+  @line(30.0)
+  @version().picture
+}
+
 test "reloading gives each stroke the brush that last left the dishes" {
   var session = small_session()
   session.handle(:act(:care(:blot)))
