@@ -61,7 +61,7 @@ pub fn Session.handle(edit self, request: Request) {
     :act(act) => @act(act)
     :undo => @travel((edit history, edit version) => history.undo(edit version))
     :redo => @travel((edit history, edit version) => history.redo(edit version))
-    :new_sheet(shape) => if @studio.sheet.snapshot() != shape.blank() { @start_sheet(shape) }
+    :new_sheet(shape) => if not @has_fresh_sheet(shape) { @start_sheet(shape) }
     :set_reloading(is_on) => {
       @is_reloading = is_on
       if is_on { @studio.swap_brush(@loaded) }
@@ -131,6 +131,11 @@ fn Session.version(self) -> Version {
 fn Session.travel(edit self, step: fn(edit History<Version>, edit Version) -> Bool) {
   var version = @version()
   if step(edit @history, edit version) { @lay_out(version) }
+}
+
+// Clear water doesn't show in the picture.
+fn Session.has_fresh_sheet(self, shape: Shape) -> Bool {
+  @studio.sheet.is_dry() and @studio.sheet.snapshot() == shape.blank()
 }
 
 fn Session.start_sheet(edit self, shape: Shape, is_only_watched: Bool = false) {
