@@ -95,3 +95,35 @@ test "when two tabs paint, each keeps its own sheet, and the later one is what's
   wait(200ms)
   expect light_at(first, 0.3, 0.3) > 225 and light_at(first, 0.3, 0.7) < 60
 }
+
+test "a stroke that's still down when its tab is hidden is kept" {
+  set_time_limit(120s)
+  tab = open_quietly()
+  tab.click("Line")
+  start_stroke(tab)
+  tab.hide()
+  wait(50ms)
+  expect is_kept_black(tab, 0.24, 0.2)
+}
+
+fn start_stroke(tab: BrowserTab) {
+  box = tab.bounding_box(css("#paper"))
+  tab.point_at(css("#paper"), 0.2 * box.width, 0.2 * box.height)
+  tab.pointer_down()
+  tab.point_at(css("#paper"), 0.3 * box.width, 0.2 * box.height)
+}
+
+test "looking at a tab that was left wet doesn't replace what another has painted since" {
+  set_time_limit(120s)
+  first = open_quietly()
+  drag(first, (0.2, 0.2), (0.3, 0.2), moves: 1)
+  first.hide()
+
+  second = open_quietly()
+  second.click("Line")
+  drag(second, (0.2, 0.6), (0.3, 0.6), moves: 1)
+  wait(1s)
+  first.show()
+  wait(8s)
+  expect is_kept_black(first, 0.24, 0.6)
+}
