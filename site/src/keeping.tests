@@ -127,3 +127,28 @@ test "looking at a tab that was left wet doesn't replace what another has painte
   wait(8s)
   expect is_kept_black(first, 0.24, 0.6)
 }
+
+type Leaving = mid_stroke | just_lifted | still_wet | mid_storm
+
+test "whenever a tab is hidden, it saves what it has, and saves nothing later" {
+  set_time_limit(240s)
+  leaving = each(Leaving.mid_stroke, Leaving.just_lifted, Leaving.still_wet, Leaving.mid_storm)
+  tab = open_quietly()
+  tab.click("Dip in black")
+  start_stroke(tab)
+  if leaving != :mid_stroke { tab.pointer_up() }
+  if leaving == :still_wet { wait(50ms) }
+  if leaving == :mid_storm { click_and_wait(tab, "Watch a storm") }
+  tab.hide()
+  wait(50ms)
+  expect is_kept_black(tab, 0.24, 0.2)
+
+  another_tabs = Picture.blank(1, 1).to_bytes()
+  tab.store_file(key, another_tabs)
+  tab.show()
+  wait(100ms)
+  if leaving == :mid_storm { tab.click("Take the brush") }
+  wait(5s)
+  expect tab.stored_file(key)?.body == another_tabs
+  expect (light_at(tab, 0.24, 0.2) < 60) == (leaving != :mid_storm)
+}
