@@ -10,6 +10,7 @@ import ./storm { Stage }
 import ./studio { Act }
 
 var waiting = List<Request>()
+var is_hidden = not Window.is_visible()
 
 // These are copied from the session after each frame, for the rest of the page to show.
 pub var brush = Brush.dry()
@@ -31,16 +32,29 @@ fn best_shape() -> Shape {
 }
 
 pub fn run(canvas: HTMLCanvasElement) {
+  document.on_visibilitychange(_ => @is_hidden = not Window.is_visible())
   var session = await open_session()
   loop {
-    now = await Window.next_frame()
+    frame = await next_frame()
     for request in @waiting.take() { session.handle(request) }
-    changed = session.advance(now)
+    changed = if frame is some(now) { session.advance(now) } else { session.step_away() }
     draw_tiles(canvas, session.studio.sheet.picture, changed)
     publish(session)
     if session.picture_to_keep() is some(picture) { keeping.save(picture) }
+    if frame is none { await until not @is_hidden }
     await until session.is_busy() or not @waiting.is_empty()
   }
+}
+
+// The time of the next frame, or none as soon as the tab is hidden, since it gets no frames then.
+fn next_frame() -> F64? {
+  await race(
+    () => some(await Window.next_frame()),
+    () => {
+      await until @is_hidden
+      none
+    },
+  )
 }
 
 // With no painting to come back to, the page shows what the brush can do.

@@ -81,6 +81,14 @@ pub fn Session.advance(edit self, now: F64) -> List<Int> {
   @studio.advance(now)
 }
 
+// Finishes the painter's work at once, so that there's nothing to keep later, when another tab may
+// have a newer painting. A storm just waits. Returns the tiles of the picture that have changed.
+pub fn Session.step_away(edit self) -> List<Int> {
+  if @is_only_watched { return [] }
+  @end_stroke()
+  @studio.dry_out()
+}
+
 // The picture, if it's time to save it. A storm that was only watched never replaces a painting.
 pub fn Session.picture_to_keep(edit self) -> Picture? {
   if copy @keeping is :set_aside(painting) {

@@ -54,6 +54,12 @@ pub fn Studio.advance(edit self, now: F64) -> List<Int> {
   @sheet.develop()
 }
 
+// Lets the paper dry altogether, and returns the tiles of the picture that have changed.
+pub fn Studio.dry_out(edit self) -> List<Int> {
+  while not @sheet.is_dry() { @sheet.bleed() }
+  @sheet.develop()
+}
+
 fn Studio.press(edit self, sample: Sample, radius: F64) {
   @hand = Hand { stroke: Stroke(sample, radius), trail: Trail(@brush, sample.at, radius) }
 }
