@@ -67,6 +67,8 @@ test "a storm that's undone and redone doesn't replace the painting" {
   expect light_at(tab, 0.3, 0.6) < 60
 }
 
+const warning = "This browser can't keep your painting. Use Save to download it."
+
 test "a damaged painting gives a bare sheet, and a full device gives a warning" {
   set_time_limit(120s)
   tab = open_quietly()
@@ -77,7 +79,23 @@ test "a damaged painting gives a bare sheet, and a full device gives a warning" 
   tab.set_storage_full(true)
   drag(tab, (0.2, 0.6), (0.3, 0.6), moves: 1)
   wait(500ms)
-  expect tab.is_visible("This browser can't keep your painting. Use Save to download it.")
+  expect tab.is_visible(warning)
+}
+
+// Makes a stroke, and says whether that brought a warning, which is then given time to go.
+fn warns_of_stroke(tab: BrowserTab, is_full: Bool) -> Bool {
+  tab.set_storage_full(is_full)
+  tab.click("Rain")
+  drag(tab, (0.2, 0.6), (0.22, 0.6), moves: 1)
+  is_warned = tab.is_visible(warning)
+  wait(6s)
+  is_warned
+}
+
+test "a device that fills up for a second time gives a second warning" {
+  set_time_limit(120s)
+  tab = open_quietly()
+  expect [true, false, true].map(is_full => warns_of_stroke(tab, is_full)) == [true, false, true]
 }
 
 test "when two tabs paint, each keeps its own sheet, and the later one is what's saved" {
