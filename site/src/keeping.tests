@@ -98,6 +98,18 @@ test "a device that fills up for a second time gives a second warning" {
   expect [true, false, true].map(is_full => warns_of_stroke(tab, is_full)) == [true, false, true]
 }
 
+test "there's a warning each time that saving stops working, and only then" {
+  set_time_limit(240s)
+  tab = open_quietly()
+  var was_full = false
+
+  // Every run of three saves that work or fail is somewhere in this.
+  for is_full in [false, false, false, true, false, true, true, true, false, false] {
+    expect warns_of_stroke(tab, is_full) == (is_full and not was_full)
+    was_full = is_full
+  }
+}
+
 test "when two tabs paint, each keeps its own sheet, and the later one is what's saved" {
   set_time_limit(120s)
   (first, second) = (open_quietly(), open_quietly())
