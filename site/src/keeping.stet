@@ -7,7 +7,9 @@ const key = "painting"
 // This is false if the browser couldn't say what it has, since saving might then replace a
 // painting.
 var may_save = true
-var has_warned = false
+
+// Whether the last save worked. A run of failures gets one warning.
+var was_saved = true
 
 pub fn load() -> Picture? {
   bytes = match await Storage.get_file(key) {
@@ -25,8 +27,10 @@ pub action save(picture: Picture) {
   restart if running
 
   file = Files.from_bytes(key, "application/octet-stream", picture.to_bytes())
-  if @may_save and await Storage.set_file(key, file) { return }
-  if @has_warned { return }
-  @has_warned = true
-  toasts.show("This browser can't keep your painting. Use Save to download it.", kind: :warning)
+  is_saved = @may_save and await Storage.set_file(key, file)
+  if @was_saved and not is_saved {
+    toasts.show("This browser can't keep your painting. Use Save to download it.", kind: :warning)
+  }
+
+  @was_saved = is_saved
 }
