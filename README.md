@@ -88,7 +88,7 @@ call that panics, and none shows that the page never does.
 
 The rest is only tested: speed and pressure, how far rain goes, bleeding, Undo and saving. Page
 tests read back the figures and some pixels of the paper, the strip, and both views of the close-up.
-test/pen.py paints with Chromium's emulated pen, but no real one has been tried.
+test/chromium.py paints with Chromium's emulated pen, but no real one has been tried.
 
 ## The code
 

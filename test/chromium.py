@@ -1,5 +1,5 @@
 #!/usr/bin/env python3
-"""Paints on the built site with Chromium's emulated pen, since a page test has no pen step.
+"""Tries on the built site what a page test has no step for, such as Chromium's emulated pen.
 
 This runs in real time, so it waits for what it expects, and never relies on a stroke's speed.
 """
