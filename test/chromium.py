@@ -62,6 +62,21 @@ class Tab:
         assert "exceptionDetails" not in reply, reply
         return reply["result"].get("value")
 
+    def wait_until(self, condition):
+        deadline = time.monotonic() + PATIENCE / 2
+        while not self.run(condition):
+            assert time.monotonic() < deadline, f"This never became true: {condition}"
+            time.sleep(0.1)
+
+    def reload(self, fault=""):
+        """Loads the page again, after running a script that breaks something in the browser."""
+        self.run("window.isOld = true")
+        self.call("Page.enable")
+        added = self.call("Page.addScriptToEvaluateOnNewDocument", source=fault)
+        self.call("Page.reload")
+        self.wait_until("!window.isOld && window.paper?.width == 1440")
+        self.call("Page.removeScriptToEvaluateOnNewDocument", **added)
+
     def settle(self):
         """Lets the page draw all that it has been sent."""
         for _ in range(3):
@@ -82,6 +97,14 @@ class Tab:
         self.call("Input.dispatchMouseEvent", type=f"mouse{kind}", pointerType="pen",
                   force=pressure, button="left", buttons=int(kind != "Released"),
                   **self.place(x, y))
+
+    def line(self, x):
+        """Paints a short black line across one column of the sheet."""
+        self.click("Line")
+        self.pen("Pressed", x - 50, 450, 0.9)
+        self.pen("Moved", x + 100, 450, 0.9)
+        self.pen("Released", x + 100, 450, 0)
+        assert self.black_width(x) > 0
 
     def black_width(self, x):
         """How far it is from the first black pixel to the last, in one column of the sheet."""
@@ -153,6 +176,30 @@ def the_brush_lifts_when_the_window_loses_focus(tab):
     assert widths[0] > 0 and widths[1] == 0, widths
 
 
+UNREADABLE = """Blob.prototype.arrayBuffer =
+    () => Promise.reject(new DOMException("", "NotReadableError"))"""
+
+
+def keep_a_line(tab, x):
+    # Nothing shows when a save has reached the disk, so this tries until one has.
+    while tab.black_width(x) == 0:
+        tab.line(x)
+        time.sleep(0.5)
+        tab.reload()
+
+
+def a_painting_that_cant_be_read_stops_nothing_and_isnt_replaced(tab):
+    keep_a_line(tab, 200)
+    for fault in [UNREADABLE]:
+        signal.alarm(PATIENCE)
+        tab.reload(fault)
+        tab.wait_until("document.body.textContent.includes('reload to try again')")
+        tab.line(800)
+        tab.wait_until("document.body.textContent.includes('Use Save to download it')")
+        tab.reload()
+        assert tab.black_width(200) > 0 and tab.black_width(800) == 0, fault
+
+
 class QuietHandler(http.server.SimpleHTTPRequestHandler):
     def log_message(self, *_):
         pass
@@ -175,12 +222,12 @@ def main():
         try:
             signal.alarm(PATIENCE)
             tab.open(f"http://127.0.0.1:{server.server_port}/")
-            while tab.run("window.paper?.width") != 1440:
-                time.sleep(0.1)
+            tab.wait_until("window.paper?.width == 1440")
             for check in [pressure_spreads_the_hairs,
                           each_report_in_one_event_has_its_own_place_and_pressure,
                           a_pen_takes_the_brush_from_a_palm,
-                          the_brush_lifts_when_the_window_loses_focus]:
+                          the_brush_lifts_when_the_window_loses_focus,
+                          a_painting_that_cant_be_read_stops_nothing_and_isnt_replaced]:
                 signal.alarm(PATIENCE)
                 tab.click("New sheet")
                 tab.click("Dip in black")
