@@ -40,18 +40,21 @@ class Tab:
         self.process.terminate()
         self.process.wait()
 
+    def receive(self):
+        while b"\0" not in self.unread:
+            more = self.process.stdout.read1()
+            assert more, "Chromium has quit"
+            self.unread += more
+        message, self.unread = self.unread.split(b"\0", 1)
+        return json.loads(message)
+
     def call(self, method, **params):
         self.sent += 1
         command = {"id": self.sent, "method": method, "params": params, **self.session}
         self.process.stdin.write(json.dumps(command).encode() + b"\0")
         self.process.stdin.flush()
         while True:
-            while b"\0" not in self.unread:
-                more = self.process.stdout.read1()
-                assert more, "Chromium has quit"
-                self.unread += more
-            message, self.unread = self.unread.split(b"\0", 1)
-            reply = json.loads(message)
+            reply = self.receive()
             if reply.get("id") == self.sent:
                 assert "error" not in reply, reply
                 return reply["result"]
@@ -70,11 +73,12 @@ class Tab:
 
     def reload(self, fault=""):
         """Loads the page again, after running a script that breaks something in the browser."""
-        self.run("window.isOld = true")
         self.call("Page.enable")
         added = self.call("Page.addScriptToEvaluateOnNewDocument", source=fault)
         self.call("Page.reload")
-        self.wait_until("!window.isOld && window.paper?.width == 1440")
+        while self.receive().get("method") != "Page.loadEventFired":
+            pass
+        self.wait_until("window.paper?.width == 1440")
         self.call("Page.removeScriptToEvaluateOnNewDocument", **added)
 
     def settle(self):
@@ -176,8 +180,14 @@ def the_brush_lifts_when_the_window_loses_focus(tab):
     assert widths[0] > 0 and widths[1] == 0, widths
 
 
-UNREADABLE = """Blob.prototype.arrayBuffer =
-    () => Promise.reject(new DOMException("", "NotReadableError"))"""
+# Each step of reading a painting may fail, and the browser may never answer at all.
+READ_FAULTS = [
+    "IDBFactory.prototype.open = () => { throw new DOMException('', 'UnknownError') }",
+    "IDBObjectStore.prototype.get = () => { throw new DOMException('', 'UnknownError') }",
+    "Blob.prototype.arrayBuffer = () => Promise.reject(new DOMException('', 'NotFoundError'))",
+    "Blob.prototype.arrayBuffer = () => Promise.reject(new DOMException('', 'NotReadableError'))",
+    "Blob.prototype.arrayBuffer = () => new Promise(() => {})",
+]
 
 
 def keep_a_line(tab, x):
@@ -190,7 +200,7 @@ def keep_a_line(tab, x):
 
 def a_painting_that_cant_be_read_stops_nothing_and_isnt_replaced(tab):
     keep_a_line(tab, 200)
-    for fault in [UNREADABLE]:
+    for fault in READ_FAULTS:
         signal.alarm(PATIENCE)
         tab.reload(fault)
         tab.wait_until("document.body.textContent.includes('reload to try again')")
