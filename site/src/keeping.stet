@@ -11,15 +11,37 @@ var may_save = true
 // Whether the last save worked. A run of failures gets one warning.
 var was_saved = true
 
-pub fn load() -> Picture? {
-  bytes = match await Storage.get_file(key) {
-    :found(file) => await Files.read_bytes(file)
-    :missing => return none
-    :failed(_) => none
-  }
+type Reading = found(List<u8>) | missing | failed
 
-  @may_save = bytes is not none
-  Picture.from_bytes(try bytes)
+pub fn load() -> Picture? {
+  match await race(() => await read_kept(), () => await give_up()) {
+    :found(bytes) => Picture.from_bytes(bytes)
+    :missing => none
+    :failed => {
+      @may_save = false
+      toasts.show(
+        "This browser couldn't read what it has kept. If you had a painting, reload to try again.",
+        kind: :warning,
+        duration: 0s,
+      )
+
+      none
+    }
+  }
+}
+
+fn read_kept() -> Reading {
+  match await Storage.get_file(key) {
+    :found(file) => :found(await Files.read_bytes(file) else return :failed)
+    :missing => :missing
+    :failed(_) => :failed
+  }
+}
+
+// A read may never end, and nobody can paint until it has.
+fn give_up() -> Reading {
+  await sleep(10s)
+  :failed
 }
 
 // The page may close at any moment, so this starts at once. The browser keeps its writes in order.
