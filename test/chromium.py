@@ -210,6 +210,19 @@ def a_painting_that_cant_be_read_stops_nothing_and_isnt_replaced(tab):
         assert tab.black_width(200) > 0 and tab.black_width(800) == 0, fault
 
 
+def wipe(tab, canvas):
+    """Does to a canvas what Chromium does when its graphics process has to start again."""
+    tab.run(f"""{canvas}.getContext("2d").reset()
+        {canvas}.dispatchEvent(new Event("contextrestored"))""")
+
+
+def the_painting_comes_back_when_the_browser_wipes_it(tab):
+    tab.line(200)
+    wipe(tab, "paper")
+    widths = tab.black_width(200), tab.black_width(800)
+    assert 0 < widths[0] < 50 and widths[1] == 0, widths
+
+
 class QuietHandler(http.server.SimpleHTTPRequestHandler):
     def log_message(self, *_):
         pass
@@ -237,7 +250,8 @@ def main():
                           each_report_in_one_event_has_its_own_place_and_pressure,
                           a_pen_takes_the_brush_from_a_palm,
                           the_brush_lifts_when_the_window_loses_focus,
-                          a_painting_that_cant_be_read_stops_nothing_and_isnt_replaced]:
+                          a_painting_that_cant_be_read_stops_nothing_and_isnt_replaced,
+                          the_painting_comes_back_when_the_browser_wipes_it]:
                 signal.alarm(PATIENCE)
                 tab.click("New sheet")
                 tab.click("Dip in black")
