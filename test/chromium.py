@@ -223,6 +223,17 @@ def the_painting_comes_back_when_the_browser_wipes_it(tab):
     assert 0 < widths[0] < 50 and widths[1] == 0, widths
 
 
+def every_canvas_is_drawn_again_in_full(tab):
+    tab.click("Wipe dry")
+    for canvas in tab.run("[...document.querySelectorAll('canvas')].map(canvas => canvas.id)"):
+        # The second wipe catches a canvas that happened to be drawn for some other reason.
+        for _ in range(2):
+            wipe(tab, canvas)
+            tab.wait_until(f"""{canvas}.getContext("2d")
+                .getImageData(0, 0, {canvas}.width, {canvas}.height)
+                .data.every((value, at) => at % 4 < 3 || value == 255)""")
+
+
 class QuietHandler(http.server.SimpleHTTPRequestHandler):
     def log_message(self, *_):
         pass
@@ -251,7 +262,8 @@ def main():
                           a_pen_takes_the_brush_from_a_palm,
                           the_brush_lifts_when_the_window_loses_focus,
                           a_painting_that_cant_be_read_stops_nothing_and_isnt_replaced,
-                          the_painting_comes_back_when_the_browser_wipes_it]:
+                          the_painting_comes_back_when_the_browser_wipes_it,
+                          every_canvas_is_drawn_again_in_full]:
                 signal.alarm(PATIENCE)
                 tab.click("New sheet")
                 tab.click("Dip in black")
