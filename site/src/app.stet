@@ -1,4 +1,6 @@
+import browser
 import widgets/toasts
+import ./canvas
 import ./caption { Caption }
 import ./closeup { Closeup }
 import ./commands
@@ -16,7 +18,11 @@ claim never uses sheet.Sheet.soak except [trail.Trail.rub]
 claim never uses wash.Wash.pour except [sheet.Sheet.soak]
 
 view Page() {
-  <div class="studio dark" on.keydown={commands.press(event)}>
+  <div
+    class="studio dark"
+    on.mount={canvas.count_wipes_in(element)}
+    on.keydown={commands.press(event)}
+  >
     <header>
       <h1>"The Brush That Runs Dry"</h1>
       <Toolbar/>

@@ -1,5 +1,6 @@
 // The close-up of the tip, and its figures.
 import browser
+import ./canvas
 import ./easel
 import ./inkstand
 import ./loads { hair_count }
@@ -11,7 +12,7 @@ pub view Closeup() {
   live clumps = easel.brush.clumps.all.count(clump => clump.size > 1)
 
   task redraw {
-    restart on easel.brush, inkstand.depth
+    restart on easel.brush, inkstand.depth, canvas.wipes
 
     await next_draw()
     pen = document.element("canvas#tip").get_context("2d") else return

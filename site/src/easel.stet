@@ -31,18 +31,21 @@ fn best_shape() -> Shape {
   if width < height { :tall } else { :wide }
 }
 
-pub fn run(canvas: HTMLCanvasElement) {
+pub fn run(paper: HTMLCanvasElement) {
   document.on_visibilitychange(_ => @is_hidden = not Window.is_visible())
   var session = await open_session()
+  var wipes_seen = canvas.wipes
   loop {
     frame = await next_frame()
     for request in @waiting.take() { session.handle(request) }
     changed = if frame is some(now) { session.advance(now) } else { session.step_away() }
-    draw_tiles(canvas, session.studio.sheet.picture, changed)
+    shown = session.studio.sheet.picture
+    is_wiped = replace(edit wipes_seen, canvas.wipes) != canvas.wipes
+    draw_tiles(paper, shown, if is_wiped { shown.all_tiles() } else { changed })
     publish(session)
     if session.picture_to_keep() is some(picture) { keeping.save(picture) }
     if frame is none { await until not @is_hidden }
-    await until session.is_busy() or not @waiting.is_empty()
+    await until session.is_busy() or not @waiting.is_empty() or canvas.wipes != wipes_seen
   }
 }
 

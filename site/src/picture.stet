@@ -21,6 +21,8 @@ pub fn Picture.blank(columns: Span, rows: Span) -> Picture {
 pub fn Picture.width(self) -> u16 { u16(@columns * tile_size) }
 pub fn Picture.height(self) -> u16 { u16(@rows * tile_size) }
 
+pub fn Picture.all_tiles(self) -> List<Int> { List.filled_by(@tiles.size, tile => tile) }
+
 // The pixel at a tile's top left.
 pub fn Picture.corner(self, tile: Int) -> (u16, u16) {
   (u16(tile % @columns * tile_size), u16(tile / @columns * tile_size))

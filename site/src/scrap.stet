@@ -8,7 +8,7 @@ import ./rehearsal { Rehearsal }
 pub view Scrap() {
   task rehearse {
     run while easel.is_at_rest
-    restart on easel.brush, inkstand.radius
+    restart on easel.brush, inkstand.radius, canvas.wipes
 
     var rehearsal = Rehearsal(easel.brush, F64(inkstand.radius))
     while not rehearsal.is_done() {
