@@ -1,4 +1,4 @@
-import test_tabs { BrowserTab, becomes_true, css, open_tab, wait }
+import test_tabs { BrowserTab, becomes_true, css, open_tab, role, wait }
 import ./brush { Brush }
 import ./helpers { click_and_wait, drag, light_at, open_quietly }
 
@@ -216,6 +216,16 @@ test "the keys load, blot and resize the brush, even from a slider, and open the
   expect tab.has_text(css("dialog"), "Load for rain")
   tab.click("Close")
   expect tab.count(css("dialog")) == 0
+}
+
+test "in a narrow window, the keyboard can find out what New sheet's icon means" {
+  set_time_limit(120s)
+  tab = open_quietly()
+  tab.resize(1024, 700)
+  tab.press("tab")
+  tab.press("tab")
+  wait(400ms)
+  expect tab.is_focused("New sheet") and tab.texts(role(:tooltip)) == ["New sheet"]
 }
 
 test "a second finger makes no mark, and an interrupted touch ends its stroke" {
