@@ -228,6 +228,24 @@ test "in a narrow window, the keyboard can find out what New sheet's icon means"
   expect tab.is_focused("New sheet") and tab.texts(role(:tooltip)) == ["New sheet"]
 }
 
+test "each tool names itself when it has the focus, and no words wait for a mouse" {
+  set_time_limit(120s)
+  tab = open_quietly()
+  tab.resize(1024, 700)
+  tab.click("Rain")
+  for y in [0.3, 0.6] { drag(tab, (0.2, y), (0.22, y), moves: 1) }
+  click_and_wait(tab, "Undo")
+  tab.press("shift+tab")
+  for label in tab.texts(css(".tools button")) {
+    wait(400ms)
+    expect tab.is_focused(label) and tab.texts(role(:tooltip)) == [label]
+    tab.press("tab")
+  }
+
+  // A browser shows a title only under a pointer.
+  expect tab.count(css("body [title]")) == 0
+}
+
 test "a second finger makes no mark, and an interrupted touch ends its stroke" {
   set_time_limit(120s)
   tab = open_quietly()
