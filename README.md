@@ -102,6 +102,5 @@ It's all in site/src. The first four rows have no vars or views.
 | Using them | studio, session (Undo), rehearsal, storm, show |
 | The page | app, easel (the frame loop), paper, inkstand, closeup, tip, scrap, and a few small parts |
 
-The page uses Stet's look, icons, dialog, toasts, shortcuts and extra/undo. It leaves out
-extra/zoomable, since a drag on the paper has to paint and not pan. It leaves out widgets/tooltips,
-since the toolbar shows its words wherever there's room, and has the browser's own titles elsewhere.
+The page uses Stet's look, icons, dialog, toasts, tooltips, shortcuts and extra/undo. It leaves out
+extra/zoomable, since a drag on the paper has to paint and not pan.

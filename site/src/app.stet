@@ -1,5 +1,6 @@
 import browser
 import widgets/toasts
+import widgets/tooltips
 import ./canvas
 import ./caption { Caption }
 import ./closeup { Closeup }
@@ -31,5 +32,6 @@ view Page() {
     <aside aria-label="The brush"><Closeup/><Inkstand/></aside>
     <commands.Help/>
     <toasts.ToastList/>
+    <tooltips.Tooltips/>
   </div>
 }

@@ -225,7 +225,7 @@ test "in a narrow window, the keyboard can find out what New sheet's icon means"
   tab.press("tab")
   tab.press("tab")
   wait(400ms)
-  expect tab.is_focused("New sheet") and tab.texts(role(:tooltip)) == ["New sheet"]
+  expect tab.is_focused(role(:button, "New sheet")) and tab.texts(role(:tooltip)) == ["New sheet"]
 }
 
 test "each tool names itself when it has the focus, and no words wait for a mouse" {
@@ -238,7 +238,7 @@ test "each tool names itself when it has the focus, and no words wait for a mous
   tab.press("shift+tab")
   for label in tab.texts(css(".tools button")) {
     wait(400ms)
-    expect tab.is_focused(label) and tab.texts(role(:tooltip)) == [label]
+    expect tab.is_focused(role(:button, label)) and tab.texts(role(:tooltip)) == [label]
     tab.press("tab")
   }
 

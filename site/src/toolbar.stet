@@ -37,5 +37,5 @@ pub view Toolbar() {
 }
 
 view Tool(label: Str, icon: icons.Drawing, ...button) {
-  <button class="ghost" title={label} ...><Icon name={icon}/><span>{label}</span></button>
+  <button class="ghost" data-tip={label} ...><Icon name={icon}/><span>{label}</span></button>
 }
