@@ -1,12 +1,14 @@
 import browser
 import widgets/toasts
 import widgets/tooltips
+import ./brush
 import ./canvas
 import ./caption { Caption }
 import ./closeup { Closeup }
 import ./commands
 import ./easel
 import ./inkstand { Inkstand }
+import ./loads
 import ./paper { Paper }
 import ./scrap { Scrap }
 import ./sheet
@@ -17,6 +19,12 @@ import ./wash
 // All the ink on the paper comes by way of `Trail.rub`, whose claims say that a hair has lost it.
 claim never uses sheet.Sheet.soak except [trail.Trail.rub]
 claim never uses wash.Wash.pour except [sheet.Sheet.soak]
+
+// `wick` believes any tips that it's given, and only `bend` claims to give it the true ones.
+claim never uses loads.Loads.wick except [brush.Brush.bend]
+
+// Otherwise a stroke could take ink from one hair and put it in another that's far away.
+claim never uses loads.Loads.dip except [brush.Brush.care]
 
 view Page() {
   <div
