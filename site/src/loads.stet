@@ -28,8 +28,9 @@ pub fn Loads.units(self) -> Int { @water() + @soot() }
 
 // This rounds up, so it says 0 only when nothing is left.
 pub fn Loads.percent_full(self) -> Int {
-  claim (result == 0) == (@units() == 0)
-  claim (result - 1) * hair_count * capacity < @units() * 100 <= result * hair_count * capacity
+  spec left = @inks.sum(ink => ink.water) + @inks.sum(ink => ink.soot)
+  claim (result == 0) == (left == 0)
+  claim (result - 1) * hair_count * capacity < left * 100 <= result * hair_count * capacity
 
   (@units() * 100).ceil_div(hair_count * capacity)
 }
@@ -127,10 +128,10 @@ spec fn after_turn(own: Amount, other: Amount) -> Amount {
   Amount { water: own.water - out.water + back.water, soot: own.soot - out.soot + back.soot }
 }
 
-// Only the wetter hair passes anything on: a part of its lead, in its own mix to the nearest unit.
+// Only the wetter hair passes anything on: a 24th of its lead, in its own mix to the nearest unit.
 spec fn passed_on(from: Amount, to: Amount) -> Amount {
   held = from.water + from.soot
-  units = (held - to.water - to.soot) / wicking_slowness
+  units = (held - to.water - to.soot) / 24
   if units <= 0 or held <= 0 { return Amount { water: 0, soot: 0 } }
   soot = (units * from.soot + held / 2) / held
   Amount { water: units - soot, soot }
