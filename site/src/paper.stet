@@ -59,6 +59,9 @@ fn samples(event: PointerEvent) -> List<Sample> {
 }
 
 fn sample(event: PointerEvent) -> Sample {
+  // The hand's speed is worked out from these times.
+  claim identical(result.time, event.time_stamp)
+
   // A mouse reports a pressure too, which would stop its speed from spreading the hairs.
   claim if event.pen {
     identical(result.pressure, some(event.pressure))
