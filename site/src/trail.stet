@@ -35,6 +35,11 @@ pub fn Trail.extend(edit self, pose: Pose, edit brush: Brush, edit sheet: Sheet)
   claim brush.loads.water() <= old brush.loads.water()
   claim brush.loads.soot() <= old brush.loads.soot()
 
+  // Every hair is rubbed at the hand's speed.
+  claim before Trail.rub(haste: percent) {
+    percent == (pose.haste() * 100.0).to_int_clamped(0, 100)
+  }
+
   brush.bend(pose.bend)
   travel = (pose.at - @at).length()
   effort = travel + pose.duration * seepage
@@ -84,6 +89,11 @@ fn Trail.rub(
   claim before Sheet.feel(_, _, _, level, _) { level == grain.level(had.units(), haste) }
   claim before Sheet.soak(_, contact, _) {
     if had.units() <= grain.dry_units { contact.is_above(grain.bump_height) }
+  }
+
+  // Nor does it run from there into the hollows, unless the paper is wet.
+  claim before Sheet.soak(_, _, drop) {
+    if had.units() <= grain.dry_units { drop.runniness == 0.0 }
   }
 
   held = brush.loads.inks[id]
