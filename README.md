@@ -16,8 +16,8 @@ It's written in Stet, whose pages are experimental. It has been tried only in Ch
 The page opens by painting a storm with the same brush that you get. Take the brush at any time.
 
 - **Load it** for a Cloud, Rain or a Line. Or choose a depth and dip it in a dish, and perhaps touch
-  one side in black. A dip replaces only the ink that's below that depth, so blot or wipe the brush
-  to make it drier.
+  one side in black. A dip replaces only as much ink as that depth holds, and a hair's ink mixes at
+  once. So blot or wipe the brush to make it drier, and dip all of it to rinse it.
 - **Drag on the paper.** Speed spreads the hairs, and so does a pen's pressure. Holding still makes a
   blot, and ink runs into paper that's still wet. Painting needs a mouse, a pen or a finger.
 - **Rain** from a mouse, or a pen at half pressure or more, leaves 99% of its mark in the first 600
@@ -25,13 +25,18 @@ The page opens by painting a storm with the same brush that you get. Take the br
   straight, steady strokes at the Rain size. A light pen has no such limit. It uses only the longest
   hairs, which the others keep feeding, so its faint trail can cross the whole sheet.
 - **The close-up** shows what each hair has left, and the strip under the paper tries out your next
-  stroke with a copy of the brush. A very large brush is tried narrower there, so that it fits.
-- **Undo** goes back 60 steps, puts a stroke's ink back in the brush, and dries the sheet. Save
-  downloads a PNG, and Help lists the keys.
+  stroke with a copy of the brush. A size over 56 is tried at 56 there, so that it fits.
+- **Undo** goes back 60 steps, to the sheet and the brush as they were when a stroke began, and
+  dries the sheet. Save downloads a PNG, and Help lists the keys.
 
-The browser keeps one painting across reloads, but not the brush or Undo. If two tabs paint, it
-keeps whichever saved last. A storm that you only watch doesn't replace it. A new sheet is tall in
-an upright window, and wide otherwise. If you've asked for reduced motion, no storm starts by itself.
+The browser keeps one painting across reloads, but not the brush or Undo. It's saved as each stroke
+ends, and again once it's dry. Hiding the tab lifts the brush, dries the sheet and saves it. A storm
+that you only watch doesn't replace it. There's a warning each time that saving stops working. If
+the browser can't read the painting within ten seconds, the page says so, and saves nothing until
+it's reloaded. One that's read but damaged gives way to a new sheet.
+
+A new sheet is tall in an upright window, and wide otherwise. If you've asked for reduced motion, no
+storm starts by itself.
 
 ## Its rules
 
@@ -50,11 +55,12 @@ much is asked of a hair, how much dries on it as it skips, and how much a depth 
 
 **Ink passes only between touching hairs.** Two hairs touch if their tips are within 0.09 of the
 brush's radius. Each time that the brush bends, the pairs of hairs whose roots are close take turns.
-These are proved, for the places where the tips then are (loads, brush):
+These are proved, for the places where the tips then are (loads, brush, app):
 
 - If a pair touches, the wetter hair passes the drier a 24th of its lead, rounded down. If it
   doesn't, nothing passes. No other ink moves, so ink gets to a third hair only by being handed on.
 - No ink is made or lost, and none enters or leaves a group of hairs that touches no other.
+- Only `Brush.bend` may make ink creep, and only `Brush.care` may dip a hair.
 
 It's only tested that every hair is in some pairs.
 
@@ -76,19 +82,23 @@ clump's tips draw together.
 **Dry hairs catch only the bumps.** These are proved (grain, sheet, trail):
 
 - In a stroke, how far a hair reaches into the grain goes by its own ink and the hand's speed.
-- A hair that's at most a twentieth full puts its drop only on bumps, and stains no other pixel.
+- A hair that's at most a twentieth full puts its drop only on bumps, and stains no other pixel. The
+  drop isn't runny.
 - One that's at least two fifths full can reach every hollow, and drying never lets it catch more.
 
 It's only tested that a hair does mark what it can reach, along its tip's path, and that the picture
-shows the stain. On wet paper, a dry mark blurs into the hollows.
+shows the stain. So is how the hand's speed is worked out, and that a drop that isn't runny stays
+put on dry paper. On wet paper, a dry mark blurs into the hollows.
 
 It's also proved that the "Ink left" figure is worked out as the true percent, rounded up, and that
-a report from the pointer is given a pressure only if it's a pen's. A proof says nothing about a
-call that panics, and none shows that the page never does.
+a report from the pointer keeps its time, and is given a pressure only if it's a pen's. Where one
+event packs several reports, their places and pressures are only tested, and their times aren't. A
+proof says nothing about a call that panics, and none shows that the page never does.
 
 The rest is only tested: speed and pressure, how far rain goes, bleeding, Undo and saving. Page
 tests read back the figures and some pixels of the paper, the strip, and both views of the close-up.
-test/chromium.py paints with Chromium's emulated pen, but no real one has been tried.
+test/chromium.py paints with Chromium's emulated pen, but no real one has been tried. It also makes
+reads fail, and wipes each canvas as a browser does when its graphics start again.
 
 ## The code
 

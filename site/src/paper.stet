@@ -5,7 +5,7 @@ import ./easel
 import ./inkstand
 import ./stroke { Sample }
 
-// Only one pointer holds the brush at a time, so a second finger or a palm makes no mark.
+// Only one pointer holds the brush at a time, so a finger or a palm that lands later makes no mark.
 var holder: Int? = none
 
 // Where a mouse or a pen is hovering, in the page's pixels from the paper's corner.
