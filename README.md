@@ -11,6 +11,24 @@ paper's bumps, and then leave nothing. So rain can fade before it reaches the gr
 
 It's written in Stet, whose pages are experimental. It has been tried only in Chromium.
 
+## Questions for the owner
+
+The spec doesn't settle these. The first three need an answer before a release.
+
+1. **Should the browser keep more than one painting?** With two tabs open, any change in one
+   replaces what the other saved. One tap on a storm replaces the painting too, and Undo brings it
+   back only until a reload. Keeping several would need a way to choose among them.
+2. **Should rain from a light pen fade before the ground?** At a pressure of 0.2 or less, its specks
+   can be seen down the whole sheet. Ink would have to creep less or dry faster, which changes
+   other strokes too.
+3. **Should the keyboard be able to paint?** It works every control, but can't make a stroke, or
+   show the ring that gives the brush's width. Arrow keys could steer a brush.
+4. **Should a pen take back a palm's mark?** A palm that lands before the pen paints as a finger
+   does. Ignoring fingers once a pen has been used would stop that, and stop finger painting too.
+5. **How much should Undo take back?** It undoes any dip since the stroke, though "Load it again"
+   still remembers that dip. Earlier strokes lose whatever they've bled since. And a stroke that
+   leaves no mark is still a step, so it clears Redo. Undo could leave each of those alone.
+
 ## Using it
 
 The page opens by painting a storm with the same brush that you get. Take the brush at any time.
