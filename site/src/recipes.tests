@@ -1,6 +1,6 @@
 import vectors { vec2 }
 import ./curves { Point }
-import ./helpers { dipped }
+import ./helpers { dipped, shade_at }
 import ./picture { Picture, tile_size }
 import ./stroke { Sample }
 import ./studio { Studio }
@@ -11,28 +11,34 @@ test "a recipe gives the same ink whatever was on the brush" (recipe: Recipe) {
   expect dirty.loads == recipe.brush().loads and dirty.loads.soot() > 0
 }
 
-// The shade that a stroke has left in each 200 pixels of its length, and the units still in the
-// brush.
-data Fall { bands: List<Int>, left: Int }
+const start = vec2(80.0, 80.0)
 
-// A whole stroke of 1,400 pixels with the Rain load, at a steady speed in pixels a millisecond.
-fn rain(way: Point, speed: F64, pressure: F64?) -> Fall {
-  start = vec2(80.0, 80.0)
+// A whole stroke of 1,400 pixels, at a steady speed in pixels a millisecond.
+fn stroke(recipe: Recipe, way: Point, speed: F64, pressure: F64?) -> Studio {
   end = start + way * 1400.0
   span = (end.x / 60.0 + 3.0, end.y / 60.0 + 3.0)
   blank = Picture.blank(span.0.to_int_clamped(1, 32), span.1.to_int_clamped(1, 32))
-  var studio = Studio(blank, Recipe.rain.brush()), time = 0.0
-  studio.apply(:press(Sample { at: start, time, pressure }, F64(Recipe.rain.radius)))
+  var studio = Studio(blank, recipe.brush()), time = 0.0
+  studio.apply(:press(Sample { at: start, time, pressure }, F64(recipe.radius)))
   while time * speed < 1400.0 {
     time += 8.0
     studio.apply(:move(Sample { at: start + way * (time * speed), time, pressure }))
   }
 
   studio.apply(:lift)
-  Fall { bands: bands_of(studio.sheet.snapshot(), start, way), left: studio.brush.loads.units() }
+  studio
 }
 
-fn bands_of(picture: Picture, start: Point, way: Point) -> List<Int> {
+// The shade that a stroke has left in each 200 pixels of its length, and the units still in the
+// brush.
+data Fall { bands: List<Int>, left: Int }
+
+fn rain(way: Point, speed: F64, pressure: F64?) -> Fall {
+  studio = stroke(:rain, way, speed, pressure)
+  Fall { bands: bands_of(studio.sheet.snapshot(), way), left: studio.brush.loads.units() }
+}
+
+fn bands_of(picture: Picture, way: Point) -> List<Int> {
   var bands = List.filled(7, 0)
   for tile, shades in picture.tiles {
     (left, top) = picture.corner(tile)
@@ -55,10 +61,33 @@ test "rain from a mouse or a firm pen leaves 99% in 600 pixels, and its last spe
   expect fall.bands[6] == 0 and fall.left == 0
 }
 
-// Only the longest hairs are on the paper, and the others keep passing them ink.
-test "rain from a light pen thins too, but still leaves a trace past 1,200 pixels" {
+test "rain from a light pen leaves 99% in 600 pixels, and nothing past 1,200" {
   set_time_limit(120s)
-  fall = rain(vec2(0.0, 1.0), speed: each(0.2, 1.0, 3.0), pressure: 0.2)
+  pressure = each(0.0, 0.05, 0.1, 0.2, 0.3)
+  fall = rain(vec2(0.0, 1.0), speed: each(0.2, 1.0, 3.0), pressure: pressure)
   expect fall.bands[0] > fall.bands[1] > fall.bands[2] > fall.bands[3]
-  expect 0 < fall.bands[6] < fall.bands[0] / 20 and fall.left > 0
+  expect fall.bands[..3].sum() * 100 > fall.bands.sum() * 99 and fall.bands[6] == 0
+}
+
+// The darkest shade in a stretch of a light, level stroke, and how wide the stretch is.
+fn light_stretch(recipe: Recipe, from: Int, to: Int) -> (u8, Int) {
+  picture = stroke(recipe, vec2(1.0, 0.0), speed: 1.0, pressure: 0.1).sheet.snapshot()
+  var darkest: u8 = 0, rows = List<Int>()
+  for y in 0..Int(picture.height()) {
+    for x in 80 + from..=80 + to {
+      darkest = max(darkest, shade_at(picture, x, y))
+      if shade_at(picture, x, y) > 0 { rows.push(y) }
+    }
+  }
+
+  (darkest, (rows.max() else 0) - (rows.min() else 0) + 1)
+}
+
+test "light rain starts dark and fine" {
+  (darkest, width) = light_stretch(:rain, 80, 120)
+  expect darkest > 200 and width < 25
+}
+
+test "a light Line is still black after 1,300 pixels" {
+  expect light_stretch(:line, 1300, 1300).0 > 200
 }
