@@ -1,6 +1,8 @@
+import math { pi }
 import vectors { vec2 }
 import ./curves { Point }
 import ./helpers { dipped, shade_at }
+import ./ink { Percent }
 import ./picture { Picture, tile_size }
 import ./stroke { Sample }
 import ./studio { Studio }
@@ -67,6 +69,32 @@ test "rain from a light pen leaves 99% in 600 pixels, and nothing past 1,200" {
   fall = rain(vec2(0.0, 1.0), speed: each(0.2, 1.0, 3.0), pressure: pressure)
   expect fall.bands[0] > fall.bands[1] > fall.bands[2] > fall.bands[3]
   expect fall.bands[..3].sum() * 100 > fall.bands.sum() * 99 and fall.bands[6] == 0
+}
+
+// In tenths of a pixel a millisecond, from a crawl to a hard flick.
+type Pace = Int where 1 <= it <= 60
+
+test "rain fades at any pressure, pace and slant" (force: Percent, pace: Pace, slant: Percent) {
+  set_time_limit(240s)
+  angle = F64(slant) / 100.0 * pi / 2.0
+  fall = rain(vec2(angle.sin(), angle.cos()), F64(pace) / 10.0, F64(force) / 100.0)
+  expect fall.bands[..3].sum() * 100 > fall.bands.sum() * 99 and fall.bands[6] == 0
+}
+
+// The bands are in thousands, and come from strokes that the owner is happy with.
+test "clouds and a mouse's strokes keep their look" {
+  set_time_limit(120s)
+  (recipe, pressure, bands) = each<(Recipe, F64?, List<Int>)>(
+    (Recipe.cloud, some(0.1), [194, 304, 316, 328, 339, 351, 381]),
+    (Recipe.cloud, none, [2321, 2898, 2821, 2806, 2713, 2399, 2285]),
+    (Recipe.rain, none, [825, 239, 23, 2, 0, 0, 0]),
+    (Recipe.line, none, [895, 982, 895, 498, 151, 26, 3]),
+  )
+
+  way = vec2(1.0, 0.0)
+  for at, shade in bands_of(stroke(recipe, way, 1.0, pressure).sheet.snapshot(), way) {
+    expect (shade / 1000 - bands[at]).abs() <= bands[at] / 10 + 1
+  }
 }
 
 // The darkest shade in a stretch of a light, level stroke, and how wide the stretch is.
