@@ -18,9 +18,6 @@ The spec doesn't settle these. The first three need an answer before a release.
 1. **Should the browser keep more than one painting?** With two tabs open, any change in one
    replaces what the other saved. One tap on a storm replaces the painting too, and Undo brings it
    back only until a reload. Keeping several would need a way to choose among them.
-2. **Should rain from a light pen fade before the ground?** At a pressure of 0.2 or less, its specks
-   can be seen down the whole sheet. Ink would have to creep less or dry faster, which changes
-   other strokes too.
 3. **Should the keyboard be able to paint?** It works every control, but can't make a stroke, or
    show the ring that gives the brush's width. Arrow keys could steer a brush.
 4. **Should a pen take back a palm's mark?** A palm that lands before the pen paints as a finger
@@ -38,10 +35,10 @@ The page opens by painting a storm with the same brush that you get. Take the br
   once. So blot or wipe the brush to make it drier, and dip all of it to rinse it.
 - **Drag on the paper.** Speed spreads the hairs, and so does a pen's pressure. Holding still makes a
   blot, and ink runs into paper that's still wet. Painting needs a mouse, a pen or a finger.
-- **Rain** from a mouse, or a pen at half pressure or more, leaves 99% of its mark in the first 600
-  of the sheet's pixels. A few specks go further, but none goes past 1,200. That's tested for
-  straight, steady strokes at the Rain size. A light pen has no such limit. It uses only the longest
-  hairs, which the others keep feeding, so its faint trail can cross the whole sheet.
+- **Rain** leaves 99% of its mark in the first 600 of the sheet's pixels, from a mouse or a pen at
+  any pressure. A few specks go further, but none goes past 1,200. That's tested for straight,
+  steady strokes at the Rain size. A light touch uses only the longest hairs, and the others dry in
+  the air once they're under about a third full. So fine rain runs out, but a fine Line doesn't.
 - **The close-up** shows what each hair has left, and the strip under the paper tries out your next
   stroke with a copy of the brush. A size over 56 is tried at 56 there, so that it fits.
 - **Undo** goes back 60 steps, to the sheet and the brush as they were when a stroke began, and
@@ -69,7 +66,7 @@ or soot, and a hair holds up to 100,000. These are proved (ink, loads, trail, st
 - A dipped hair has all the ink that it took from the dish, and the rest is ink that it had.
 
 It's only tested that a drop is all there once it's been shared among pixels and has bled. So is how
-much is asked of a hair, how much dries on it as it skips, and how much a depth takes up.
+much is asked of a hair, how much dries on it in the air, and how much a depth takes up.
 
 **Ink passes only between touching hairs.** Two hairs touch if their tips are within 0.09 of the
 brush's radius. Each time that the brush bends, the pairs of hairs whose roots are close take turns.

@@ -11,8 +11,8 @@ import ./stroke { Pose }
 // The share of its capacity that a full hair gives for each pixel that it's dragged.
 const flow_rate = 0.00055
 
-// What a hair loses to the air instead, for each pixel that it skips. This is what ends a faint
-// mark.
+// What a hair loses to the air instead, for each pixel that it skips or is held above the paper.
+// This is what ends a faint mark.
 const drying_rate = 0.00034
 
 // Resting for a millisecond gives as much ink as moving this many pixels.
@@ -53,10 +53,12 @@ pub fn Trail.extend(edit self, pose: Pose, edit brush: Brush, edit sheet: Sheet)
 
     from = replace(edit @points[id], pose.at + brush.tips[id] * @radius)
     (held, press) = (brush.loads.inks[id], pressing(hairs[id], pose.bend.spread * pose.weight))
-    if press == 0.0 or held.units() == 0 { continue }
+    if press > 0.0 and held.units() > 0 {
+      @rub(id, from, press * effort, haste, edit brush, edit sheet)
+      _ = brush.give(id, units_of(drying_rate * hairs[id].flow * travel * (1.0 - @contact.share)))
+    }
 
-    @rub(id, from, press * effort, haste, edit brush, edit sheet)
-    _ = brush.give(id, units_of(drying_rate * hairs[id].flow * travel * (1.0 - @contact.share)))
+    _ = brush.give(id, units_of(drying_rate * travel * airing(held, press, pose.bend.spread)))
   }
 }
 
@@ -122,3 +124,10 @@ fn Trail.drop(self, given: Ink, held: Ink) -> Drop {
 
 // How firmly a hair is on the paper. At first only the longest are, which makes a fine line.
 fn pressing(hair: Hair, spread: F64) -> F64 { ramp(0.0, 0.08, hair.length - (0.9 - 0.62 * spread)) }
+
+// How much the air dries a hair that's off the paper, from 0.0 to 1.0. A light touch leaves most of
+// them there, and they'd go on feeding its few for the length of the sheet. That's right for a wet
+// brush, which draws a long line, but one that's only damp has to run out.
+fn airing(held: Ink, press: F64, spread: F64) -> F64 {
+  (1.0 - press) * (1.0 - ramp(0.2, 0.5, spread)) * (1.0 - ramp(0.25, 0.35, held.wetness()))
+}

@@ -63,12 +63,13 @@ test "hairs that are asked for more than they have leave only what they had" {
   expect 0.9 * given < soot_in(sheet.snapshot()) < 1.02 * given
 }
 
-test "only the hairs that are on the paper give ink, or dry as they skip" {
-  var brush = evenly_loaded(3000)
+test "only the hairs that are on the paper give ink, and only damp ones dry above it" {
+  (units, dried) = each((3000, 136), (20_000, 136), (40_000, 0))
+  var brush = evenly_loaded(units)
   _ = step(edit brush, 0.1, travel: 4.0, duration: 4.0)
   for id, hair in hairs {
-    if hair.length < 0.83 { expect brush.loads.inks[id].units() == 3000 }
-    if hair.length > 0.87 { expect brush.loads.inks[id].units() < 3000 }
+    if hair.length < 0.83 { expect brush.loads.inks[id].units() == units - dried }
+    if hair.length > 0.87 { expect brush.loads.inks[id].units() < units }
   }
 }
 
