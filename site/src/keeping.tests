@@ -67,6 +67,41 @@ test "a storm that's undone and redone doesn't replace the painting" {
   expect light_at(tab, 0.3, 0.6) < 60
 }
 
+fn reload(tab: BrowserTab) {
+  tab.reload()
+  wait(200ms)
+}
+
+test "a drag on a storm brings back the painting that it covers, and makes no mark" {
+  set_time_limit(120s)
+  tab = open_quietly()
+  tab.click("Line")
+  drag(tab, (0.2, 0.6), (0.6, 0.6))
+  for label in ["Line", "Watch a storm", "Watch a storm"] { click_and_wait(tab, label) }
+  expect light_at(tab, 0.3, 0.6) > 225
+  drag(tab, (0.2, 0.8), (0.6, 0.8))
+  expect light_at(tab, 0.3, 0.6) < 60 and light_at(tab, 0.3, 0.8) > 225
+  expect is_kept_black(tab, 0.3, 0.6) and not is_kept_black(tab, 0.3, 0.8)
+
+  drag(tab, (0.2, 0.9), (0.6, 0.9))
+  reload(tab)
+  expect [0.6, 0.8, 0.9].map(y => light_at(tab, 0.3, y) < 60) == [true, false, true]
+}
+
+test "a storm over a bare sheet takes a stroke, and both are kept" {
+  set_time_limit(120s)
+  tab = open_quietly()
+  tab.click("Line")
+  drag(tab, (0.2, 0.6), (0.6, 0.6))
+  for label in ["Line", "New sheet", "Watch a storm"] { click_and_wait(tab, label) }
+  wait(600ms)
+  drag(tab, (0.2, 0.8), (0.6, 0.8))
+  expect not tab.is_visible("Take the brush")
+  reload(tab)
+  expect light_at(tab, 0.2, 0.07) < 232 and light_at(tab, 0.3, 0.8) < 60
+  expect light_at(tab, 0.3, 0.6) > 225
+}
+
 const warning = "This browser can't keep your painting. Use Save to download it."
 
 test "a damaged painting gives a bare sheet, and a full device gives a warning" {
