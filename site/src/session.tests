@@ -227,6 +227,58 @@ test "among storms that are only watched, the last painting shown is kept" (look
   expect sitting.kept == painting
 }
 
+// A sitting that opens with a painting, so that Undo never gets back to a bare sheet.
+fn Sitting.resumed() -> Sitting {
+  kept = Sitting.after([:lift]).session.version().picture
+  Sitting { session: Session(kept, dipped(70)), kept }
+}
+
+fn Sitting.shows_storm(self) -> Bool { @session.studio.sheet.picture.rows == Shape.tall.rows }
+
+type Meddling = watch | drag | take_brush | blot | undo | redo | frame
+
+test "nothing puts a storm in a painting's place, and a press brings it back" (
+  steps: [Meddling; 5],
+) {
+  set_time_limit(240s)
+  var sitting = Sitting.resumed()
+  var painting = sitting.kept
+  sitting.session.handle(:watch(:tall, 1))
+  for at, step in steps {
+    was_covered = sitting.shows_storm()
+    match step {
+      :watch => sitting.session.handle(:watch(:tall, 2))
+      :drag => sitting.session.line(10.0 + 20.0 * F64(at))
+      :take_brush => sitting.session.handle(:stop_watching)
+      :blot => sitting.session.handle(:act(:care(:blot)))
+      :undo => sitting.session.handle(:undo)
+      :redo => sitting.session.handle(:redo)
+      :frame => sitting.frame()
+    }
+
+    if was_covered and step is :drag | :take_brush {
+      expect not sitting.shows_storm()
+      expect sitting.session.version().picture == painting
+    }
+
+    if not sitting.shows_storm() { painting = sitting.session.version().picture }
+  }
+
+  sitting.frame()
+  expect sitting.kept.rows != Shape.tall.rows
+}
+
+test "a press brings the painting back from under more storms than Undo can reach" {
+  set_time_limit(120s)
+  var sitting = Sitting.resumed()
+  for seed in 0..=undo_steps { sitting.session.handle(:watch(:tall, seed)) }
+  sitting.session.line(30.0)
+  sitting.frame()
+  expect not sitting.shows_storm()
+  expect sitting.session.version().picture == Sitting.resumed().kept
+  expect sitting.kept == Sitting.resumed().kept
+}
+
 test "a storm that's been painted on is a painting, even once that stroke is undone" {
   var sitting = Sitting.after([])
   sitting.session.handle(:watch(:tall, 1))
