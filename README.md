@@ -16,8 +16,7 @@ It's written in Stet, whose pages are experimental. It has been tried only in Ch
 The spec doesn't settle these. The first three need an answer before a release.
 
 1. **Should the browser keep more than one painting?** With two tabs open, any change in one
-   replaces what the other saved. One tap on a storm replaces the painting too, and Undo brings it
-   back only until a reload. Keeping several would need a way to choose among them.
+   replaces what the other saved. Keeping several would need a way to choose among them.
 3. **Should the keyboard be able to paint?** It works every control, but can't make a stroke, or
    show the ring that gives the brush's width. Arrow keys could steer a brush.
 4. **Should a pen take back a palm's mark?** A palm that lands before the pen paints as a finger
@@ -41,6 +40,10 @@ The page opens by painting a storm with the same brush that you get. Take the br
   the air once they're under about a third full. So fine rain runs out, but a fine Line doesn't.
 - **The close-up** shows what each hair has left, and the strip under the paper tries out your next
   stroke with a copy of the brush. A size over 56 is tried at 56 there, so that it fits.
+- **A storm** that you start over your ink, or over another such storm, is only for watching.
+  Pressing the paper, or Take the brush, brings your painting back as Undo would, however many
+  storms cover it. That press makes no mark. A storm over a bare sheet can be painted on, and is
+  then your painting.
 - **Undo** goes back 60 steps, to the sheet and the brush as they were when a stroke began, and
   dries the sheet. Save downloads a PNG, and Help lists the keys.
 

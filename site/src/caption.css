@@ -4,6 +4,7 @@
   align-items: center;
   gap: 16px;
   height: 48px;
+  container-type: inline-size;
 }
 
 p {
@@ -14,7 +15,14 @@ p {
   color: #d9d3c4;
 }
 
+strong { display: block; font-weight: inherit; color: var(--paper) }
+
 button { flex: none }
+
+/* Where there's no room for both, the way back to a painting comes before the storm's story. */
+@container (width < 680px) {
+  span:has(+ strong) { display: none }
+}
 
 @media (width < 900px) {
   .caption { gap: 8px }

@@ -19,6 +19,7 @@ pub var is_at_rest = false
 pub var can_undo = false
 pub var can_redo = false
 pub var stage: Stage? = none
+pub var is_painting_covered = false
 
 pub fn send(request: Request) { @waiting.push(request) }
 pub fn act(done: Act) { send(:act(done)) }
@@ -75,4 +76,5 @@ fn publish(session: Session) {
   @can_undo = session.history.can_undo()
   @can_redo = session.history.can_redo()
   @stage = session.stage()
+  @is_painting_covered = session.is_painting_covered()
 }

@@ -212,7 +212,7 @@ test "whenever a tab is hidden, it saves what it has, and saves nothing later" {
   tab.store_file(key, another_tabs)
   tab.show()
   wait(100ms)
-  if leaving == :mid_storm { tab.click("Take the brush") }
+  if leaving == :mid_storm { tab.click("Blot half") }  // This stops it, and leaves it showing.
   wait(5s)
   expect tab.stored_file(key)?.body == another_tabs
   expect (light_at(tab, 0.24, 0.2) < 60) == (leaving != :mid_storm)

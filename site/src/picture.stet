@@ -18,6 +18,8 @@ pub fn Picture.blank(columns: Span, rows: Span) -> Picture {
   Picture { columns, rows, tiles: List.filled(columns * rows, Frozen.of(bare)) }
 }
 
+pub fn Picture.is_blank(self) -> Bool { self == Picture.blank(@columns, @rows) }
+
 pub fn Picture.width(self) -> u16 { u16(@columns * tile_size) }
 pub fn Picture.height(self) -> u16 { u16(@rows * tile_size) }
 

@@ -24,8 +24,12 @@ pub type Request =
   | watch(Shape, seed: Int)
   | stop_watching
 
+// A storm becomes a painting once it's painted on, but one that covers a painting can only be
+// watched. It holds that painting, since Undo may not reach back that far.
+type Showing = painting | storm | storm_over(Picture)
+
 // Undo puts a stroke's ink back in the brush, so that the stroke can be tried again.
-data Version { picture: Picture, brush: Brush, is_only_watched: Bool }
+data Version { picture: Picture, brush: Brush, showing: Showing }
 
 // A change is kept as soon as the brush lifts, and again once the paper has dried. If a storm
 // takes the sheet's place before then, the painting is set aside to be kept as it was.
@@ -37,9 +41,11 @@ pub type Session {
   loaded: Brush,               // The brush as it last left the dishes.
   is_reloading: Bool = false,  // Whether it goes back to that after each stroke.
   show: Show? = none,
-  is_only_watched: Bool = false,  // Whether the sheet is a storm that nobody has painted on.
+  showing: Showing = :painting,
   keeping: Keeping = :up_to_date,
 }
+  // The sheet is never due to be kept while it's a storm.
+  claim @showing is :painting or @keeping is :up_to_date | :set_aside(_)
 
 pub fn Session.new(picture: Picture, brush: Brush) -> Session {
   Session { studio: Studio(picture, brush), loaded: brush }
@@ -48,6 +54,8 @@ pub fn Session.new(picture: Picture, brush: Brush) -> Session {
 // The part of a storm that's being painted, if one is.
 pub fn Session.stage(self) -> Stage? { (try @show).stage() }
 
+pub fn Session.is_painting_covered(self) -> Bool { @showing is :storm_over(_) }
+
 // Whether anything would change if it were left alone.
 pub fn Session.is_busy(self) -> Bool {
   @show is not none or @studio.is_painting() or not @studio.sheet.is_dry()
@@ -55,6 +63,12 @@ pub fn Session.is_busy(self) -> Bool {
 
 // Any request stops a storm, and any but a move ends the stroke that's under way.
 pub fn Session.handle(edit self, request: Request) {
+  // A press on a storm that covers a painting brings that back, and starts no stroke.
+  claim if old @showing is :storm_over(painting)
+      and request is :act(:press(_, _)) | :stop_watching {
+    @showing is :painting and @studio.sheet.picture == painting and not @studio.is_painting()
+  }
+
   @end_show()
   if request is not :act(:move(_)) { @end_stroke() }
   match request {
@@ -67,10 +81,10 @@ pub fn Session.handle(edit self, request: Request) {
       if is_on { @studio.swap_brush(@loaded) }
     }
     :watch(shape, seed) => {
-      @start_sheet(shape, is_only_watched: true)
+      @start_sheet(shape, @next_storm())
       @show = Show(seed, @studio)
     }
-    :stop_watching => {}
+    :stop_watching => @uncover()
   }
 }
 
@@ -84,7 +98,7 @@ pub fn Session.advance(edit self, now: F64) -> List<Int> {
 // Finishes the painter's work at once, so that there's nothing to keep later, when another tab may
 // have a newer painting. A storm just waits. Returns the tiles of the picture that have changed.
 pub fn Session.step_away(edit self) -> List<Int> {
-  if @is_only_watched { return [] }
+  if @showing is not :painting { return [] }
   @end_stroke()
   @studio.dry_out()
 }
@@ -104,7 +118,11 @@ pub fn Session.picture_to_keep(edit self) -> Picture? {
 }
 
 fn Session.act(edit self, act: Act) {
-  if act is :press(_, _) { @begin_stroke() }
+  if act is :press(_, _) {
+    if @is_painting_covered() { return @uncover() }
+    @begin_stroke()
+  }
+
   @studio.apply(act)
   if act is :care(_) { @loaded = @studio.brush }
 }
@@ -123,17 +141,30 @@ fn Session.end_show(edit self) {
 
 // Painting on a storm makes it the painter's own, even if the stroke is then undone.
 fn Session.begin_stroke(edit self) {
-  @is_only_watched = false
+  proved require not @is_painting_covered()
+
+  @showing = :painting
   @history.record(@version())
   @keeping = :due
 }
 
+// What a storm would be, if it began now.
+fn Session.next_storm(self) -> Showing {
+  if @showing is not :painting { return @showing }
+  painting = @studio.sheet.snapshot()
+  if painting.is_blank() { :storm } else { :storm_over(painting) }
+}
+
+// Undoes every storm that covers the painting, if any does.
+fn Session.uncover(edit self) {
+  :storm_over(painting) = copy @showing else return
+  var version = @version()
+  while version.showing is :storm_over(_) and @history.can_undo() { @history.undo(edit version) }
+  @lay_out(Version { ..version, picture: painting, showing: :painting })
+}
+
 fn Session.version(self) -> Version {
-  Version {
-    picture: @studio.sheet.snapshot(),
-    brush: @studio.brush,
-    is_only_watched: @is_only_watched,
-  }
+  Version { picture: @studio.sheet.snapshot(), brush: @studio.brush, showing: @showing }
 }
 
 fn Session.travel(edit self, step: fn(edit History<Version>, edit Version) -> Bool) {
@@ -146,19 +177,22 @@ fn Session.has_fresh_sheet(self, shape: Shape) -> Bool {
   @studio.sheet.is_dry() and @studio.sheet.snapshot() == shape.blank()
 }
 
-fn Session.start_sheet(edit self, shape: Shape, is_only_watched: Bool = false) {
+fn Session.start_sheet(edit self, shape: Shape, showing: Showing = :painting) {
   @history.record(@version())
-  @lay_out(Version { picture: shape.blank(), brush: @studio.brush, is_only_watched })
+  @lay_out(Version { picture: shape.blank(), brush: @studio.brush, showing })
 }
 
 // Every change of sheet comes here, so that what's to be kept is decided in one place.
 fn Session.lay_out(edit self, version: Version) {
-  if not version.is_only_watched {
+  if version.showing is :painting {
     @keeping = :due
-  } else if @keeping is :due | :due_when_dry {
-    @keeping = :set_aside(@studio.sheet.snapshot())
+  } else if @showing is :painting {
+    // These differ when New sheet is undone, and its blank has to give way to the covered painting.
+    leaving = @studio.sheet.snapshot()
+    painting = if version.showing is :storm_over(covered) { covered } else { leaving }
+    if @keeping is :due | :due_when_dry or painting != leaving { @keeping = :set_aside(painting) }
   }
 
   @studio = Studio(version.picture, version.brush)
-  @is_only_watched = version.is_only_watched
+  @showing = version.showing
 }

@@ -120,7 +120,6 @@ test "reloading gives each stroke the brush that last left the dishes" {
 
 test "a storm hands back the brush when it's stopped, and is undone in one step" {
   var session = small_session()
-  session.line(30.0)
   before = session.version()
   session.handle(:watch(:wide, 1))
   for frame in 0..10 { _ = session.advance(F64(frame) * 40.0) }
@@ -146,6 +145,34 @@ test "a wet stroke is kept when the brush lifts, and once more when it has dried
   }
 
   expect kept.size == 2 and kept[0] != kept[1] and kept[1] == session.version().picture
+}
+
+test "Take the brush undoes the storms over a painting, and Redo shows them again" {
+  var session = small_session()
+  session.line(30.0)
+  before = session.version()
+  for shape in [Shape.wide, Shape.tall] { session.handle(:watch(shape, 1)) }
+  for frame in 0..10 { _ = session.advance(F64(frame) * 40.0) }
+  session.handle(:stop_watching)
+  expect session.version() == before and session.stage() is none
+
+  for shape in [Shape.wide, Shape.tall] {
+    session.handle(:redo)
+    expect session.is_painting_covered() and session.version().picture.rows == shape.rows
+  }
+
+  session.line(90.0)
+  expect session.version() == before
+  session.handle(:undo)
+  expect session.version() == small_session().version()
+}
+
+test "a storm over a bare sheet can be painted on, even if it follows another" {
+  var session = Session(Picture.blank(4, 2), dipped(100, 0))
+  session.line(30.0)  // Clear water leaves it bare.
+  for seed in 0..2 { session.handle(:watch(:tall, seed)) }
+  session.start_line(30.0)
+  expect session.studio.is_painting() and session.version().picture.rows == Shape.tall.rows
 }
 
 test "a storm isn't kept until someone paints on it" {
@@ -264,8 +291,11 @@ test "nothing puts a storm in a painting's place, and a press brings it back" (
     if not sitting.shows_storm() { painting = sitting.session.version().picture }
   }
 
+  // A painting that's wet goes on changing until it's dry.
+  _ = sitting.session.step_away()
+  if not sitting.shows_storm() { painting = sitting.session.version().picture }
   sitting.frame()
-  expect sitting.kept.rows != Shape.tall.rows
+  expect sitting.kept == painting
 }
 
 test "a press brings the painting back from under more storms than Undo can reach" {
@@ -279,8 +309,17 @@ test "a press brings the painting back from under more storms than Undo can reac
   expect sitting.kept == Sitting.resumed().kept
 }
 
+test "undoing a new sheet that followed a storm keeps the painting under that storm again" {
+  var sitting = Sitting.resumed()
+  for request in [Request.watch(:tall, 1), Request.new_sheet(:wide), Request.undo] {
+    sitting.session.handle(request)
+    sitting.frame()
+    expect (sitting.kept == Sitting.resumed().kept) == (request != :new_sheet(:wide))
+  }
+}
+
 test "a storm that's been painted on is a painting, even once that stroke is undone" {
-  var sitting = Sitting.after([])
+  var sitting = Sitting.after([:undo])
   sitting.session.handle(:watch(:tall, 1))
   for _ in 0..10 { sitting.frame() }
   sitting.session.line(600.0)
