@@ -1,4 +1,4 @@
-import test_tabs { BrowserTab, css, wait }
+import test_tabs { BrowserTab, becomes_true, css, wait }
 import ./helpers { click_and_wait, drag, light_at, open_quietly, shade_at }
 
 with test_tabs
@@ -145,20 +145,51 @@ test "there's a warning each time that saving stops working, and only then" {
   }
 }
 
-test "when two tabs paint, each keeps its own sheet, and the later one is what's saved" {
-  set_time_limit(120s)
-  (first, second) = (open_quietly(), open_quietly())
-  for (tab, y) in [(first, 0.3), (second, 0.7)] {
-    tab.click("Line")
-    drag(tab, (0.2, y), (0.5, y), moves: 2)
-    wait(500ms)
-  }
+const outdated =
+  "Another tab has changed your painting. Use Save to download this one, or reload to see that one."
 
-  wait(3s)
-  expect light_at(first, 0.3, 0.3) < 60 and light_at(first, 0.3, 0.7) > 225
-  first.reload()
-  wait(200ms)
-  expect light_at(first, 0.3, 0.3) > 225 and light_at(first, 0.3, 0.7) < 60
+fn line(tab: BrowserTab, y: F64) {
+  tab.click("Line")
+  drag(tab, (0.2, y), (0.3, y), moves: 1)
+}
+
+// Which of these rows have a line on the paper.
+fn shown(tab: BrowserTab, rows: [F64]) -> List<F64> {
+  rows.filter(y => light_at(tab, 0.24, y) < 60)
+}
+
+fn download(tab: BrowserTab) -> List<u8> {
+  count = tab.downloads().size
+  tab.click("Save")
+  expect becomes_true(5s, () => tab.downloads().size > count)
+  tab.downloads()[count].body
+}
+
+test "an older tab warns, and goes on painting without replacing a newer one's work" {
+  set_time_limit(240s)
+  (older, newer) = (open_quietly(), open_quietly())
+  rows = [0.1, 0.3, 0.5, 0.7, 0.9]
+  line(newer, 0.1)
+  line(older, 0.3)
+  one_stroke = download(older)
+  line(older, 0.5)
+  expect rows.filter(y => is_kept_black(older, 0.24, y)) == [0.1]
+  wait(30s)
+  expect shown(older, rows) == [0.3, 0.5] and older.is_visible(outdated)
+  expect older.screen().split_text(outdated).list().size == 2 and not older.is_visible(warning)
+
+  // Save gives what's on this tab's paper.
+  expect download(older) != one_stroke
+  click_and_wait(older, "Undo")
+  expect download(older) == one_stroke
+
+  line(newer, 0.7)
+  expect not newer.is_visible(outdated)
+  reload(older)
+  expect shown(older, rows) == [0.1, 0.7] and not older.is_visible(outdated)
+  line(older, 0.9)
+  reload(older)
+  expect shown(older, rows) == [0.1, 0.7, 0.9]
 }
 
 test "a stroke that's still down when its tab is hidden is kept" {
