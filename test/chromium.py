@@ -33,8 +33,11 @@ class Tab:
         self.sent, self.unread, self.session = 0, b"", {}
 
     def open(self, address):
-        target = self.call("Target.createTarget", url=address)["targetId"]
+        """Opens another window, which gets the commands until `session` is changed."""
+        self.session = {}
+        target = self.call("Target.createTarget", url=address, newWindow=True)["targetId"]
         self.session = self.call("Target.attachToTarget", targetId=target, flatten=True)
+        self.wait_until("window.paper?.width == 1440")
 
     def close(self):
         self.process.terminate()
@@ -210,6 +213,44 @@ def a_painting_that_cant_be_read_stops_nothing_and_isnt_replaced(tab):
         assert tab.black_width(200) > 0 and tab.black_width(800) == 0, fault
 
 
+# Reading a file takes a second, so that two tabs are sure to be saving at the same time.
+SLOW_READS = """const read = Blob.prototype.arrayBuffer
+    Blob.prototype.arrayBuffer = async function () {
+        const bytes = await read.call(this)
+        await new Promise(done => setTimeout(done, 1000))
+        return bytes
+    }"""
+
+
+def of_two_tabs_that_save_at_once_one_is_kept_and_the_other_warns(tab):
+    keep_a_line(tab, 200)
+    sessions = {500: tab.session}
+    tab.open(tab.run("location.href"))
+    sessions[1000] = tab.session
+    for x, tab.session in sessions.items():
+        tab.run(SLOW_READS)
+        tab.click("Line")
+        tab.pen("Pressed", x - 50, 450, 0.9)
+        tab.pen("Moved", x + 100, 450, 0.9)
+    for x, tab.session in sessions.items():
+        tab.pen("Released", x + 100, 450, 0)
+
+    warned, deadline = [], time.monotonic() + PATIENCE / 2
+    while not warned:
+        assert time.monotonic() < deadline, "Neither tab gave a warning."
+        time.sleep(0.1)
+        for x, tab.session in sessions.items():
+            if tab.run("document.body.textContent.includes('Another tab has changed')"):
+                warned.append(x)
+
+    tab.session = sessions[1000]
+    tab.call("Page.close")
+    tab.session = sessions[500]
+    tab.reload()
+    kept = [x for x in sessions if tab.black_width(x) > 0]
+    assert len(warned) == 1 and sorted(warned + kept) == [500, 1000], (warned, kept)
+
+
 def wipe(tab, canvas):
     """Does to a canvas what Chromium does when its graphics process has to start again."""
     tab.run(f"""{canvas}.getContext("2d").reset()
@@ -256,12 +297,12 @@ def main():
         try:
             signal.alarm(PATIENCE)
             tab.open(f"http://127.0.0.1:{server.server_port}/")
-            tab.wait_until("window.paper?.width == 1440")
             for check in [pressure_spreads_the_hairs,
                           each_report_in_one_event_has_its_own_place_and_pressure,
                           a_pen_takes_the_brush_from_a_palm,
                           the_brush_lifts_when_the_window_loses_focus,
                           a_painting_that_cant_be_read_stops_nothing_and_isnt_replaced,
+                          of_two_tabs_that_save_at_once_one_is_kept_and_the_other_warns,
                           the_painting_comes_back_when_the_browser_wipes_it,
                           every_canvas_is_drawn_again_in_full]:
                 signal.alarm(PATIENCE)

@@ -192,6 +192,44 @@ test "an older tab warns, and goes on painting without replacing a newer one's w
   expect shown(older, rows) == [0.1, 0.7, 0.9]
 }
 
+type Turn = stroke | undo | new_sheet | storm_and_stroke | reload
+
+test "a tab's change is kept just when no other has saved since it last read or saved" {
+  set_time_limit(240s)
+  tabs = [open_quietly(), open_quietly()]
+  turns = each<List<(Int, Turn)>>(
+    [(0, :stroke), (1, :storm_and_stroke), (1, :new_sheet), (0, :stroke), (1, :undo), (0, :undo)],
+    [(0, :stroke), (1, :reload), (0, :stroke), (1, :new_sheet), (1, :reload), (1, :stroke)],
+    [(0, :stroke), (1, :reload), (1, :stroke), (1, :undo), (0, :stroke), (1, :new_sheet)],
+    [(1, :stroke), (0, :reload), (0, :new_sheet), (1, :undo), (0, :stroke), (1, :stroke)],
+  )
+
+  var is_current = [true, true]
+  for at, (who, turn) in turns {
+    tab = tabs[who]
+    before = tab.stored_file(key)?.body
+    match turn {
+      :stroke => line(tab, 0.1 + 0.15 * F64(at))
+      :undo => click_and_wait(tab, "Undo")
+      :new_sheet => click_and_wait(tab, "New sheet")
+      :storm_and_stroke => {
+        click_and_wait(tab, "Watch a storm")
+        line(tab, 0.95)
+      }
+      :reload => {
+        reload(tab)
+        is_current[who] = true
+      }
+    }
+
+    wait(200ms)
+    is_saved = is_current[who] and turn != :reload
+    expect (tab.stored_file(key)?.body != before) == is_saved
+    expect tab.is_visible(outdated) == not is_current[who]
+    if is_saved { is_current[1 - who] = false }
+  }
+}
+
 test "a stroke that's still down when its tab is hidden is kept" {
   set_time_limit(120s)
   tab = open_quietly()
