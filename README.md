@@ -15,8 +15,6 @@ It's written in Stet, whose pages are experimental. It has been tried only in Ch
 
 The spec doesn't settle these. The first three need an answer before a release.
 
-1. **Should the browser keep more than one painting?** With two tabs open, any change in one
-   replaces what the other saved. Keeping several would need a way to choose among them.
 3. **Should the keyboard be able to paint?** It works every control, but can't make a stroke, or
    show the ring that gives the brush's width. Arrow keys could steer a brush.
 4. **Should a pen take back a palm's mark?** A palm that lands before the pen paints as a finger
@@ -52,6 +50,13 @@ ends, and again once it's dry. Hiding the tab lifts the brush, dries the sheet a
 that you only watch doesn't replace it. There's a warning each time that saving stops working. If
 the browser can't read the painting within ten seconds, the page says so, and saves nothing until
 it's reloaded. One that's read but damaged gives way to a new sheet.
+
+A tab never saves over a painting that another has saved since this one last read or saved it. At
+its next change it gives a warning, which stays until it's dismissed, and it saves nothing more until
+it's reloaded. You can go on painting there, and Save still downloads it. The save that follows
+drying counts too, so a tab that's opened beside a wet sheet is soon out of date. Tabs take turns by
+a lock, and one that can't get its turn in ten seconds warns that it can't save. A page that's served
+by plain http has no lock, so there two tabs that save at the same instant could both succeed.
 
 A new sheet is tall in an upright window, and wide otherwise. If you've asked for reduced motion, no
 storm starts by itself.

@@ -193,12 +193,12 @@ READ_FAULTS = [
 ]
 
 
-def keep_a_line(tab, x):
+def keep_a_line(tab, x, fault=""):
     # Nothing shows when a save has reached the disk, so this tries until one has.
     while tab.black_width(x) == 0:
         tab.line(x)
         time.sleep(0.5)
-        tab.reload()
+        tab.reload(fault)
 
 
 def a_painting_that_cant_be_read_stops_nothing_and_isnt_replaced(tab):
@@ -213,13 +213,18 @@ def a_painting_that_cant_be_read_stops_nothing_and_isnt_replaced(tab):
         assert tab.black_width(200) > 0 and tab.black_width(800) == 0, fault
 
 
-# Reading a file takes a second, so that two tabs are sure to be saving at the same time.
-SLOW_READS = """const read = Blob.prototype.arrayBuffer
-    Blob.prototype.arrayBuffer = async function () {
-        const bytes = await read.call(this)
-        await new Promise(done => setTimeout(done, 1000))
-        return bytes
-    }"""
+# Holds up every tab's reads and writes for two seconds, so that their saves are sure to overlap.
+BUSY_STORAGE = """indexedDB.databases().then(all => Promise.all(all.map(({ name }) =>
+    new Promise(held => indexedDB.open(name).onsuccess = ({ target: { result: base } }) => {
+        const names = [...base.objectStoreNames], until = Date.now() + 2000
+        const store = base.transaction(names, "readwrite").objectStore(names[0])
+        const hold = () => { if (Date.now() < until) store.count().onsuccess = hold; held() }
+        store.count().onsuccess = hold
+    }))))"""
+
+COUNT_WRITES = """window.writes = 0
+    const put = IDBObjectStore.prototype.put
+    IDBObjectStore.prototype.put = function (...given) { writes++; return put.apply(this, given) }"""
 
 
 def of_two_tabs_that_save_at_once_one_is_kept_and_the_other_warns(tab):
@@ -228,10 +233,11 @@ def of_two_tabs_that_save_at_once_one_is_kept_and_the_other_warns(tab):
     tab.open(tab.run("location.href"))
     sessions[1000] = tab.session
     for x, tab.session in sessions.items():
-        tab.run(SLOW_READS)
+        tab.run(COUNT_WRITES)
         tab.click("Line")
         tab.pen("Pressed", x - 50, 450, 0.9)
         tab.pen("Moved", x + 100, 450, 0.9)
+    tab.run(BUSY_STORAGE)
     for x, tab.session in sessions.items():
         tab.pen("Released", x + 100, 450, 0)
 
@@ -243,12 +249,27 @@ def of_two_tabs_that_save_at_once_one_is_kept_and_the_other_warns(tab):
             if tab.run("document.body.textContent.includes('Another tab has changed')"):
                 warned.append(x)
 
+    writers = [x for x, tab.session in sessions.items() if tab.run("writes") > 0]
     tab.session = sessions[1000]
     tab.call("Page.close")
     tab.session = sessions[500]
     tab.reload()
     kept = [x for x in sessions if tab.black_width(x) > 0]
-    assert len(warned) == 1 and sorted(warned + kept) == [500, 1000], (warned, kept)
+    assert writers == kept and sorted(warned + kept) == [500, 1000], (warned, writers, kept)
+
+
+def a_tab_that_cant_get_its_turn_to_save_says_so(tab):
+    tab.run("navigator.locks.request('painting', () => new Promise(() => {})); null")
+    tab.line(200)
+    tab.wait_until("document.body.textContent.includes('t keep your painting')")
+    tab.reload()
+
+
+def a_page_with_no_locks_still_saves(tab):
+    fault = """Object.defineProperty(window, "isSecureContext", { value: false })
+        delete Navigator.prototype.locks"""
+    tab.reload(fault)
+    keep_a_line(tab, 700, fault)
 
 
 def wipe(tab, canvas):
@@ -303,6 +324,8 @@ def main():
                           the_brush_lifts_when_the_window_loses_focus,
                           a_painting_that_cant_be_read_stops_nothing_and_isnt_replaced,
                           of_two_tabs_that_save_at_once_one_is_kept_and_the_other_warns,
+                          a_tab_that_cant_get_its_turn_to_save_says_so,
+                          a_page_with_no_locks_still_saves,
                           the_painting_comes_back_when_the_browser_wipes_it,
                           every_canvas_is_drawn_again_in_full]:
                 signal.alarm(PATIENCE)

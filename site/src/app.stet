@@ -8,6 +8,7 @@ import ./closeup { Closeup }
 import ./commands
 import ./easel
 import ./inkstand { Inkstand }
+import ./keeping
 import ./loads
 import ./paper { Paper }
 import ./scrap { Scrap }
@@ -25,6 +26,9 @@ claim never uses loads.Loads.wick except [brush.Brush.bend]
 
 // Otherwise a stroke could take ink from one hair and put it in another that's far away.
 claim never uses loads.Loads.dip except [brush.Brush.care]
+
+// Any other write could replace what another tab has saved.
+claim never uses Storage.set_file except [keeping.save_alone]
 
 view Page() {
   <div

@@ -1,24 +1,33 @@
-// Keeps the painting in the browser, so that it's still there after a reload.
+// Keeps the painting in the browser, so that it's still there after a reload. Every tab shares it.
+import browser
 import widgets/toasts
 import ./picture { Picture }
 
 const key = "painting"
+const patience = 10s
 
-// This is false if the browser couldn't say what it has, since saving might then replace a
-// painting.
-var may_save = true
+// Each save gives its file a new name, so one that's been seen needn't be read again. Older builds
+// of the page name them all `key`, and only their bytes tell those apart.
+data Kept { name: Text, bytes: List<u8> }
 
-// Whether the last save worked. A run of failures gets one warning.
-var was_saved = true
+type Reading = found(Frozen<Kept>) | missing | failed
+type Outcome = saved | refused | outdated
 
-type Reading = found(List<u8>) | missing | failed
+// What the browser had when this tab last read or saved the painting.
+var last_seen = Reading.failed
+
+// The newest picture that's waiting for an earlier save to end.
+var unsaved: Picture? = none
+
+// How the last save ended. A run of failures gets one warning.
+var outcome = Outcome.saved
 
 pub fn load() -> Picture? {
-  match await race(() => await read_kept(), () => await give_up()) {
-    :found(bytes) => Picture.from_bytes(bytes)
+  @last_seen = await read_kept()
+  match @last_seen {
+    :found(kept) => Picture.from_bytes(kept.bytes)
     :missing => none
     :failed => {
-      @may_save = false
       toasts.show(
         "This browser couldn't read what it has kept. If you had a painting, reload to try again.",
         kind: :warning,
@@ -30,29 +39,90 @@ pub fn load() -> Picture? {
   }
 }
 
-fn read_kept() -> Reading {
+// A read may never end, and nobody can paint or save until it has.
+fn read_kept() -> Reading { await race(() => await read_file(), () => await give_up()) }
+
+fn read_file() -> Reading {
   match await Storage.get_file(key) {
-    :found(file) => :found(await Files.read_bytes(file) else return :failed)
+    :found(file) => {
+      name = Files.name(file)
+      if @last_seen is :found(seen) and seen.name == name and name != key { return @last_seen }
+      bytes = await Files.read_bytes(file) else return :failed
+      :found(Frozen.of(Kept { name, bytes }))
+    }
     :missing => :missing
     :failed(_) => :failed
   }
 }
 
-// A read may never end, and nobody can paint until it has.
 fn give_up() -> Reading {
-  await sleep(10s)
+  await sleep(patience)
   :failed
 }
 
-// The page may close at any moment, so this starts at once. The browser keeps its writes in order.
-pub action save(picture: Picture) {
-  restart if running
+// The page may close at any moment, so this starts at once.
+pub fn save(picture: Picture) {
+  @unsaved = picture
+  save_in_turn()
+}
 
-  file = Files.from_bytes(key, "application/octet-stream", picture.to_bytes())
-  is_saved = @may_save and await Storage.set_file(key, file)
-  if @was_saved and not is_saved {
-    toasts.show("This browser can't keep your painting. Use Save to download it.", kind: :warning)
+action save_in_turn() {
+  skip if running
+
+  while @outcome != :outdated and @unsaved.take() is some(picture) { await save_alone(picture) }
+}
+
+// The lock stops another tab from saving between this one's read and its write. A browser has no
+// locks for a page that's served by plain http.
+fn save_alone(picture: Picture) {
+  seen = copy @last_seen
+  if not window.is_secure_context { return report(await replace_kept(seen, picture)) }
+
+  options = LockOptions(signal: AbortSignal.timeout(patience.ms()))
+  _ = await navigator.locks.request(
+    key,
+    options,
+    _ => report(await replace_kept(seen, picture)),
+  ) catch _ {
+    report(:refused)
+  }
+}
+
+fn replace_kept(seen: Reading, picture: Picture) -> Outcome {
+  // It writes only if it has just found nothing, or the very save that this tab last saw.
+  claim before Storage.set_file(_, _) {
+    last read_kept() returned current and (current is :missing or current == seen)
   }
 
-  @was_saved = is_saved
+  bytes = picture.to_bytes()
+  if seen is :failed { return :refused }
+
+  // Saving the same picture again would put other tabs out of date for nothing.
+  if seen is :found(kept) and kept.bytes == bytes { return :saved }
+
+  current = await read_kept()
+  if current is :failed { return :refused }
+  if current is :found(_) and current != seen { return :outdated }
+
+  name = "{Clock.now()} {Random.below(1_000_000)}"
+  if not await Storage.set_file(key, Files.from_bytes(name, "application/octet-stream", bytes)) {
+    return :refused
+  }
+
+  @last_seen = :found(Frozen.of(Kept { name, bytes }))
+  :saved
+}
+
+fn report(latest: Outcome) {
+  if replace(edit @outcome, latest) == latest { return }
+  match latest {
+    :saved => {}
+    :refused =>
+      toasts.show("This browser can't keep your painting. Use Save to download it.", kind: :warning)
+    :outdated => toasts.show(
+      "Another tab has changed your painting. Use Save to download this one, or reload to see that one.",
+      kind: :warning,
+      duration: 0s,
+    )
+  }
 }

@@ -184,6 +184,7 @@ test "an older tab warns, and goes on painting without replacing a newer one's w
   expect download(older) == one_stroke
 
   line(newer, 0.7)
+  wait(1s)
   expect not newer.is_visible(outdated)
   reload(older)
   expect shown(older, rows) == [0.1, 0.7] and not older.is_visible(outdated)
@@ -222,12 +223,49 @@ test "a tab's change is kept just when no other has saved since it last read or 
       }
     }
 
-    wait(200ms)
+    wait(1s)  // A line is saved again once it has dried.
     is_saved = is_current[who] and turn != :reload
     expect (tab.stored_file(key)?.body != before) == is_saved
     expect tab.is_visible(outdated) == not is_current[who]
     if is_saved { is_current[1 - who] = false }
   }
+}
+
+test "an older build's painting opens, and what that build saves later isn't replaced" {
+  set_time_limit(120s)
+  tab = open_quietly()
+  line(tab, 0.2)
+  painting = tab.stored_file(key)?.body else panic("a stroke is saved at once")
+  tab.store_file(key, painting)
+  expect tab.stored_file(key)?.name == key
+  reload(tab)
+  expect shown(tab, [0.2, 0.4]) == [0.2]
+
+  is_replaced = each(false, true)
+  if is_replaced { tab.store_file(key, Picture.blank(1, 1).to_bytes()) }
+  line(tab, 0.4)
+  expect tab.is_visible(outdated) == is_replaced
+  expect is_kept_black(tab, 0.24, 0.4) == not is_replaced
+}
+
+test "watching a storm and coming back doesn't put another tab out of date" {
+  set_time_limit(120s)
+  painter = open_quietly()
+  line(painter, 0.2)
+  wait(6s)
+  watcher = open_quietly()
+  for label in ["Watch a storm", "Take the brush"] { click_and_wait(watcher, label) }
+  line(painter, 0.4)
+  expect is_kept_black(painter, 0.24, 0.4) and not painter.is_visible(outdated)
+}
+
+test "a tab saves again after the browser has thrown the painting away" {
+  set_time_limit(120s)
+  tab = open_quietly()
+  line(tab, 0.2)
+  tab.store_file(key, none)
+  line(tab, 0.4)
+  expect is_kept_black(tab, 0.24, 0.2) and not tab.is_visible(outdated)
 }
 
 test "a stroke that's still down when its tab is hidden is kept" {
@@ -283,6 +321,6 @@ test "whenever a tab is hidden, it saves what it has, and saves nothing later" {
   wait(100ms)
   if leaving == :mid_storm { tab.click("Blot half") }  // This stops it, and leaves it showing.
   wait(5s)
-  expect tab.stored_file(key)?.body == another_tabs
+  expect tab.stored_file(key)?.body == another_tabs and not tab.is_visible(outdated)
   expect (light_at(tab, 0.24, 0.2) < 60) == (leaving != :mid_storm)
 }
