@@ -105,6 +105,23 @@ class Tab:
                   force=pressure, button="left", buttons=int(kind != "Released"),
                   **self.place(x, y))
 
+    def hover(self, x, y):
+        self.call("Input.dispatchMouseEvent", type="mouseMoved", pointerType="pen",
+                  **self.place(x, y))
+
+    def mouse(self, kind, x, y):
+        self.call("Input.dispatchMouseEvent", type=f"mouse{kind}", button="left",
+                  buttons=int(kind != "Released"), **self.place(x, y))
+
+    def finger(self, kind, *at):
+        self.call("Input.dispatchTouchEvent", type=f"touch{kind}",
+                  touchPoints=[self.place(*at)] if at else [])
+
+    def rest_finger(self, x, y):
+        self.finger("Start", x, y)
+        time.sleep(0.5)
+        self.finger("End")
+
     def line(self, x):
         """Paints a short black line across one column of the sheet."""
         self.click("Line")
@@ -158,15 +175,34 @@ def each_report_in_one_event_has_its_own_place_and_pressure(tab):
 
 
 def a_pen_takes_the_brush_from_a_palm(tab):
-    tab.call("Input.dispatchTouchEvent", type="touchStart", touchPoints=[tab.place(1000, 700)])
+    tab.reload()
+    tab.click("Dip in black")
+    tab.finger("Start", 1000, 700)
     tab.pen("Pressed", 100, 200, 0.5)
-    tab.call("Input.dispatchTouchEvent", type="touchMove", touchPoints=[tab.place(600, 700)])
-    tab.call("Input.dispatchTouchEvent", type="touchEnd", touchPoints=[])
+    tab.finger("Move", 600, 700)
+    tab.finger("End")
     for x in [200, 300, 400]:
         tab.pen("Moved", x, 200, 0.5)
     tab.pen("Released", 400, 200, 0)
     widths = tab.black_width(250), tab.black_width(800)
     assert widths[0] > 0 and widths[1] == 0, widths
+
+
+def a_palm_makes_no_mark_between_strokes_of_the_pen(tab):
+    tab.line(200)
+    tab.rest_finger(1000, 700)
+    assert tab.black_width(1000) == 0
+    tab.click("Undo")
+    assert tab.black_width(200) == 0
+
+    for kind, x in [("Pressed", 450), ("Moved", 600), ("Released", 600)]:
+        tab.mouse(kind, x, 450)
+    assert tab.black_width(500) > 0
+
+    tab.reload()
+    tab.click("Dip in black")
+    tab.rest_finger(1000, 700)
+    assert tab.black_width(1000) > 0
 
 
 def the_brush_lifts_when_the_window_loses_focus(tab):
@@ -321,6 +357,7 @@ def main():
             for check in [pressure_spreads_the_hairs,
                           each_report_in_one_event_has_its_own_place_and_pressure,
                           a_pen_takes_the_brush_from_a_palm,
+                          a_palm_makes_no_mark_between_strokes_of_the_pen,
                           the_brush_lifts_when_the_window_loses_focus,
                           a_painting_that_cant_be_read_stops_nothing_and_isnt_replaced,
                           of_two_tabs_that_save_at_once_one_is_kept_and_the_other_warns,
