@@ -205,6 +205,66 @@ def a_palm_makes_no_mark_between_strokes_of_the_pen(tab):
     assert tab.black_width(1000) > 0
 
 
+def all_that_shows(tab):
+    tab.settle()
+    return tab.run("""[paper.toDataURL(), document.body.innerText,
+        [...document.querySelectorAll("button")].map(button => button.disabled),
+        document.querySelector(".ring")?.style.cssText]""")
+
+
+def paw_the_paper(tab):
+    """Taps, rests and drags fingers on the paper, and expects that to change nothing at all."""
+    before = all_that_shows(tab)
+    tab.finger("Start", 300, 700)
+    tab.finger("End")
+    tab.rest_finger(600, 700)
+    tab.finger("Start", 900, 700)
+    tab.finger("Move", 1200, 600)
+    tab.finger("End")
+    assert all_that_shows(tab) == before, "A finger changed the page."
+
+    # Some browsers open their menu for a finger that's held still.
+    assert not tab.run("""paper.dispatchEvent(new PointerEvent("contextmenu",
+        { bubbles: true, cancelable: true, pointerType: "touch" }))""")
+
+
+def however_a_pen_has_come_fingers_work_only_the_controls(tab):
+    def tap(button):
+        for kind in ["Pressed", "Released"]:
+            tab.call("Input.dispatchMouseEvent", type=f"mouse{kind}", pointerType="pen",
+                     button=button, **tab.place(100, 100))
+
+    for show_pen in [lambda: tab.hover(100, 100), lambda: tap("left"), lambda: tap("middle")]:
+        tab.reload()
+        tab.click("Rain")  # This leaves the paper dry, so that it doesn't change by itself.
+        show_pen()
+        paw_the_paper(tab)
+
+    # Nor does a finger bring a painting back from under a storm.
+    tab.line(200)
+    tab.click("Watch a storm")
+    tab.rest_finger(600, 700)
+    tab.settle()
+    assert tab.run("document.body.textContent.includes('only for watching')")
+
+    box = tab.run("document.querySelector('.caption button').getBoundingClientRect().toJSON()")
+    tab.call("Input.synthesizeTapGesture", x=box["x"] + 9, y=box["y"] + 9, gestureSourceType="touch")
+    tab.wait_until("!document.body.textContent.includes('only for watching')")
+
+
+def a_palm_thats_already_down_stops_when_the_pen_hovers(tab):
+    tab.reload()
+    tab.click("Rain")
+    tab.finger("Start", 1000, 700)
+    tab.settle()
+    tab.hover(100, 100)
+    before = all_that_shows(tab)
+    time.sleep(0.3)
+    tab.finger("Move", 600, 700)
+    tab.finger("End")
+    assert all_that_shows(tab) == before, "The palm went on painting."
+
+
 def the_brush_lifts_when_the_window_loses_focus(tab):
     tab.pen("Pressed", 100, 450, 0.5)
     for x in [200, 300]:
@@ -358,6 +418,8 @@ def main():
                           each_report_in_one_event_has_its_own_place_and_pressure,
                           a_pen_takes_the_brush_from_a_palm,
                           a_palm_makes_no_mark_between_strokes_of_the_pen,
+                          however_a_pen_has_come_fingers_work_only_the_controls,
+                          a_palm_thats_already_down_stops_when_the_pen_hovers,
                           the_brush_lifts_when_the_window_loses_focus,
                           a_painting_that_cant_be_read_stops_nothing_and_isnt_replaced,
                           of_two_tabs_that_save_at_once_one_is_kept_and_the_other_warns,
