@@ -17,8 +17,6 @@ The spec doesn't settle these. The first three need an answer before a release.
 
 3. **Should the keyboard be able to paint?** It works every control, but can't make a stroke, or
    show the ring that gives the brush's width. Arrow keys could steer a brush.
-4. **Should a pen take back a palm's mark?** A palm that lands before the pen paints as a finger
-   does. Ignoring fingers once a pen has been used would stop that, and stop finger painting too.
 5. **How much should Undo take back?** It undoes any dip since the stroke, though "Load it again"
    still remembers that dip. Earlier strokes lose whatever they've bled since. And a stroke that
    leaves no mark is still a step, so it clears Redo. Undo could leave each of those alone.
@@ -32,6 +30,9 @@ The page opens by painting a storm with the same brush that you get. Take the br
   once. So blot or wipe the brush to make it drier, and dip all of it to rinse it.
 - **Drag on the paper.** Speed spreads the hairs, and so does a pen's pressure. Holding still makes a
   blot, and ink runs into paper that's still wet. Painting needs a mouse, a pen or a finger.
+- **Once a pen** has touched the paper or hovered over it, fingers do nothing there until a reload.
+  They still work the controls, and a mouse still paints. A palm that's down before the pen first
+  comes near stops painting then, but its mark stays until it's undone.
 - **Rain** leaves 99% of its mark in the first 600 of the sheet's pixels, from a mouse or a pen at
   any pressure. A few specks go further, but none goes past 1,200. That's tested for straight,
   steady strokes at the Rain size. A light touch uses only the longest hairs, and the others dry in

@@ -175,8 +175,6 @@ def each_report_in_one_event_has_its_own_place_and_pressure(tab):
 
 
 def a_pen_takes_the_brush_from_a_palm(tab):
-    tab.reload()
-    tab.click("Dip in black")
     tab.finger("Start", 1000, 700)
     tab.pen("Pressed", 100, 200, 0.5)
     tab.finger("Move", 600, 700)
@@ -203,6 +201,12 @@ def a_palm_makes_no_mark_between_strokes_of_the_pen(tab):
     tab.click("Dip in black")
     tab.rest_finger(1000, 700)
     assert tab.black_width(1000) > 0
+
+
+def load_scantly(tab):
+    """This ink doesn't bleed, so the paper won't change by itself."""
+    tab.click("Rain")
+    tab.click("Blot half")
 
 
 def all_that_shows(tab):
@@ -236,7 +240,7 @@ def however_a_pen_has_come_fingers_work_only_the_controls(tab):
 
     for show_pen in [lambda: tab.hover(100, 100), lambda: tap("left"), lambda: tap("middle")]:
         tab.reload()
-        tab.click("Rain")  # This leaves the paper dry, so that it doesn't change by itself.
+        load_scantly(tab)
         show_pen()
         paw_the_paper(tab)
 
@@ -248,13 +252,14 @@ def however_a_pen_has_come_fingers_work_only_the_controls(tab):
     assert tab.run("document.body.textContent.includes('only for watching')")
 
     box = tab.run("document.querySelector('.caption button').getBoundingClientRect().toJSON()")
-    tab.call("Input.synthesizeTapGesture", x=box["x"] + 9, y=box["y"] + 9, gestureSourceType="touch")
+    tab.call("Input.dispatchTouchEvent", type="touchStart",
+             touchPoints=[{"x": box["x"] + box["width"] / 2, "y": box["y"] + box["height"] / 2}])
+    tab.finger("End")
     tab.wait_until("!document.body.textContent.includes('only for watching')")
 
 
 def a_palm_thats_already_down_stops_when_the_pen_hovers(tab):
-    tab.reload()
-    tab.click("Rain")
+    load_scantly(tab)
     tab.finger("Start", 1000, 700)
     tab.settle()
     tab.hover(100, 100)
@@ -358,7 +363,6 @@ def a_tab_that_cant_get_its_turn_to_save_says_so(tab):
     tab.run("navigator.locks.request('painting', () => new Promise(() => {})); null")
     tab.line(200)
     tab.wait_until("document.body.textContent.includes('t keep your painting')")
-    tab.reload()
 
 
 def a_page_with_no_locks_still_saves(tab):
@@ -428,6 +432,7 @@ def main():
                           the_painting_comes_back_when_the_browser_wipes_it,
                           every_canvas_is_drawn_again_in_full]:
                 signal.alarm(PATIENCE)
+                tab.reload()
                 tab.click("New sheet")
                 tab.click("Dip in black")
                 check(tab)

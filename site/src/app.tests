@@ -239,6 +239,7 @@ test "the keys load, blot and resize the brush, even from a slider, and open the
 
   tab.press("?")
   expect tab.has_text(css("dialog"), "Load for rain")
+  expect tab.has_text(css("dialog"), "fingers do nothing on the paper until you reload")
   tab.click("Close")
   expect tab.count(css("dialog")) == 0
 }

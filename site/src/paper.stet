@@ -5,22 +5,37 @@ import ./easel
 import ./inkstand
 import ./stroke { Sample }
 
+data Holder { id: Int, is_finger: Bool }
+
 // Only one pointer holds the brush at a time, so a finger or a palm that lands later makes no mark.
-var holder: Int? = none
+var holder: Holder? = none
+
+// Once a pen has been on the paper or over it, any finger there is taken for a palm.
+var has_seen_pen = false
 
 // Where a mouse or a pen is hovering, in the page's pixels from the paper's corner.
 var hover: (F64, F64)? = none
 
+fn is_palm(event: PointerEvent) -> Bool { event.touch and @has_seen_pen }
+
+// A palm often lands just before the pen comes near, and then has to let go of the brush.
+fn watch_for_pen(event: PointerEvent) {
+  if not event.pen { return }
+  @has_seen_pen = true
+  if @holder?.is_finger == true { lift() }
+}
+
 fn press(event: PointerEvent) {
-  // A palm often lands just before the pen does, so only a finger has to wait for its turn.
-  if event.button != 0 or (event.touch and @holder is not none) { return }
-  @holder = event.id
+  watch_for_pen(event)
+  if event.button != 0 or is_palm(event) or (event.touch and @holder is not none) { return }
+  @holder = Holder { id: event.id, is_finger: event.touch }
   @hover = none
   easel.act(:press(sample(event), F64(inkstand.radius)))
 }
 
 fn move(event: PointerEvent) {
-  if @holder == event.id {
+  watch_for_pen(event)
+  if @holder?.id == event.id {
     for report in samples(event) { easel.act(:move(report)) }
   } else if @holder is none and not event.touch {
     @hover = (event.x, event.y)
@@ -28,7 +43,7 @@ fn move(event: PointerEvent) {
 }
 
 fn release(event: PointerEvent) {
-  if @holder == event.id { lift() }
+  if @holder?.id == event.id { lift() }
 }
 
 fn lift() {
@@ -87,8 +102,8 @@ pub view Paper() {
       on.pointermove={move(event)}
       on.pointerup={release(event)}
       on.pointercancel={release(event)}
-      on.pointerleave={@hover = none}
-      on.contextmenu={if @holder is not none { event.prevent_default() }}
+      on.pointerleave={if not is_palm(event) { @hover = none }}
+      on.contextmenu={if @holder is not none or is_palm(event) { event.prevent_default() }}
     ></canvas>
     // The ring is as wide as the brush when it's fully spread.
     if @hover is some((x, y)) {
