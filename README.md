@@ -121,8 +121,9 @@ proof says nothing about a call that panics, and none shows that the page never 
 
 The rest is only tested: speed and pressure, how far rain goes, bleeding, Undo and saving. Page
 tests read back the figures and some pixels of the paper, the strip, and both views of the close-up.
-test/chromium.py paints with Chromium's emulated pen, but no real one has been tried. It also
-makes reads fail, and wipes each canvas as a browser does when its graphics start again.
+The scripts in test/ paint with Chromium's emulated pen and fingers, but no real pen has been tried.
+They also have two windows save at once, make reads fail, and wipe each canvas as a browser does when
+its graphics start again.
 
 ## The code
 
