@@ -116,7 +116,7 @@ put on dry paper. On wet paper, a dry mark blurs into the hollows.
 
 It's also proved that the "Ink left" figure is worked out as the true percent, rounded up, and that
 a report from the pointer keeps its time, and is given a pressure only if it's a pen's. Where one
-event packs several reports, their places and pressures are only tested, and their times aren't. A
+event packs several reports, it's only tested that each keeps its own place, pressure and time. A
 proof says nothing about a call that panics, and none shows that the page never does.
 
 The rest is only tested: speed and pressure, how far rain goes, bleeding, Undo and saving. Page

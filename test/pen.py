@@ -22,21 +22,41 @@ def pressure_spreads_the_hairs(tab):
     assert 0 < light < 50 and light + 20 < middling < hard - 20 and hard > 120, widths
 
 
-def each_report_in_one_event_has_its_own_place_and_pressure(tab):
+def packed_stroke(tab, xs, pressure_at, gap):
+    """Presses a pen at 100, and sends one event with a report for each x, `gap` ms apart."""
     tab.run("paper.addEventListener('pointerdown', event => window.penId = event.pointerId)")
-    tab.pen("Pressed", 100, 450, 0.9)
+    tab.pen("Pressed", 100, 450, pressure_at(100))
     reports = []
-    for x in range(120, 901, 20):
+    for x in xs:
         at = tab.place(x, 450)
-        reports.append({"clientX": at["x"], "clientY": at["y"], "pressure": 0.9 if x < 450 else 0.1})
+        reports.append({"clientX": at["x"], "clientY": at["y"], "pressure": pressure_at(x)})
 
     # A browser packs reports together only when it's busy, so this event is made by hand.
     tab.run(f"""
-        const move = report => new PointerEvent("pointermove",
-            {{ bubbles: true, pointerId: penId, pointerType: "pen", buttons: 1, ...report }})
-        const reports = {json.dumps(reports)}
-        paper.dispatchEvent(move({{ ...reports.at(-1), coalescedEvents: reports.map(move) }}))""")
-    tab.pen("Released", 900, 450, 0)
+        const reports = {json.dumps(reports)}, start = performance.now()
+        const move = (report, count) => Object.defineProperty(
+            new PointerEvent("pointermove",
+                {{ bubbles: true, pointerId: penId, pointerType: "pen", buttons: 1, ...report }}),
+            "timeStamp", {{ value: start + count * {gap} }})
+        const coalescedEvents = reports.map((report, at) => move(report, at + 1))
+        paper.dispatchEvent(move({{ ...reports.at(-1), coalescedEvents }}, reports.length))""")
+    tab.pen("Released", xs[-1], 450, 0)
+
+
+def each_report_in_one_event_has_its_own_time(tab):
+    widths = []
+    for gap in [50, 2]:
+        for label in ["New sheet", "Cloud", "Dip in black"]:
+            tab.click(label)
+        packed_stroke(tab, range(110, 501, 10), lambda x: 0.2, gap)
+        widths.append(tab.black_width(350))
+
+    slow, fast = widths
+    assert abs(slow - 22) <= 3 and abs(fast - 53) <= 3, widths
+
+
+def each_report_in_one_event_has_its_own_place_and_pressure(tab):
+    packed_stroke(tab, range(120, 901, 20), lambda x: 0.9 if x < 450 else 0.1, gap=0)
     widths = tab.black_width(350), tab.black_width(750)
     assert widths[0] > 120 and 0 < widths[1] < 70, widths
 
@@ -152,6 +172,7 @@ def the_brush_lifts_when_the_window_loses_focus(tab):
 
 
 run(pressure_spreads_the_hairs,
+    each_report_in_one_event_has_its_own_time,
     each_report_in_one_event_has_its_own_place_and_pressure,
     a_pen_takes_the_brush_from_a_palm,
     a_palm_makes_no_mark_between_strokes_of_the_pen,
