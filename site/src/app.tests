@@ -133,6 +133,45 @@ test "a stroke and a new sheet can be undone and redone" {
   expect light_at(tab, 0.3, 0.3) < 60
 }
 
+test "Undo and Redo leave a later dip alone" {
+  set_time_limit(120s)
+  tab = open_quietly()
+  tab.click("Rain")
+  expect figures(tab)[0] == "14%"
+  drag(tab, (0.2, 0.3), (0.4, 0.3))
+  tab.click("Line")
+  loaded = figures(tab)
+  drag(tab, (0.2, 0.7), (0.4, 0.7))
+  left = figures(tab)
+  expect loaded[0] == "48%" and left[0] != "48%"
+
+  for (label, marks, ink) in [
+    ("Undo", [true, false], loaded),
+    ("Undo", [false, false], loaded),
+    ("Redo", [true, false], loaded),
+    ("Redo", [true, true], left),
+  ] {
+    click_and_wait(tab, label)
+    expect [0.3, 0.7].map(y => has_ink(tab, y)) == marks and figures(tab) == ink
+  }
+}
+
+// Rain has gaps between its streaks, so this looks right across a stroke.
+fn has_ink(tab: BrowserTab, y: F64) -> Bool {
+  [-0.02, -0.01, 0.0, 0.01, 0.02].any(offset => light_at(tab, 0.25, y + offset) < 200)
+}
+
+test "with the brush loading itself again, Undo doesn't bring back the last load" {
+  set_time_limit(120s)
+  tab = open_quietly()
+  tab.click("Load it again after each stroke")
+  tab.click("Rain")
+  drag(tab, (0.2, 0.3), (0.4, 0.3))
+  tab.click("Line")
+  click_and_wait(tab, "Undo")
+  expect not has_ink(tab, 0.3) and figures(tab)[0] == "48%"
+}
+
 test "the brush can load itself again after each stroke" {
   set_time_limit(120s)
   tab = open_quietly()
