@@ -1,4 +1,5 @@
 import vectors { vec2 }
+import ./brush { Care }
 import ./helpers { dipped, mean_shade, shade_at }
 import ./ink { Percent }
 import ./stroke { Sample }
@@ -363,6 +364,60 @@ test "in any order of steps, only a dip, Undo or Redo puts ink in the brush" (st
     after = session.studio.brush.loads
     if step is :dip(_) | :back | :forward { continue }
     expect after.soot() <= before.soot() and after.water() <= before.water()
+  }
+}
+
+// A step of Undo in the ticket's words: the brush on each side of it, until the brush is tended.
+data Past { before: Brush, after: Brush, is_tended_since: Bool = false }
+
+type Deed = stroke | tend(Care) | set_reloading(Bool) | undo | redo
+
+test "Undo and Redo move a stroke's ink, unless the brush has been tended since" (
+  deeds: [Deed; 9],
+) {
+  set_time_limit(240s)
+  var session = small_session(), done = List<Past>(), undone = List<Past>()
+  for deed in [Deed.stroke, Deed.stroke, Deed.undo] + deeds.list() + [Deed.undo, Deed.redo] {
+    before = copy session.studio.brush
+    match deed {
+      :stroke => {
+        session.line(60.0)
+        done.push(Past { before, after: session.studio.brush })
+        undone.clear()
+      }
+      :tend(care) => session.handle(:act(:care(care)))
+      :set_reloading(is_on) => session.handle(:set_reloading(is_on))
+      :undo => {
+        session.handle(:undo)
+        step = done.pop() else continue
+        expect session.studio.brush == if step.is_tended_since { before } else { step.before }
+        undone.push(step)
+      }
+      :redo => {
+        session.handle(:redo)
+        step = undone.pop() else continue
+        expect session.studio.brush == if step.is_tended_since { before } else { step.after }
+        done.push(step)
+      }
+    }
+
+    // Turning on "Load it again" loads the brush.
+    if deed is :tend(_) | :set_reloading(true) {
+      for edit step in done { step.is_tended_since = true }
+      for edit step in undone { step.is_tended_since = true }
+    }
+  }
+}
+
+test "a dip outlasts the undoing of a new sheet or a storm, and Take the brush" {
+  var session = small_session()
+  session.line(30.0)
+  session.handle(each(Request.new_sheet(:tall), Request.watch(:tall, 1)))
+  session.handle(:act(:care(:dip(100, 4))))
+  tended = copy session.studio.brush
+  for request in [Request.undo, Request.redo, Request.stop_watching, Request.undo] {
+    session.handle(request)
+    expect session.studio.brush == tended
   }
 }
 
