@@ -17,9 +17,6 @@ The spec doesn't settle these. The first three need an answer before a release.
 
 3. **Should the keyboard be able to paint?** It works every control, but can't make a stroke, or
    show the ring that gives the brush's width. Arrow keys could steer a brush.
-5. **How much should Undo take back?** It undoes any dip since the stroke, though "Load it again"
-   still remembers that dip. Earlier strokes lose whatever they've bled since. And a stroke that
-   leaves no mark is still a step, so it clears Redo. Undo could leave each of those alone.
 
 ## Using it
 
@@ -43,8 +40,10 @@ The page opens by painting a storm with the same brush that you get. Take the br
   Pressing the paper, or Take the brush, brings your painting back as Undo would, however many
   storms cover it. That press makes no mark. A storm over a bare sheet can be painted on, and is
   then your painting.
-- **Undo** goes back 60 steps, to the sheet and the brush as they were when a stroke began, and
-  dries the sheet. Save downloads a PNG, and Help lists the keys.
+- **Undo** goes back 60 steps, and Undo and Redo move a stroke's ink between the sheet and the brush.
+  But if the brush has been loaded, dipped, touched, blotted or wiped since a step, they change only
+  the sheet. Turning on "Load it again" counts as loading it.
+- **Save** downloads a PNG, and Help lists the keys.
 
 The browser keeps one painting across reloads, but not the brush or Undo. It's saved as each stroke
 ends, and again once it's dry. Hiding the tab lifts the brush, dries the sheet and saves it. A storm

@@ -28,8 +28,9 @@ pub type Request =
 // watched. It holds that painting, since Undo may not reach back that far.
 type Showing = painting | storm | storm_over(Picture)
 
-// Undo puts a stroke's ink back in the brush, so that the stroke can be tried again.
-data Version { picture: Picture, brush: Brush, showing: Showing }
+// Undo puts a stroke's ink back in the brush, so that the stroke can be tried again. But once the
+// session's count of loadings has moved on, this brush is out of date, and only the sheet is used.
+data Version { picture: Picture, brush: Brush, loadings: Int, showing: Showing }
 
 // A change is kept as soon as the brush lifts, and again once the paper has dried. If a storm
 // takes the sheet's place before then, the painting is set aside to be kept as it was.
@@ -38,8 +39,9 @@ type Keeping = up_to_date | due | due_when_dry | set_aside(Picture)
 pub type Session {
   pub readonly studio: Studio,
   pub readonly history: History<Version> = History.new(max_steps: undo_steps),
-  loaded: Brush,               // The brush as it last left the dishes.
+  loaded: Brush,  // The brush as it last left the dishes.
   is_reloading: Bool = false,  // Whether it goes back to that after each stroke.
+  loadings: Int = 0,  // How often the painter has loaded, dipped, touched, blotted or wiped it.
   show: Show? = none,
   showing: Showing = :painting,
   keeping: Keeping = :up_to_date,
@@ -78,7 +80,10 @@ pub fn Session.handle(edit self, request: Request) {
     :new_sheet(shape) => if not @has_fresh_sheet(shape) { @start_sheet(shape) }
     :set_reloading(is_on) => {
       @is_reloading = is_on
-      if is_on { @studio.swap_brush(@loaded) }
+      if is_on {
+        @studio.swap_brush(@loaded)
+        @loadings += 1
+      }
     }
     :watch(shape, seed) => {
       @start_sheet(shape, @next_storm())
@@ -124,7 +129,10 @@ fn Session.act(edit self, act: Act) {
   }
 
   @studio.apply(act)
-  if act is :care(_) { @loaded = @studio.brush }
+  if act is :care(_) {
+    @loaded = @studio.brush
+    @loadings += 1
+  }
 }
 
 fn Session.end_stroke(edit self) {
@@ -164,7 +172,12 @@ fn Session.uncover(edit self) {
 }
 
 fn Session.version(self) -> Version {
-  Version { picture: @studio.sheet.snapshot(), brush: @studio.brush, showing: @showing }
+  Version {
+    picture: @studio.sheet.snapshot(),
+    brush: @studio.brush,
+    loadings: @loadings,
+    showing: @showing,
+  }
 }
 
 fn Session.travel(edit self, step: fn(edit History<Version>, edit Version) -> Bool) {
@@ -178,8 +191,9 @@ fn Session.has_fresh_sheet(self, shape: Shape) -> Bool {
 }
 
 fn Session.start_sheet(edit self, shape: Shape, showing: Showing = :painting) {
-  @history.record(@version())
-  @lay_out(Version { picture: shape.blank(), brush: @studio.brush, showing })
+  leaving = @version()
+  @history.record(leaving)
+  @lay_out(Version { ..leaving, picture: shape.blank(), showing })
 }
 
 // Every change of sheet comes here, so that what's to be kept is decided in one place.
@@ -193,6 +207,7 @@ fn Session.lay_out(edit self, version: Version) {
     if @keeping is :due | :due_when_dry or painting != leaving { @keeping = :set_aside(painting) }
   }
 
-  @studio = Studio(version.picture, version.brush)
+  if version.loadings == @loadings { @studio.swap_brush(version.brush) }
+  @studio.swap_sheet(version.picture)
   @showing = version.showing
 }

@@ -26,6 +26,12 @@ pub fn Studio.new(picture: Picture, take brush: Brush) -> Studio {
 
 pub fn Studio.swap_brush(edit self, take brush: Brush) { @brush = brush }
 
+// Any stroke that's under way goes with the old sheet.
+pub fn Studio.swap_sheet(edit self, picture: Picture) {
+  @sheet = Sheet(picture)
+  @hand = none
+}
+
 pub fn Studio.is_painting(self) -> Bool { @hand is not none }
 
 pub fn Studio.apply(edit self, act: Act) {
