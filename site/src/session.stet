@@ -187,7 +187,9 @@ fn Session.travel(edit self, step: fn(edit History<Version>, edit Version) -> Bo
 
 // Clear water doesn't show in the picture.
 fn Session.has_fresh_sheet(self, shape: Shape) -> Bool {
-  @studio.sheet.is_dry() and @studio.sheet.snapshot() == shape.blank()
+  not @is_painting_covered()
+    and @studio.sheet.is_dry()
+    and @studio.sheet.snapshot() == shape.blank()
 }
 
 fn Session.start_sheet(edit self, shape: Shape, showing: Showing = :painting) {

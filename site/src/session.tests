@@ -176,6 +176,15 @@ test "a storm over a bare sheet can be painted on, even if it follows another" {
   expect session.studio.is_painting() and session.version().picture.rows == Shape.tall.rows
 }
 
+test "a new sheet can be painted on, even if the storm before it had made no mark yet" {
+  var session = small_session()
+  session.line(30.0)
+  session.handle(:watch(:tall, 1))
+  session.handle(:new_sheet(:tall))
+  session.start_line(30.0)
+  expect session.studio.is_painting()
+}
+
 test "a storm isn't kept until someone paints on it" {
   var session = small_session()
   session.handle(:watch(:wide, 1))
