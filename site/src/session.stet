@@ -110,6 +110,8 @@ pub fn Session.step_away(edit self) -> List<Int> {
 
 // The picture, if it's time to save it. A storm that was only watched never replaces a painting.
 pub fn Session.picture_to_keep(edit self) -> Picture? {
+  claim if @showing is not :painting and result is some(kept) { old @keeping == :set_aside(kept) }
+
   if copy @keeping is :set_aside(painting) {
     @keeping = :up_to_date
     return painting
