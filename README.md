@@ -6,17 +6,10 @@ paper's bumps, and then leave nothing. So rain can fade before it reaches the gr
 
     stet run --watch    # serves it at http://127.0.0.1:8080
     stet prove          # proves the claims
-    stet test --scripts # needs Node 22.15 or later, Chromium, and Python 3.10 for the pen
+    stet test --scripts # needs Node 22.15 or later, Chromium, and Python 3.10
     stet release        # writes the site to site/dist
 
 It's written in Stet, whose pages are experimental. It has been tried only in Chromium.
-
-## Questions for the owner
-
-The spec doesn't settle these. The first three need an answer before a release.
-
-3. **Should the keyboard be able to paint?** It works every control, but can't make a stroke, or
-   show the ring that gives the brush's width. Arrow keys could steer a brush.
 
 ## Using it
 
@@ -25,11 +18,10 @@ The page opens by painting a storm with the same brush that you get. Take the br
 - **Load it** for a Cloud, Rain or a Line. Or choose a depth and dip it in a dish, and perhaps touch
   one side in black. A dip replaces only as much ink as that depth holds, and a hair's ink mixes at
   once. So blot or wipe the brush to make it drier, and dip all of it to rinse it.
-- **Drag on the paper.** Speed spreads the hairs, and so does a pen's pressure. Holding still makes a
-  blot, and ink runs into paper that's still wet. Painting needs a mouse, a pen or a finger.
+- **Drag on the paper.** Speed spreads the hairs, and so does a pen's pressure. Holding still makes
+  a blot, and ink runs into paper that's still wet.
 - **Once a pen** has touched the paper or hovered over it, fingers do nothing there until a reload.
-  They still work the controls, and a mouse still paints. A palm that's down before the pen first
-  comes near stops painting then, but its mark stays until it's undone.
+  They still work the controls, and a mouse still paints.
 - **Rain** leaves 99% of its mark in the first 600 of the sheet's pixels, from a mouse or a pen at
   any pressure. A few specks go further, but none goes past 1,200. That's tested for straight,
   steady strokes at the Rain size. A light touch uses only the longest hairs, and the others dry in
@@ -40,9 +32,9 @@ The page opens by painting a storm with the same brush that you get. Take the br
   Pressing the paper, or Take the brush, brings your painting back as Undo would, however many
   storms cover it. That press makes no mark. A storm over a bare sheet can be painted on, and is
   then your painting.
-- **Undo** goes back 60 steps, and Undo and Redo move a stroke's ink between the sheet and the brush.
-  But if the brush has been loaded, dipped, touched, blotted or wiped since a step, they change only
-  the sheet. Turning on "Load it again" counts as loading it.
+- **Undo** goes back 60 steps. It puts a stroke's ink back in the brush, and Redo takes it out. But
+  if the brush has been loaded, dipped, touched, blotted or wiped since a step, they change only the
+  sheet. Turning on "Load it again" counts as loading it.
 - **Save** downloads a PNG, and Help lists the keys.
 
 The browser keeps one painting across reloads, but not the brush or Undo. It's saved as each stroke
@@ -52,16 +44,45 @@ the browser can't read the painting within ten seconds, the page says so, and sa
 it's reloaded. One that's read but damaged gives way to a new sheet.
 
 A tab never saves over a painting that another has saved since this one last read or saved it. At
-its next change it gives a warning, which stays until it's dismissed, and it saves nothing more until
-it's reloaded. You can go on painting there, and Save still downloads it. The save that follows
-drying counts too, so a tab that's opened beside a wet sheet is soon out of date. Tabs take turns by
-a lock, and one that can't get its turn in ten seconds warns that it can't save. A page that's served
-by plain http has no lock, so there two tabs that save at the same instant could both succeed.
+its next change it gives a warning, which stays until it's dismissed, and it saves nothing more
+until it's reloaded. You can go on painting there, and Save still downloads it. A picture that
+hasn't changed isn't saved again. Tabs take turns to save, and one that can't get its turn in ten
+seconds warns that it can't.
 
 A new sheet is tall in an upright window, and wide otherwise. If you've asked for reduced motion, no
 storm starts by itself.
 
+## Its limits
+
+- The keyboard works every control, but can't paint, or show the ring that gives the brush's width.
+- Only one painting is kept, and New sheet replaces it. Undo brings it back only until a reload.
+- Undo dries the sheet, so earlier strokes lose whatever they've bled since the step. A stroke that
+  leaves no mark is still a step, so it clears Redo.
+- A palm that lands before the pen has first come near paints until it does. Its mark stays until
+  it's undone.
+- A save takes up to about a fifth of a second, and a tab that's closed meanwhile can lose it.
+- The save that follows drying counts as a change, so a tab that's opened beside a wet sheet is soon
+  out of date.
+- Browsers give no lock to a page that's served by plain http, except from the same machine. There,
+  two tabs that save at the same instant could both succeed.
+
 ## Its rules
+
+**Rain fades before the ground, however lightly you press.** This is only tested, at pressures from
+0 to 1 and speeds from 0.1 to 6 pixels a millisecond.
+
+**Neither a storm nor a tab that's out of date ever replaces your painting.** These are proved
+(session, keeping, app):
+
+- While a storm is showing, the session offers nothing for saving but a picture that it set aside.
+- A press or Take the brush, on a storm that covers a painting, shows the picture that the storm
+  holds, and starts no stroke.
+- A save writes only if the read just before it found no painting, or the one that this tab last
+  saw. Only `save_alone` may write a file.
+
+It's only tested that the picture that's held or set aside is your painting, that `save_alone`
+always makes that check, that a tab remembers and recognizes the right save, and that the lock keeps
+other tabs out between the read and the write.
 
 **Each hair holds a whole number of ink units, and never gives more than it has.** A unit is water
 or soot, and a hair holds up to 100,000. These are proved (ink, loads, trail, studio, app):
@@ -118,11 +139,11 @@ a report from the pointer keeps its time, and is given a pressure only if it's a
 event packs several reports, it's only tested that each keeps its own place, pressure and time. A
 proof says nothing about a call that panics, and none shows that the page never does.
 
-The rest is only tested: speed and pressure, how far rain goes, bleeding, Undo and saving. Page
+The rest is only tested: speed and pressure, bleeding, palms, Undo and the rest of saving. Page
 tests read back the figures and some pixels of the paper, the strip, and both views of the close-up.
 The scripts in test/ paint with Chromium's emulated pen and fingers, but no real pen has been tried.
-They also have two windows save at once, make reads fail, and wipe each canvas as a browser does when
-its graphics start again.
+They also have two windows save at once, make reads fail, and wipe each canvas as a browser does
+when its graphics start again.
 
 ## The code
 

@@ -15,7 +15,7 @@ BUSY_STORAGE = """indexedDB.databases().then(all => Promise.all(all.map(({ name 
 
 COUNT_WRITES = """window.writes = 0
     const put = IDBObjectStore.prototype.put
-    IDBObjectStore.prototype.put = function (...given) { writes++; return put.apply(this, given) }"""
+    IDBObjectStore.prototype.put = function (...all) { writes++; return put.apply(this, all) }"""
 
 
 def of_two_tabs_that_save_at_once_one_is_kept_and_the_other_warns(tab):

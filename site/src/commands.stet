@@ -59,8 +59,9 @@ pub view Help() {
       "A dip replaces only the ink below the dashed line. For a drier brush, blot it or wipe it first."
     </p>
     <p>
-      "Once a pen has touched the paper or hovered over it, fingers do nothing on the paper until you "
-      "reload, so you can rest your hand there. They still work the controls, and a mouse still paints."
+      "Once a pen has touched the paper or hovered over it, fingers do nothing on the paper until "
+      "you reload, so you can rest your hand there. They still work the controls, and a mouse "
+      "still paints."
     </p>
     <shortcuts.Sheet commands={commands} class="wide-only"/>
     <footer><button class="primary" on.click={@shows_help = false}>"Close"</button></footer>
