@@ -44,6 +44,7 @@ pub fn Trail.extend(edit self, pose: Pose, edit brush: Brush, edit sheet: Sheet)
   travel = (pose.at - @at).length()
   effort = travel + pose.duration * seepage
   haste = (pose.haste() * 100.0).to_int_clamped(0, 100)
+  lightness = 1.0 - ramp(0.2, 0.5, pose.bend.spread)
   @at = pose.at
 
   for id in 0..hair_count {
@@ -58,7 +59,9 @@ pub fn Trail.extend(edit self, pose: Pose, edit brush: Brush, edit sheet: Sheet)
       _ = brush.give(id, units_of(drying_rate * hairs[id].flow * travel * (1.0 - @contact.share)))
     }
 
-    _ = brush.give(id, units_of(drying_rate * travel * airing(held, press, pose.bend.spread)))
+    if lightness > 0.0 {
+      _ = brush.give(id, units_of(drying_rate * travel * lightness * airing(held, press)))
+    }
   }
 }
 
@@ -128,6 +131,4 @@ fn pressing(hair: Hair, spread: F64) -> F64 { ramp(0.0, 0.08, hair.length - (0.9
 // How much the air dries a hair that's off the paper, from 0.0 to 1.0. A light touch leaves most of
 // them there, and they'd go on feeding its few for the length of the sheet. That's right for a wet
 // brush, which draws a long line, but one that's only damp has to run out.
-fn airing(held: Ink, press: F64, spread: F64) -> F64 {
-  (1.0 - press) * (1.0 - ramp(0.2, 0.5, spread)) * (1.0 - ramp(0.25, 0.35, held.wetness()))
-}
+fn airing(held: Ink, press: F64) -> F64 { (1.0 - press) * (1.0 - ramp(0.25, 0.35, held.wetness())) }
