@@ -18,6 +18,17 @@ The page opens by painting a storm with the same brush that you get. Take the br
 - **Load it** for a Cloud, Rain or a Line. Or choose a depth and dip it in a dish, and perhaps touch
   one side in black. A dip replaces only as much ink as that depth holds, and a hair's ink mixes at
   once. So blot or wipe the brush to make it drier, and dip all of it to rinse it.
+- **Hold it** by a Shape, a Turn and a Weight, which start at Round, 0 and 40 on each visit. The hold
+  isn't a step for Undo, doesn't count as loading the brush, and doesn't stop a storm. Only its own
+  controls and keys change it. In a stroke, Turn and Weight ease in, and Shape waits for the next.
+  - **Flat** pinches the hairs into a row. It lands as wide as the round brush fully spread, and is
+    at most a quarter as thick. A lighter touch puts fewer hairs down, across the whole row.
+  - **Turn** is clockwise, in steps of 15 degrees, and at 0 a row lies level. Each hair keeps its
+    ink. A side that's touched in black, or a Cloud's underside, is that side on the paper just then.
+  - **Weight** is how far a mouse or a finger spreads the hairs at rest, as a percent of a pen's full
+    pressure. Speed spreads them the rest of the way. A pen ignores it.
+- **No two flicks are alike.** The hairs fall a little differently after each stroke, however the
+  brush is loaded next. Where Undo puts a stroke's ink back, it puts the hairs back too.
 - **Drag on the paper.** Speed spreads the hairs, and so does a pen's pressure. Holding still makes
   a blot, and ink runs into paper that's still wet.
 - **Once a pen** has touched the paper or hovered over it, fingers do nothing there until a reload.
@@ -27,7 +38,8 @@ The page opens by painting a storm with the same brush that you get. Take the br
   steady strokes at the Rain size. A light touch uses only the longest hairs, and the others dry in
   the air once they're under about a third full. So fine rain runs out, but a fine Line doesn't.
 - **The close-up** shows what each hair has left, and the strip under the paper tries out your next
-  stroke with a copy of the brush. A size over 56 is tried at 56 there, so that it fits.
+  stroke with a copy of the brush, as you hold it. A size over 56 is tried at 56 there, so that it
+  fits, and a flat brush is tried broadside.
 - **A storm** that you start over your ink, or over another such storm, is only for watching.
   Pressing the paper, or Take the brush, brings your painting back as Undo would, however many
   storms cover it. That press makes no mark. A storm over a bare sheet can be painted on, and is
@@ -68,7 +80,11 @@ storm starts by itself.
 
 ## Its rules
 
-**Rain fades before the ground, however lightly you press.** This is only tested, at pressures from
+They hold for every shape and turn.
+
+**Changing how you hold the brush between strokes never changes any hair's ink.**
+
+**Rain fades before the ground, however you hold the brush or press it.** This is only tested, at pressures from
 0 to 1 and speeds from 0.1 to 6 pixels a millisecond.
 
 **Neither a storm nor a tab that's out of date ever replaces your painting.** These are proved
