@@ -54,6 +54,13 @@ aside {
   background: var(--panel);
 }
 
+fieldset { display: grid; gap: 6px; min-width: 0; margin: 0; padding: 0; border: 0 }
+legend { margin-bottom: 5px; padding: 0; font-size: 0.8rem; font-weight: 500; color: var(--muted-foreground) }
+
+.slider { display: grid; grid-template-columns: 3rem 1fr 2.4rem; align-items: center; gap: 8px }
+.slider input { width: 100%; min-width: 0 }
+.slider span { text-align: right; font-variant-numeric: tabular-nums }
+
 /* This keeps every control in sight on a small laptop. */
 @media (orientation: landscape) and (height < 720px) {
   aside { gap: 6px; padding-block: 8px }

@@ -7,6 +7,7 @@ import ./caption { Caption }
 import ./closeup { Closeup }
 import ./commands
 import ./easel
+import ./holding { Holding }
 import ./inkstand { Inkstand }
 import ./keeping
 import ./loads
@@ -41,7 +42,7 @@ view Page() {
       <Toolbar/>
     </header>
     <main style.--aspect={F64(easel.size.0) / F64(easel.size.1)}><Paper/><Caption/><Scrap/></main>
-    <aside aria-label="The brush"><Closeup/><Inkstand/></aside>
+    <aside aria-label="The brush"><Closeup/><Inkstand/><Holding/></aside>
     <commands.Help/>
     <toasts.ToastList/>
     <tooltips.Tooltips/>

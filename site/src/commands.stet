@@ -2,10 +2,11 @@
 import widgets/dialog
 import widgets/shortcuts { Command }
 import ./easel
+import ./holding
 import ./inkstand
 import ./recipes { Recipe }
 
-type Order = load(Recipe) | blot | resize(Int) | undo | redo | help
+type Order = load(Recipe) | blot | resize(Int) | weigh(Int) | undo | redo | help
 
 const commands: List<Command<Order>> = [
   Command { id: :load(:cloud), label: "Load for a cloud", keys: "1" },
@@ -14,6 +15,8 @@ const commands: List<Command<Order>> = [
   Command { id: :blot, label: "Blot half", keys: "b" },
   Command { id: :resize(-5), label: "Smaller brush", keys: "[" },
   Command { id: :resize(5), label: "Larger brush", keys: "]" },
+  Command { id: :weigh(-10), label: "Less weight", keys: "-" },
+  Command { id: :weigh(10), label: "More weight", keys: "=" },
   Command { id: :undo, label: "Undo", keys: "mod+z" },
   Command { id: :redo, label: "Redo", keys: "mod+shift+z" },
   Command { id: :help, label: "Help", keys: "?" },
@@ -30,6 +33,7 @@ pub fn press(key: KeyEvent) {
     :load(recipe) => inkstand.follow(recipe)
     :blot => easel.act(:care(:blot))
     :resize(step) => inkstand.resize(step)
+    :weigh(change) => holding.weigh(change)
     :undo => easel.send(:undo)
     :redo => easel.send(:redo)
     :help => open_help()

@@ -65,7 +65,8 @@ fn next_frame() -> F64? {
 fn open_session() -> Session {
   kept = await keeping.load()
   likes_motion = not Window.matches_media("(prefers-reduced-motion: reduce)")
-  if kept is none and likes_motion and @waiting.is_empty() { watch_storm() }
+  has_begun = @waiting.any(request => request is not :hold(_))
+  if kept is none and likes_motion and not has_begun { watch_storm() }
   Session(kept else best_shape().blank(), Recipe.cloud.brush())
 }
 

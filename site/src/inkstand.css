@@ -1,14 +1,7 @@
-fieldset { display: grid; gap: 6px; min-width: 0; margin: 0; padding: 0; border: 0 }
-legend { margin-bottom: 5px; padding: 0; font-size: 0.8rem; font-weight: 500; color: var(--muted-foreground) }
-
 .choices { display: grid; grid-auto-flow: column; grid-auto-columns: 1fr; gap: 6px }
 
 button:not(.plain) { background: var(--button) }
 button:not(.plain):hover { background: color-mix(in srgb, var(--button), white 9%) }
-
-.slider { display: grid; grid-template-columns: 2.8rem 1fr 2.4rem; align-items: center; gap: 8px }
-.slider input { width: 100%; min-width: 0 }
-.slider span { text-align: right; font-variant-numeric: tabular-nums }
 
 .pot { display: grid; justify-items: center; gap: 3px; padding: 3px 0; text-align: center; font-size: 0.8rem }
 

@@ -1,6 +1,7 @@
 // Tries a copy of the brush on a scrap of paper, to show what its next stroke would leave.
 import vectors { vec2 }
 import ./brush { Brush }
+import ./hold { Hold }
 import ./picture { Picture }
 import ./stroke { Sample }
 import ./studio { Studio }
@@ -17,12 +18,12 @@ const largest_radius = 56.0
 const speed = 0.9
 const pixels_a_frame = 72.0
 
-pub type Rehearsal { pub readonly studio: Studio, x: F64 = margin }
+pub type Rehearsal { pub readonly studio: Studio, hold: Hold, x: F64 = margin }
 
-pub fn Rehearsal.new(brush: Brush, radius: F64) -> Rehearsal {
+pub fn Rehearsal.new(brush: Brush, radius: F64, hold: Hold = Hold {}) -> Rehearsal {
   var studio = Studio(Picture.blank(24, 2), brush)
-  studio.apply(:press(sample_at(margin), min(radius, largest_radius)))
-  Rehearsal { studio }
+  studio.apply(:press(sample_at(margin), min(radius, largest_radius)), hold)
+  Rehearsal { studio, hold }
 }
 
 fn sample_at(x: F64) -> Sample { Sample { at: vec2(x, middle), time: x / speed } }
@@ -32,6 +33,6 @@ pub fn Rehearsal.is_done(self) -> Bool { not @studio.is_painting() and @studio.s
 // Paints a little more, and returns the tiles of the picture that have changed.
 pub fn Rehearsal.advance(edit self) -> List<Int> {
   @x += pixels_a_frame
-  @studio.apply(if @x < length + pixels_a_frame { :move(sample_at(@x)) } else { :lift })
+  @studio.apply(if @x < length + pixels_a_frame { :move(sample_at(@x)) } else { :lift }, @hold)
   @studio.advance(@x / speed)
 }

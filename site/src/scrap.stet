@@ -2,15 +2,16 @@
 import browser
 import ./canvas { draw_tiles }
 import ./easel
+import ./holding
 import ./inkstand
 import ./rehearsal { Rehearsal }
 
 pub view Scrap() {
   task rehearse {
     run while easel.is_at_rest
-    restart on easel.brush, inkstand.radius, canvas.wipes
+    restart on easel.brush, inkstand.radius, holding.hold, canvas.wipes
 
-    var rehearsal = Rehearsal(easel.brush, F64(inkstand.radius))
+    var rehearsal = Rehearsal(easel.brush, F64(inkstand.radius), holding.hold)
     while not rehearsal.is_done() {
       _ = await Window.next_frame()
       changed = rehearsal.advance()

@@ -1,6 +1,7 @@
 // A sitting at the table. It adds what a real studio lacks, such as Undo.
 import extra/undo { History }
 import ./brush { Brush }
+import ./hold { Hold }
 import ./picture { Picture, Span }
 import ./show { Show }
 import ./storm { Stage }
@@ -17,6 +18,7 @@ pub fn Shape.blank(self) -> Picture { Picture.blank(@columns, @rows) }
 
 pub type Request =
   | act(Act)
+  | hold(Hold)
   | undo
   | redo
   | new_sheet(Shape)
@@ -39,6 +41,7 @@ type Keeping = up_to_date | due | due_when_dry | set_aside(Picture)
 pub type Session {
   pub readonly studio: Studio,
   pub readonly history: History<Version> = History.new(max_steps: undo_steps),
+  pub readonly hold: Hold = Hold {},
   loaded: Brush,  // The brush as it last left the dishes.
   is_reloading: Bool = false,  // Whether it goes back to that after each stroke.
   loadings: Int = 0,  // How often the painter has loaded, dipped, touched, blotted or wiped it.
@@ -63,18 +66,26 @@ pub fn Session.is_busy(self) -> Bool {
   @show is not none or @studio.is_painting() or not @studio.sheet.is_dry()
 }
 
-// Any request stops a storm, and any but a move ends the stroke that's under way.
+// A new hold changes nothing else. Any other request stops a storm, and any but a move ends the
+// stroke that's under way.
 pub fn Session.handle(edit self, request: Request) {
+  claim if request is :hold(hold) {
+    identical(self, Session { ..old self, hold })
+  } else {
+    @hold == old @hold
+  }
+
   // A press on a storm that covers a painting brings that back, and starts no stroke.
   claim if old @showing is :storm_over(painting)
       and request is :act(:press(_, _)) | :stop_watching {
     @showing is :painting and @studio.sheet.picture == painting and not @studio.is_painting()
   }
 
-  @end_show()
-  if request is not :act(:move(_)) { @end_stroke() }
+  if request is not :hold(_) { @end_show() }
+  if request is not :hold(_) | :act(:move(_)) { @end_stroke() }
   match request {
     :act(act) => @act(act)
+    :hold(hold) => @hold = hold
     :undo => @travel((edit history, edit version) => history.undo(edit version))
     :redo => @travel((edit history, edit version) => history.redo(edit version))
     :new_sheet(shape) => if not @has_fresh_sheet(shape) { @start_sheet(shape) }
@@ -95,7 +106,12 @@ pub fn Session.handle(edit self, request: Request) {
 
 // Lets a frame pass, and returns the tiles of the picture that have changed.
 pub fn Session.advance(edit self, now: F64) -> List<Int> {
-  if edit @show is some(show) { show.play(now, edit @studio) } else { @studio.apply(:rest(now)) }
+  if edit @show is some(show) {
+    show.play(now, edit @studio)
+  } else {
+    @studio.apply(:rest(now), @hold)
+  }
+
   if @stage() is none { @end_show() }
   @studio.advance(now)
 }
@@ -130,7 +146,7 @@ fn Session.act(edit self, act: Act) {
     @begin_stroke()
   }
 
-  @studio.apply(act)
+  @studio.apply(act, @hold)
   if act is :care(_) {
     @loaded = @studio.brush
     @loadings += 1

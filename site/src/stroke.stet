@@ -1,6 +1,7 @@
 // Turns a pointer's jerky reports into the smooth path of a hand, in short steps.
 import ./brush { Bend }
 import ./curves { Point, curve, mix, ramp }
+import ./hold { Hold }
 
 // The longest step, in the sheet's pixels.
 const step_length = 4.0
@@ -21,7 +22,7 @@ pub data Pose {
   bend: Bend = Bend {},
   speed: F64 = 0.0,
   duration: F64 = 0.0,
-  weight: F64 = 1.0,  // This falls to 0.0 as the brush leaves the paper.
+  touch: F64 = 1.0,  // This falls to 0.0 as the brush leaves the paper.
 }
 
 pub type Stroke { radius: F64, pub readonly last: Sample, pub readonly pose: Pose }
@@ -32,7 +33,7 @@ pub fn Stroke.new(first: Sample, radius: F64) -> Stroke {
 }
 
 // Curves past the last report, to halfway between it and this one, which rounds off the corners.
-pub fn Stroke.follow(edit self, sample: Sample) -> List<Pose> {
+pub fn Stroke.follow(edit self, sample: Sample, hold: Hold = Hold {}) -> List<Pose> {
   // Some mice report a thousand times a second, and each step costs as much however short it is.
   if (sample.at - @last.at).length() < step_length and sample.time - @last.time < 12.0 { return [] }
 
@@ -44,14 +45,14 @@ pub fn Stroke.follow(edit self, sample: Sample) -> List<Pose> {
 
   List.filled_by(steps, step => {
     at = curve(from, via, to, F64(step + 1) / F64(steps))
-    @step_to(at, speed, duration / F64(steps), spread_for(sample.pressure, @pose.speed))
+    @step_to(at, speed, duration / F64(steps), spread_for(sample.pressure, @pose.speed, hold))
   })
 }
 
 // Lets time pass. A brush that rests on the paper sinks in and makes a blot.
-pub fn Stroke.wait(edit self, now: F64) -> List<Pose> {
+pub fn Stroke.wait(edit self, now: F64, hold: Hold = Hold {}) -> List<Pose> {
   if now - @last.time < resting_after { return [] }
-  @follow(Sample { ..@last, time: now })
+  @follow(Sample { ..@last, time: now }, hold)
 }
 
 // The hand keeps moving as it lifts, so a quick stroke tapers to a point.
@@ -66,7 +67,7 @@ pub fn Stroke.finish(self) -> List<Pose> {
   List.filled_by(steps, step => Pose {
     at: @pose.at + tail * (F64(step + 1) / F64(steps)),
     bend: Bend { ..@pose.bend, spread: spread * (1.0 - 0.4 * F64(step) / F64(steps)) },
-    weight: 1.0 - F64(step) / F64(steps),
+    touch: 1.0 - F64(step) / F64(steps),
     speed: @pose.speed,
     duration: 16.0 / F64(steps),
   })
@@ -74,10 +75,12 @@ pub fn Stroke.finish(self) -> List<Pose> {
 
 fn step_count(length: F64) -> Int { (length / step_length).ceil().to_int_clamped(1, 1000) }
 
-// A pen's pressure spreads the hairs, and its speed adds a little. Anything else has only speed.
-fn spread_for(pressure: F64?, speed: F64) -> F64 {
+// A pen's pressure spreads the hairs, and its speed adds a little. Anything else starts from the
+// hold's weight, and its speed does the rest.
+fn spread_for(pressure: F64?, speed: F64, hold: Hold) -> F64 {
   haste = min(speed / full_speed, 1.0)
-  if pressure is some(force) { min(force + 0.15 * haste, 1.0) } else { mix(0.4, 1.0, haste.sqrt()) }
+  if pressure is some(force) { return min(force + 0.15 * haste, 1.0) }
+  mix(F64(hold.weight) / 100.0, 1.0, haste.sqrt())
 }
 
 // The hairs lag behind the hand, so speed, spread and drag each ease toward their new values.

@@ -40,7 +40,7 @@ test "a slow stroke ends at the pointer, and a quick one flicks past it and tape
   slow = straight(0.05).0.finish().last() else panic("it has a step")
   quick = straight(3.0).0.finish().last() else panic("it has a step")
   expect slow.at.x.is_near(600.0, 0.01)
-  expect quick.at.x > 650.0 and quick.weight < 0.1
+  expect quick.at.x > 650.0 and quick.touch < 0.1
 }
 
 test "a mouse that reports every millisecond takes no more steps than it needs" {

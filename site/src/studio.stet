@@ -1,6 +1,7 @@
 // Everything on the painter's table, and all that can be done with it. It knows nothing of the
 // page.
 import ./brush { Brush, Care }
+import ./hold { Hold }
 import ./picture { Picture }
 import ./sheet { Sheet }
 import ./stroke { Pose, Sample, Stroke }
@@ -34,7 +35,8 @@ pub fn Studio.swap_sheet(edit self, picture: Picture) {
 
 pub fn Studio.is_painting(self) -> Bool { @hand is not none }
 
-pub fn Studio.apply(edit self, act: Act) {
+// The studio keeps no hold, since the painter and a storm each have their own.
+pub fn Studio.apply(edit self, act: Act, hold: Hold = Hold {}) {
   // Nothing that's done on the paper puts ink in the brush.
   claim act is :care(_) or @brush.loads.water() <= old @brush.loads.water()
   claim act is :care(_) or @brush.loads.soot() <= old @brush.loads.soot()
@@ -42,8 +44,8 @@ pub fn Studio.apply(edit self, act: Act) {
   match act {
     :care(care) => @brush.care(care)
     :press(sample, radius) => @press(sample, radius)
-    :move(sample) => @paint((edit stroke) => stroke.follow(sample))
-    :rest(now) => @paint((edit stroke) => stroke.wait(now))
+    :move(sample) => @paint((edit stroke) => stroke.follow(sample, hold))
+    :rest(now) => @paint((edit stroke) => stroke.wait(now, hold))
     :lift => @lift()
   }
 }

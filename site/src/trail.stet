@@ -53,7 +53,7 @@ pub fn Trail.extend(edit self, pose: Pose, edit brush: Brush, edit sheet: Sheet)
       and brush.loads.soot() <= old brush.loads.soot()
 
     from = replace(edit @points[id], pose.at + brush.tips[id] * @radius)
-    (held, press) = (brush.loads.inks[id], pressing(hairs[id], pose.bend.spread * pose.weight))
+    (held, press) = (brush.loads.inks[id], pressing(hairs[id], pose.bend.spread * pose.touch))
     if press > 0.0 and held.units() > 0 {
       @rub(id, from, press * effort, haste, edit brush, edit sheet)
       _ = brush.give(id, units_of(drying_rate * hairs[id].flow * travel * (1.0 - @contact.share)))

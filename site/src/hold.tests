@@ -1,0 +1,130 @@
+// What the brush paints in each hold. Distances are in the sheet's pixels.
+import vectors { vec2 }
+import ./curves { Point }
+import ./helpers { shade_at }
+import ./picture { Picture, Span }
+import ./recipes { Recipe }
+import ./session { Session }
+import ./stroke { Sample }
+
+const right = vec2(1.0, 0.0)
+
+// Wet ink has a fringe that's too faint to see. Without it, the first hold's Line measures 16 and
+// 24, as the owner found.
+const faint = 20
+
+// A straight stroke at a steady speed, in pixels a millisecond. With no pressure, it's a mouse's.
+data Drag {
+  way: Point = right,
+  length: F64 = 250.0,
+  speed: F64 = 1.0,
+  pressure: F64? = none,
+  from: Point = vec2(100.0, 100.0),
+}
+
+type Desk { session: Session, radius: F64 = 0.0 }
+
+fn Desk.new(recipe: Recipe, hold: Hold, columns: Span = 7, rows: Span = 7) -> Desk {
+  var desk = Desk { session: Session(Picture.blank(columns, rows), Recipe.cloud.brush()) }
+  desk.load(recipe)
+  desk.hold(hold)
+  desk
+}
+
+fn Desk.load(edit self, recipe: Recipe) {
+  for care in recipe.steps() { @session.handle(:act(:care(care))) }
+  @radius = F64(recipe.radius)
+}
+
+fn Desk.hold(edit self, hold: Hold) { @session.handle(:hold(hold)) }
+
+// The pointer reports every 8 milliseconds. `hold_at` gives the hold at each distance along.
+fn Desk.draw_while(edit self, drag: Drag, hold_at: fn(F64) -> Hold) -> Mark {
+  @session.handle(:act(:press(drag.sample(0.0), @radius)))
+  var along = 0.0
+  while along < drag.length {
+    along = min(along + 8.0 * drag.speed, drag.length)
+    @hold(hold_at(along))
+    @session.handle(:act(:move(drag.sample(along))))
+  }
+
+  @session.handle(:act(:lift))
+  Mark { picture: @session.studio.sheet.snapshot(), drag }
+}
+
+fn Desk.draw(edit self, drag: Drag) -> Mark {
+  hold = copy @session.hold
+  @draw_while(drag, _ => hold)
+}
+
+fn Drag.sample(self, along: F64) -> Sample {
+  Sample { at: @from + @way * along, time: along / @speed, pressure: @pressure }
+}
+
+type Mark { picture: Picture, drag: Drag }
+
+fn mark(recipe: Recipe, hold: Hold, drag: Drag) -> Mark {
+  var desk = Desk(recipe, hold)
+  desk.draw(drag)
+}
+
+// On a stroke to the right, `across` counts downward from its middle.
+fn Mark.shade(self, along: Int, across: Int) -> Int {
+  at = @drag.from + @drag.way * F64(along) + @drag.way.perpendicular() * F64(across)
+  shade_at(@picture, at.x.round().to_int_clamped(), at.y.round().to_int_clamped())
+}
+
+// How far the ink reaches from side to side, in a stretch of the mark.
+fn Mark.width_in(self, first: Int, last: Int) -> Int {
+  var inked = List<Int>()
+  for across in -70..=70 {
+    for along in first..=last {
+      if @shade(along, across) > faint { inked.push(across) }
+    }
+  }
+
+  (inked.max() else return 0) - inked[0] + 1
+}
+
+fn Mark.width_at(self, along: Int) -> Int { @width_in(along, along) }
+
+fn line_width(weight: Percent, speed: F64, pressure: F64? = none) -> Int {
+  mark(:line, Hold { weight }, Drag { speed, pressure }).width_at(150)
+}
+
+test "Weight sets how wide a slow Line is, and speed spreads it the rest of the way" {
+  set_time_limit(120s)
+  expect 0 < line_width(0, 0.03) <= 7 and line_width(0, 3.0) >= 22
+  expect (line_width(40, 0.03) - 16).abs() <= 1 and (line_width(40, 3.0) - 24).abs() <= 1
+  expect line_width(100, 0.03) >= 24 and line_width(100, 3.0) >= 24
+}
+
+test "a pen ignores Weight" {
+  drag = Drag { speed: 0.2, pressure: 0.3 }
+  drawn = mark(:line, Hold { weight: each(0, 100) }, drag)
+  expect drawn == mark(:line, Hold {}, drag) and (drawn.width_at(150) - 10).abs() <= 1
+}
+
+test "a change of Weight swells a stroke smoothly, and the stroke goes on" {
+  var desk = Desk(:line, Hold { weight: 0 })
+  drawn = desk.draw_while(Drag { speed: 0.2 }, along => Hold {
+    weight: if along < 100.0 { 0 } else { 100 },
+  })
+
+  expect drawn.width_at(90) <= 12 and drawn.width_at(200) >= 24
+  for along in 10..240 {
+    expect (drawn.width_at(along + 1) - drawn.width_at(along)).abs() <= 4
+  }
+}
+
+test "Weight spreads a brush that's held still" {
+  widths = [0, 100].map(weight => {
+    var desk = Desk(:line, Hold { weight })
+    drag = Drag {}
+    desk.session.handle(:act(:press(drag.sample(0.0), desk.radius)))
+    for frame in 0..40 { _ = desk.session.advance(F64(frame) * 16.0) }
+    Mark { picture: desk.session.studio.sheet.snapshot(), drag }.width_in(-15, 15)
+  })
+
+  expect 0 < widths[0] <= 7 and widths[1] >= 22
+}

@@ -1,0 +1,29 @@
+import test_tabs { BrowserTab, css, open_tab, wait }
+import ./helpers { click_and_wait, drag, light_at, open_quietly }
+
+with test_tabs
+
+test "the keys change Weight by 10, and stop at its ends" {
+  set_time_limit(120s)
+  tab = open_quietly()
+  expect tab.value("Weight") == "40"
+  tab.type("Weight", "85")
+  for (key, weight) in [("=", "95"), ("=", "100"), ("-", "90")] {
+    tab.press(key)
+    expect tab.value("Weight") == weight
+  }
+
+  tab.type("Weight", "5")
+  tab.press("-")
+  expect tab.value("Weight") == "0"
+}
+
+test "a change of hold doesn't stop a storm" {
+  set_time_limit(120s)
+  tab = open_tab("/")
+  tab.press("=")
+  wait(100ms)
+  tab.type("Weight", "0")
+  wait(100ms)
+  expect tab.texts(css(".caption p")) == ["A full brush of pale ink wets the sky."]
+}
