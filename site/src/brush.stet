@@ -1,8 +1,9 @@
 // A bundle of hairs, which can be dipped, blotted and bent against the paper.
 import vectors { vec2 }
 import ./clumps { Clumps, Place, Tug, Tugs, holds, is_whole_among }
-import ./curves { Point, mix, ramp }
+import ./curves { Point, mix, ramp, turned }
 import ./hairs { Hair, hairs, neighbors }
+import ./hold { Hold }
 import ./ink { Ink, Percent, Units, capacity }
 import ./loads { HairId, Loads, Tips, after_creeping, amount_of, hair_count }
 
@@ -26,13 +27,19 @@ pub type Care = dip(depth: Percent, strength: Percent) | touch(Side) | blot | wi
 pub data Bend {
   spread: F64 = 0.0,  // From 0.0, with only the point on the paper, to 1.0, fully splayed.
   drag: Point = vec2(0.0, 0.0),  // The way that it has been moving, with a length of up to 1.0.
+  angle: F64 = 0.0,  // How far the handle is turned, in radians.
 }
+
+// The drag as the hairs feel it, since they turn with the handle.
+fn Bend.own_drag(self) -> Point { turned(@drag, -@angle) }
 
 pub type Brush {
   pub readonly loads: Loads,
   pub readonly clumps: Clumps,
+  // These are as they lie on the paper, and all else turns with the handle.
   pub readonly tips: Tips,
   huddles: Tips,  // How far each tip has been drawn from its own place by its clump.
+  pub readonly angle: F64 = 0.0,
 }
 
 pub fn Brush.dry() -> Brush {
@@ -45,6 +52,14 @@ pub fn Brush.dry() -> Brush {
 
   brush.lift()
   brush
+}
+
+// Takes the brush in a hold. Its hairs move, but no time passes for their ink to creep.
+pub fn Brush.take_up(edit self, hold: Hold) {
+  claim identical(@loads, old @loads)
+
+  @tips = @tips.map(tip => turned(tip, hold.angle() - @angle))
+  @angle = hold.angle()
 }
 
 pub fn Brush.care(edit self, care: Care) {
@@ -68,10 +83,12 @@ pub fn Brush.dip(edit self, depth: Percent, strength: Percent) {
   @lift()
 }
 
-// Lays one side of the brush in black ink. The outermost hairs take the most.
+// Lays one side of the brush, as it now lies on the paper, in black ink. The outermost hairs take
+// the most.
 pub fn Brush.touch_side(edit self, side: Side) {
+  outward = turned(vec2(side.x, side.y), -@angle)
   for id, hair in hairs {
-    nearness = ramp(0.1, 1.0, hair.root.dot(vec2(side.x, side.y)))
+    nearness = ramp(0.1, 1.0, hair.root.dot(outward))
     @loads.dip(id, units_of(nearness * max(@loads.inks[id].wetness() * 0.55, 0.12)), 100)
   }
 
@@ -90,7 +107,7 @@ pub fn Brush.give(edit self, hair: HairId, wanted: Units) -> Ink { @loads.give(h
 pub fn Brush.lift(edit self) {
   claim @loads.water() == old @loads.water() and @loads.soot() == old @loads.soot()
 
-  for _ in 0..settling_steps { @bend(Bend {}) }
+  for _ in 0..settling_steps { @bend(Bend { angle: @angle }) }
 }
 
 // Moves the hairs on by one moment. Clumps split and join, tips move, and ink creeps.
@@ -113,8 +130,9 @@ pub fn Brush.bend(edit self, bend: Bend) {
     amount_of(@loads.inks[id]) == after_creeping(old @loads.inks, neighbors, @tips, id)
   }
 
-  aims = hairs.map(hair => aim(hair, bend))
-  tugs = @tugs(aims, bend)
+  (drag, facing) = (bend.own_drag(), turned(vec2(1.0, 0.0), bend.angle))
+  aims = hairs.map(hair => aim(hair, bend.spread, drag))
+  tugs = @tugs(aims, drag)
   prove tugs == tugs_on(@loads, bend)
   @clumps.regroup(tugs)
 
@@ -126,17 +144,18 @@ pub fn Brush.bend(edit self, bend: Bend) {
     closeness = cling(clumps.pull(clump, tugs), bend)
     for id in clump {
       @huddles[id] = @huddles[id].mix((middle - aims[id]) * closeness, suppleness)
-      @tips[id] = aims[id] + @huddles[id]
+      @tips[id] = (aims[id] + @huddles[id]).rotate(facing)
     }
   }
 
+  @angle = bend.angle
   @loads.wick(neighbors, @tips)
 }
 
 // Where a hair's tip would go by itself. Dragging flattens the bundle into a fan, which trails.
-fn aim(hair: Hair, bend: Bend) -> Point {
-  splayed = hair.root * mix(0.25, 1.0, bend.spread) + hair.curl * mix(0.06, 0.17, bend.spread)
-  splayed - bend.drag * (0.6 * splayed.dot(bend.drag) + 0.5 * bend.spread * (hair.length - 0.7))
+fn aim(hair: Hair, spread: F64, drag: Point) -> Point {
+  splayed = hair.root * mix(0.25, 1.0, spread) + hair.curl * mix(0.06, 0.17, spread)
+  splayed - drag * (0.6 * splayed.dot(drag) + 0.5 * spread * (hair.length - 0.7))
 }
 
 // How far a clump's hairs are drawn toward its middle. The paper flattens a wide one out.
@@ -145,8 +164,8 @@ fn cling(width: Int, bend: Bend) -> F64 {
   mix(0.8, pressed, ramp(0.0, 0.4, bend.spread))
 }
 
-fn Brush.tugs(self, aims: [Point], bend: Bend) -> Tugs {
-  heading = bend.drag.normalize() else vec2(0.0, 1.0)
+fn Brush.tugs(self, aims: [Point], drag: Point) -> Tugs {
+  heading = drag.normalize() else vec2(0.0, 1.0)
   List.filled_by(hair_count, id => Tug {
     across: place_of(aims[id].cross(heading)),
     along: place_of(aims[id].dot(heading)),
@@ -158,10 +177,11 @@ fn Brush.tugs(self, aims: [Point], bend: Bend) -> Tugs {
 spec fn tugs_on(loads: Loads, bend: Bend) -> Tugs {
   claim result.size == hair_count
 
-  heading = bend.drag.normalize() else vec2(0.0, 1.0)
+  drag = bend.own_drag()
+  heading = drag.normalize() else vec2(0.0, 1.0)
   List.filled_by(hair_count, id => Tug {
-    across: place_of(aim(hairs[id], bend).cross(heading)),
-    along: place_of(aim(hairs[id], bend).dot(heading)),
+    across: place_of(aim(hairs[id], bend.spread, drag).cross(heading)),
+    along: place_of(aim(hairs[id], bend.spread, drag).dot(heading)),
     units: loads.inks[id].units(),
   })
 }

@@ -81,7 +81,7 @@ test "a damp brush is torn along the stroke, as well as across it" {
   for clump in brush.clumps.all {
     for a in clump {
       for b in clump {
-        apart = aim(hairs[a], bend) - aim(hairs[b], bend)
+        apart = aim(hairs[a], bend.spread, bend.drag) - aim(hairs[b], bend.spread, bend.drag)
         expect apart.x < 0.45 and apart.y < 0.45
       }
     }

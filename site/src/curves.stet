@@ -1,5 +1,5 @@
 // Small pieces of arithmetic that the brush, the paper and the pictures share.
-import vectors { Vec2 }
+import vectors { Vec2, vec2 }
 
 pub type Point = Vec2<F64>
 
@@ -10,6 +10,9 @@ pub fn ramp(low: F64, high: F64, value: F64) -> F64 {
   share = ((value - low) / (high - low)).clamp(0.0, 1.0)
   share * share * (3.0 - 2.0 * share)
 }
+
+// Turns a point about the origin, by radians. That's clockwise on the paper, where y runs downward.
+pub fn turned(point: Point, angle: F64) -> Point { point.rotate(vec2(angle.cos(), angle.sin())) }
 
 // A point on the curve that leaves `from` toward `via`, and turns to arrive at `to`.
 pub fn curve(from: Point, via: Point, to: Point, share: F64) -> Point {

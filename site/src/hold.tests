@@ -1,5 +1,6 @@
 // What the brush paints in each hold. Distances are in the sheet's pixels.
 import vectors { vec2 }
+import ./brush { Care, Side }
 import ./curves { Point }
 import ./helpers { shade_at }
 import ./picture { Picture, Span }
@@ -8,6 +9,7 @@ import ./session { Session }
 import ./stroke { Sample }
 
 const right = vec2(1.0, 0.0)
+const down = vec2(0.0, 1.0)
 
 // Wet ink has a fringe that's too faint to see. Without it, the first hold's Line measures 16 and
 // 24, as the owner found.
@@ -127,4 +129,44 @@ test "Weight spreads a brush that's held still" {
   })
 
   expect 0 < widths[0] <= 7 and widths[1] >= 22
+}
+
+// The mean shade of a band that runs from 50 to 200 pixels along.
+fn Mark.band(self, first: Int, last: Int) -> F64 {
+  var total = 0
+  for across in first..=last {
+    for along in 50..200 { total += @shade(along, across) }
+  }
+
+  F64(total) / F64(150 * (last - first + 1))
+}
+
+// Whether the edge at this side, 1 for the lower and -1 for the upper, is much the darker.
+fn Mark.has_dark_edge(self, side: Int) -> Bool {
+  @band(side * 45 - 10, side * 45 + 10) > 2.0 * @band(-side * 45 - 10, -side * 45 + 10)
+}
+
+test "a Cloud's dark side turns with the brush, and is loaded underneath at any turn" {
+  set_time_limit(120s)
+  var desk = Desk(:cloud, Hold {}, rows: 10)
+  expect desk.draw(Drag {}).has_dark_edge(1)
+  desk.load(:cloud)
+  desk.hold(Hold { turn: 180 })
+  expect desk.draw(Drag { from: vec2(100.0, 300.0) }).has_dark_edge(-1)
+  desk.load(:cloud)
+  expect desk.draw(Drag { from: vec2(100.0, 500.0) }).has_dark_edge(1)
+}
+
+test "a turn is clockwise, so a quarter takes the underside to the left" {
+  // On a stroke downward, `across` counts to the left.
+  expect mark(:cloud, Hold { turn: 90 }, Drag { way: down }).has_dark_edge(1)
+}
+
+test "the side that's touched in black is that side on the paper" (side: Side, steps: u8) {
+  var desk = Desk(:cloud, Hold {}.turned(steps), columns: 1, rows: 1)
+  for care in [Care.dip(100, 0), Care.touch(side)] { desk.session.handle(:act(:care(care))) }
+  brush = desk.session.studio.brush
+  var lean = vec2(0.0, 0.0)
+  for id, ink in brush.loads.inks { lean += brush.tips[id] * ink.darkness() }
+  expect lean.normalize_or_zero().dot(vec2(side.x, side.y)) > 0.95
 }

@@ -1,6 +1,6 @@
 // The controls for how the brush is held.
 import ./easel
-import ./hold { Hold }
+import ./hold { Hold, turn_step }
 
 pub var hold = Hold {}
 
@@ -10,11 +10,25 @@ fn change_to(next: Hold) {
   easel.send(:hold(next))
 }
 
+pub fn turn(steps: Int) { change_to(@hold.turned(steps)) }
 pub fn weigh(change: Int) { change_to(@hold.weighed(change)) }
 
 pub view Holding() {
   <fieldset>
     <legend>"Hold it"</legend>
+    <div class="slider">
+      <label for="turn">"Turn"</label>
+      <input
+        id="turn"
+        type="range"
+        min="0"
+        max={360 - turn_step}
+        step={turn_step}
+        value={@hold.turn}
+        on.input={change_to(Hold { ..@hold, turn: value })}
+      />
+      <span>"{@hold.turn}°"</span>
+    </div>
     <div class="slider">
       <label for="weight">"Weight"</label>
       <input

@@ -18,6 +18,20 @@ test "the keys change Weight by 10, and stop at its ends" {
   expect tab.value("Weight") == "0"
 }
 
+test "the keys change Turn by 15, and wrap round" {
+  set_time_limit(120s)
+  tab = open_quietly()
+  expect tab.value("Turn") == "0"
+  for (key, turn) in [(",", "345"), (",", "330"), (".", "345"), (".", "0"), (".", "15")] {
+    tab.press(key)
+    expect tab.value("Turn") == turn
+  }
+
+  tab.type("Turn", "180")
+  drag(tab, (0.2, 0.5), (0.6, 0.5))
+  expect light_at(tab, 0.4, 0.45) < 120 and light_at(tab, 0.4, 0.55) > 160
+}
+
 test "a change of hold doesn't stop a storm" {
   set_time_limit(120s)
   tab = open_tab("/")

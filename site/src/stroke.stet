@@ -1,4 +1,5 @@
 // Turns a pointer's jerky reports into the smooth path of a hand, in short steps.
+import math { tau }
 import ./brush { Bend }
 import ./curves { Point, curve, mix, ramp }
 import ./hold { Hold }
@@ -28,8 +29,8 @@ pub data Pose {
 pub type Stroke { radius: F64, pub readonly last: Sample, pub readonly pose: Pose }
 
 // The brush lands on its point. `radius` is half its width when it's fully spread.
-pub fn Stroke.new(first: Sample, radius: F64) -> Stroke {
-  Stroke { radius, last: first, pose: Pose { at: first.at } }
+pub fn Stroke.new(first: Sample, radius: F64, hold: Hold = Hold {}) -> Stroke {
+  Stroke { radius, last: first, pose: Pose { at: first.at, bend: Bend { angle: hold.angle() } } }
 }
 
 // Curves past the last report, to halfway between it and this one, which rounds off the corners.
@@ -45,7 +46,8 @@ pub fn Stroke.follow(edit self, sample: Sample, hold: Hold = Hold {}) -> List<Po
 
   List.filled_by(steps, step => {
     at = curve(from, via, to, F64(step + 1) / F64(steps))
-    @step_to(at, speed, duration / F64(steps), spread_for(sample.pressure, @pose.speed, hold))
+    spread = spread_for(sample.pressure, @pose.speed, hold)
+    @step_to(at, speed, duration / F64(steps), spread, hold.angle())
   })
 }
 
@@ -83,8 +85,15 @@ fn spread_for(pressure: F64?, speed: F64, hold: Hold) -> F64 {
   mix(F64(hold.weight) / 100.0, 1.0, haste.sqrt())
 }
 
-// The hairs lag behind the hand, so speed, spread and drag each ease toward their new values.
-fn Stroke.step_to(edit self, at: Point, speed: F64, duration: F64, spread: F64) -> Pose {
+// The hairs lag behind the hand, so speed, spread, drag and angle ease toward their new values.
+fn Stroke.step_to(
+  edit self,
+  at: Point,
+  speed: F64,
+  duration: F64,
+  spread: F64,
+  angle: F64,
+) -> Pose {
   moved = at - @pose.at
   travel = moved.length() / @radius
   @pose = Pose {
@@ -92,12 +101,18 @@ fn Stroke.step_to(edit self, at: Point, speed: F64, duration: F64, spread: F64) 
     bend: Bend {
       spread: mix(@pose.bend.spread, spread, eased(travel * 1.5 + duration / 140.0)),
       drag: @pose.bend.drag.mix(moved.normalize_or_zero(), eased(travel * 1.6)),
+      angle: swung(@pose.bend.angle, angle, eased(duration / 50.0)),
     },
     speed: mix(@pose.speed, speed, eased(duration / 45.0)),
     duration,
   }
 
   @pose
+}
+
+// Goes a share of the way from one angle to another, the short way round.
+fn swung(from: F64, to: F64, share: F64) -> F64 {
+  from + (to - from - ((to - from) / tau).round() * tau) * share
 }
 
 fn eased(amount: F64) -> F64 { 1.0 - (-amount).exp() }

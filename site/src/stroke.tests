@@ -61,3 +61,18 @@ test "a pause between reports isn't a rest" {
   expect stroke.wait(630.0).is_empty()
   expect not stroke.wait(660.0).is_empty()
 }
+
+test "a new turn eases in, the short way round" {
+  (from, to, degrees) = each((0, 90, 90.0), (345, 0, 15.0), (15, 330, -45.0))
+  (start, end) = (Hold { turn: from }, Hold { turn: to })
+  var stroke = Stroke(Sample { at: vec2(0.0, 0.0), time: 0.0 }, 40.0, start), done = 0.0
+  for x in 8..=400 by 8 {
+    for pose in stroke.follow(Sample { at: vec2(F64(x), 0.0), time: F64(x) }, end) {
+      share = (pose.bend.angle - start.angle()) / (degrees / 360.0 * tau)
+      expect done < share < done + 0.2
+      done = share
+    }
+  }
+
+  expect done.is_near(1.0, 0.01)
+}

@@ -42,8 +42,11 @@ pub fn Studio.apply(edit self, act: Act, hold: Hold = Hold {}) {
   claim act is :care(_) or @brush.loads.soot() <= old @brush.loads.soot()
 
   match act {
-    :care(care) => @brush.care(care)
-    :press(sample, radius) => @press(sample, radius)
+    :care(care) => {
+      @brush.take_up(hold)
+      @brush.care(care)
+    }
+    :press(sample, radius) => @press(sample, radius, hold)
     :move(sample) => @paint((edit stroke) => stroke.follow(sample, hold))
     :rest(now) => @paint((edit stroke) => stroke.wait(now, hold))
     :lift => @lift()
@@ -68,8 +71,9 @@ pub fn Studio.dry_out(edit self) -> List<Int> {
   @sheet.develop()
 }
 
-fn Studio.press(edit self, sample: Sample, radius: F64) {
-  @hand = Hand { stroke: Stroke(sample, radius), trail: Trail(@brush, sample.at, radius) }
+fn Studio.press(edit self, sample: Sample, radius: F64, hold: Hold) {
+  @brush.take_up(hold)
+  @hand = Hand { stroke: Stroke(sample, radius, hold), trail: Trail(@brush, sample.at, radius) }
 }
 
 fn Studio.paint(edit self, next_poses: fn(edit Stroke) -> List<Pose>) {
