@@ -24,7 +24,7 @@ data Drag {
   from: Point = vec2(100.0, 100.0),
 }
 
-type Desk { session: Session, radius: F64 = 0.0 }
+type Desk { session: Session, radius: F64 = 0.0, now: F64 = 0.0 }
 
 fn Desk.new(recipe: Recipe, hold: Hold, columns: Span = 7, rows: Span = 7) -> Desk {
   var desk = Desk { session: Session(Picture.blank(columns, rows), Recipe.cloud.brush()) }
@@ -40,17 +40,23 @@ fn Desk.load(edit self, recipe: Recipe) {
 
 fn Desk.hold(edit self, hold: Hold) { @session.handle(:hold(hold)) }
 
-// The pointer reports every 8 milliseconds. `hold_at` gives the hold at each distance along.
+// The pointer reports every 8 milliseconds, and the mark is left to dry. `hold_at` gives the hold
+// at each distance along.
 fn Desk.draw_while(edit self, drag: Drag, hold_at: fn(F64) -> Hold) -> Mark {
-  @session.handle(:act(:press(drag.sample(0.0), @radius)))
+  @session.handle(:act(:press(drag.sample(0.0, @now), @radius)))
   var along = 0.0
+  start = copy @now
   while along < drag.length {
     along = min(along + 8.0 * drag.speed, drag.length)
     @hold(hold_at(along))
-    @session.handle(:act(:move(drag.sample(along))))
+    report = drag.sample(along, start)
+    @session.handle(:act(:move(report)))
+    @now = report.time
+    _ = @session.advance(@now)
   }
 
   @session.handle(:act(:lift))
+  _ = @session.step_away()
   Mark { picture: @session.studio.sheet.snapshot(), drag }
 }
 
@@ -59,8 +65,8 @@ fn Desk.draw(edit self, drag: Drag) -> Mark {
   @draw_while(drag, _ => hold)
 }
 
-fn Drag.sample(self, along: F64) -> Sample {
-  Sample { at: @from + @way * along, time: along / @speed, pressure: @pressure }
+fn Drag.sample(self, along: F64, start: F64 = 0.0) -> Sample {
+  Sample { at: @from + @way * along, time: start + along / @speed, pressure: @pressure }
 }
 
 type Mark { picture: Picture, drag: Drag }
@@ -119,16 +125,36 @@ test "a change of Weight swells a stroke smoothly, and the stroke goes on" {
   }
 }
 
-test "Weight spreads a brush that's held still" {
-  widths = [0, 100].map(weight => {
-    var desk = Desk(:line, Hold { weight })
-    drag = Drag {}
-    desk.session.handle(:act(:press(drag.sample(0.0), desk.radius)))
-    for frame in 0..40 { _ = desk.session.advance(F64(frame) * 16.0) }
-    Mark { picture: desk.session.studio.sheet.snapshot(), drag }.width_in(-15, 15)
-  })
+// How wide a mark is left by holding a Line still for so many frames.
+fn blot_width(weight: Percent, frames: Int) -> Int {
+  var desk = Desk(:line, Hold { weight })
+  drag = Drag {}
+  desk.session.handle(:act(:press(drag.sample(0.0), desk.radius)))
+  for frame in 0..frames { _ = desk.session.advance(F64(frame) * 16.0) }
+  _ = desk.session.step_away()
+  Mark { picture: desk.session.studio.sheet.snapshot(), drag }.width_in(-15, 15)
+}
 
-  expect 0 < widths[0] <= 7 and widths[1] >= 22
+test "Weight spreads a brush that's held still, and a long rest still floods the paper" {
+  expect 0 < blot_width(0, frames: 12) <= 7
+    and blot_width(100, frames: 12) >= 2 * blot_width(40, frames: 12)
+  expect blot_width(40, frames: 100) > 24
+}
+
+test "a crawl stays fine when the mouse moves by whole pixels, with rests between them" {
+  var desk = Desk(:line, Hold { weight: 0 })
+  drag = Drag { speed: 0.02 }
+  desk.session.handle(:act(:press(drag.sample(0.0), desk.radius)))
+  for frame in 1..=600 {
+    if frame % 5 == 0 {
+      desk.session.handle(:act(:move(drag.sample(F64(frame) * 0.32))))
+    }
+
+    _ = desk.session.advance(F64(frame) * 16.0)
+  }
+
+  _ = desk.session.step_away()
+  expect 0 < Mark { picture: desk.session.studio.sheet.snapshot(), drag }.width_in(20, 180) <= 8
 }
 
 // The mean shade of a band that runs from 50 to 200 pixels along.

@@ -24,7 +24,13 @@ const soot_density = 0.0007
 const water_depth = 0.00022
 
 // A stroke in progress, with the point of the sheet that each hair has reached.
-pub type Trail { radius: F64, at: Point, points: List<Point>, contact: Contact = Contact() }
+pub type Trail {
+  radius: F64,
+  at: Point,
+  points: List<Point>,
+  contact: Contact = Contact(),
+  lingered: F64 = 0.0,  // About how many milliseconds it has spent on its last pixel.
+}
 
 pub fn Trail.new(brush: Brush, at: Point, radius: F64) -> Trail {
   Trail { radius, at, points: brush.tips.map(tip => at + tip * radius) }
@@ -46,6 +52,7 @@ pub fn Trail.extend(edit self, pose: Pose, edit brush: Brush, edit sheet: Sheet)
   haste = (pose.haste() * 100.0).to_int_clamped(0, 100)
   lightness = 1.0 - ramp(0.2, 0.5, pose.bend.spread)
   @at = pose.at
+  @lingered = (@lingered + pose.duration) * (-travel).exp()
 
   for id in 0..hair_count {
     // Bending has kept both totals, and each hair's turn can only lower them.
@@ -118,10 +125,13 @@ spec fn is_loss(drop: Drop, had: Ink, has: Ink, radius: F64) -> Bool {
 
 // Thin ink from a wet hair runs into the paper. Thick or scant ink stays where it's rubbed.
 fn Trail.drop(self, given: Ink, held: Ink) -> Drop {
+  // A little thick ink runs from a hair that's soaked or held still. In a fine line, even that much
+  // would wet the paper for the hairs behind it, and theirs would all run too.
+  oozing = 0.1 * max(ramp(0.62, 0.8, held.wetness()), ramp(200.0, 400.0, @lingered))
   Drop {
     soot: F64(given.soot) * soot_density * @radius,
     water: F64(given.units()) * water_depth * @radius,
-    runniness: ramp(0.25, 0.7, held.wetness()) * mix(0.95, 0.1, ramp(0.3, 1.0, held.darkness())),
+    runniness: ramp(0.25, 0.7, held.wetness()) * mix(0.95, oozing, ramp(0.3, 1.0, held.darkness())),
   }
 }
 
