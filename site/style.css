@@ -59,7 +59,7 @@ legend { margin-bottom: 5px; padding: 0; font-size: 0.8rem; font-weight: 500; co
 
 .slider { display: grid; grid-template-columns: 3rem 1fr 2.4rem; align-items: center; gap: 8px }
 .slider input { width: 100%; min-width: 0 }
-.slider span { text-align: right; font-variant-numeric: tabular-nums }
+.slider input + span { text-align: right; font-variant-numeric: tabular-nums }
 
 /* This keeps every control in sight on a small laptop. */
 @media (orientation: landscape) and (height < 720px) {

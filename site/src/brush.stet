@@ -2,8 +2,8 @@
 import vectors { vec2 }
 import ./clumps { Clumps, Place, Tug, Tugs, holds, is_whole_among }
 import ./curves { Point, mix, ramp, turned }
-import ./hairs { Hair, hairs, neighbors }
-import ./hold { Hold }
+import ./hairs { Hair, hairs, neighbors, row_reach }
+import ./hold { Hold, Shape }
 import ./ink { Ink, Percent, Units, capacity }
 import ./loads { HairId, Loads, Tips, after_creeping, amount_of, hair_count }
 
@@ -39,6 +39,7 @@ pub type Brush {
   // These are as they lie on the paper, and all else turns with the handle.
   pub readonly tips: Tips,
   huddles: Tips,  // How far each tip has been drawn from its own place by its clump.
+  pub readonly shape: Shape = :round,
   pub readonly angle: F64 = 0.0,
 }
 
@@ -58,6 +59,11 @@ pub fn Brush.dry() -> Brush {
 pub fn Brush.take_up(edit self, hold: Hold) {
   claim identical(@loads, old @loads)
 
+  if @shape != hold.shape {
+    @shape = hold.shape
+    @settle()
+  }
+
   @tips = @tips.map(tip => turned(tip, hold.angle() - @angle))
   @angle = hold.angle()
 }
@@ -67,7 +73,7 @@ pub fn Brush.care(edit self, care: Care) {
     :dip(depth, strength) => @dip(depth, strength)
     :touch(side) => @touch_side(side)
     :blot => @blot()
-    :wipe => self = Brush.dry()
+    :wipe => @wipe()
   }
 }
 
@@ -87,8 +93,9 @@ pub fn Brush.dip(edit self, depth: Percent, strength: Percent) {
 // the most.
 pub fn Brush.touch_side(edit self, side: Side) {
   outward = turned(vec2(side.x, side.y), -@angle)
+  edge = if @shape == :flat { row_reach.dot(outward.abs()) } else { 1.0 }
   for id, hair in hairs {
-    nearness = ramp(0.1, 1.0, hair.root.dot(outward))
+    nearness = ramp(0.1, 1.0, hair.seat(@shape).dot(outward) / edge)
     @loads.dip(id, units_of(nearness * max(@loads.inks[id].wetness() * 0.55, 0.12)), 100)
   }
 
@@ -101,6 +108,12 @@ pub fn Brush.blot(edit self) {
   @lift()
 }
 
+fn Brush.wipe(edit self) {
+  @loads = Loads.dry()
+  @clumps = Clumps.gathered()
+  @settle()
+}
+
 pub fn Brush.give(edit self, hair: HairId, wanted: Units) -> Ink { @loads.give(hair, wanted) }
 
 // Lets the hairs spring back, as they do off the paper.
@@ -110,10 +123,13 @@ pub fn Brush.lift(edit self) {
   for _ in 0..settling_steps { @bend(Bend { angle: @angle }) }
 }
 
+// Puts the hairs at rest all at once.
+fn Brush.settle(edit self) { @flex(Bend { angle: @angle }, suppleness: 1.0) }
+
 // Moves the hairs on by one moment. Clumps split and join, tips move, and ink creeps.
 pub fn Brush.bend(edit self, bend: Bend) {
   // Each clump is judged by where its own hairs are aiming, and by their own ink.
-  spec felt = tugs_on(old @loads, bend)
+  spec felt = tugs_on(old self, bend)
   claim every clump in @clumps.all { holds(clump, felt) }
   claim every clump in old @clumps.all {
     if holds(clump, felt) { is_whole_among(@clumps.all, clump) }
@@ -127,21 +143,39 @@ pub fn Brush.bend(edit self, bend: Bend) {
   // Ink moves only by creeping between tips that touch, in the places where they've ended up.
   claim @loads.water() == old @loads.water() and @loads.soot() == old @loads.soot()
   claim every id: HairId {
-    amount_of(@loads.inks[id]) == after_creeping(old @loads.inks, neighbors, @tips, id)
+    amount_of(@loads.inks[id]) == after_creeping(old @loads.inks, neighbors(@shape), @tips, id)
   }
 
+  // The paper's friction makes a clump part slowly, over the length of a few brush widths.
+  @flex(bend, suppleness: mix(0.4, 0.05, ramp(0.0, 0.4, bend.spread)))
+  @loads.wick(neighbors(@shape), @tips)
+}
+
+// Regroups the clumps, and moves the tips. Those go a share of the way to where their clumps would
+// have them.
+fn Brush.flex(edit self, bend: Bend, suppleness: F64) {
+  spec felt = tugs_on(old self, bend)
+  claim every clump in @clumps.all { holds(clump, felt) }
+  claim every clump in old @clumps.all {
+    if holds(clump, felt) { is_whole_among(@clumps.all, clump) }
+  }
+
+  claim every clump in @clumps.all {
+    clump.size <= 1 or any id in clump { @loads.inks[id].units() > 0 }
+  }
+
+  claim identical(@loads, old @loads) and @shape == old @shape
+
   (drag, facing) = (bend.own_drag(), turned(vec2(1.0, 0.0), bend.angle))
-  aims = hairs.map(hair => aim(hair, bend.spread, drag))
+  aims = hairs.map(hair => aim(hair, @shape, bend.spread, drag))
   tugs = @tugs(aims, drag)
-  prove tugs == tugs_on(@loads, bend)
+  prove tugs == tugs_on(self, bend)
   @clumps.regroup(tugs)
 
-  // The paper's friction makes a clump part slowly, over the length of a few brush widths.
-  suppleness = mix(0.4, 0.05, ramp(0.0, 0.4, bend.spread))
   for clump in @clumps.all {
     var middle = vec2(0.0, 0.0)
     for id in clump { middle += aims[id] / F64(clump.size) }
-    closeness = cling(clumps.pull(clump, tugs), bend)
+    closeness = cling(clumps.pull(clump, tugs), @shape, bend)
     for id in clump {
       @huddles[id] = @huddles[id].mix((middle - aims[id]) * closeness, suppleness)
       @tips[id] = (aims[id] + @huddles[id]).rotate(facing)
@@ -149,19 +183,21 @@ pub fn Brush.bend(edit self, bend: Bend) {
   }
 
   @angle = bend.angle
-  @loads.wick(neighbors, @tips)
 }
 
 // Where a hair's tip would go by itself. Dragging flattens the bundle into a fan, which trails.
-fn aim(hair: Hair, spread: F64, drag: Point) -> Point {
+// Pinched hairs keep to their row, however they're pressed or dragged.
+fn aim(hair: Hair, shape: Shape, spread: F64, drag: Point) -> Point {
+  if shape == :flat { return hair.in_row + hair.curl.times(vec2(0.06, 0.02)) }
   splayed = hair.root * mix(0.25, 1.0, spread) + hair.curl * mix(0.06, 0.17, spread)
   splayed - drag * (0.6 * splayed.dot(drag) + 0.5 * spread * (hair.length - 0.7))
 }
 
-// How far a clump's hairs are drawn toward its middle. The paper flattens a wide one out.
-fn cling(width: Int, bend: Bend) -> F64 {
+// How far a clump's hairs are drawn toward its middle. The paper flattens a wide one out, and so
+// does a pinch.
+fn cling(width: Int, shape: Shape, bend: Bend) -> F64 {
   pressed = min(150.0 / F64(width + 1), 0.8)
-  mix(0.8, pressed, ramp(0.0, 0.4, bend.spread))
+  if shape == :flat { pressed } else { mix(0.8, pressed, ramp(0.0, 0.4, bend.spread)) }
 }
 
 fn Brush.tugs(self, aims: [Point], drag: Point) -> Tugs {
@@ -174,15 +210,15 @@ fn Brush.tugs(self, aims: [Point], drag: Point) -> Tugs {
 }
 
 // What each hair feels: where it's aiming, across the stroke and along it, and its own wetness.
-spec fn tugs_on(loads: Loads, bend: Bend) -> Tugs {
+spec fn tugs_on(brush: Brush, bend: Bend) -> Tugs {
   claim result.size == hair_count
 
   drag = bend.own_drag()
   heading = drag.normalize() else vec2(0.0, 1.0)
   List.filled_by(hair_count, id => Tug {
-    across: place_of(aim(hairs[id], bend.spread, drag).cross(heading)),
-    along: place_of(aim(hairs[id], bend.spread, drag).dot(heading)),
-    units: loads.inks[id].units(),
+    across: place_of(aim(hairs[id], brush.shape, bend.spread, drag).cross(heading)),
+    along: place_of(aim(hairs[id], brush.shape, bend.spread, drag).dot(heading)),
+    units: brush.loads.inks[id].units(),
   })
 }
 

@@ -1,4 +1,5 @@
 import ./helpers { dipped }
+import ./loads { are_touching }
 
 fn pressed(take brush: Brush, spread: F64) -> Brush {
   for _ in 0..20 { brush.bend(Bend { spread, drag: vec2(0.0, 1.0) }) }
@@ -81,7 +82,7 @@ test "a damp brush is torn along the stroke, as well as across it" {
   for clump in brush.clumps.all {
     for a in clump {
       for b in clump {
-        apart = aim(hairs[a], bend.spread, bend.drag) - aim(hairs[b], bend.spread, bend.drag)
+        apart = aim(hairs[a], :round, 1.0, bend.drag) - aim(hairs[b], :round, 1.0, bend.drag)
         expect apart.x < 0.45 and apart.y < 0.45
       }
     }
@@ -110,4 +111,54 @@ test "a damp brush's clumps share no ink across the gaps between them" {
   brush.bend(Bend {})
   expect held.size > 1
   expect held == brush.clumps.all.map(clump => clump.sum(id => Int(brush.loads.inks[id].units())))
+}
+
+fn pinched(take brush: Brush) -> Brush {
+  brush.take_up(Hold { shape: :flat })
+  brush
+}
+
+test "a flat brush is as wide as a round one fully spread, and at most a quarter as thick" (
+  depth: Percent,
+  spread: Percent,
+  way: u8,
+) {
+  var brush = pinched(dipped(depth))
+  drag = turned(vec2(1.0, 0.0), F64(way))
+  for _ in 0..5 {
+    expect 1.85 < width(brush) < 2.2 and brush.tips.all(tip => 2.0 * tip.y.abs() < 1.85 / 4.0)
+    brush.bend(Bend { spread: F64(spread) / 100.0, drag })
+  }
+
+  expect 1.85 < width(pressed(dipped(100), 1.0)) < 2.2
+}
+
+test "pinching tears a damp brush by where its hairs lie in the row" {
+  brush = pinched(dipped(45))
+
+  // No hair is over a third full, and a clump of those holds less than 0.45 of the radius.
+  for clump in brush.clumps.all {
+    for a in clump {
+      for b in clump { expect (brush.tips[a] - brush.tips[b]).x < 0.45 }
+    }
+  }
+
+  expect pinched(dipped(100)).clumps.all.size == 1
+}
+
+test "in a flat brush, ink creeps between hairs that only the pinch has brought together" {
+  var brush = pinched(Brush.dry())
+  brush.loads.dip(20, capacity, 100)
+  brush.bend(Bend {})
+  var strangers = 0
+  for id, ink in brush.loads.inks {
+    if ink.units() == 0 { continue }
+    expect (brush.tips[id] - brush.tips[20]).length() < 0.3
+    if are_touching(brush.tips[id], brush.tips[20])
+        and (hairs[id].root - hairs[20].root).length() > 0.17 {
+      strangers += 1
+    }
+  }
+
+  expect strangers > 0
 }

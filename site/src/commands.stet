@@ -6,7 +6,7 @@ import ./holding
 import ./inkstand
 import ./recipes { Recipe }
 
-type Order = load(Recipe) | blot | resize(Int) | turn(Int) | weigh(Int) | undo | redo | help
+type Order = load(Recipe) | blot | resize(Int) | reshape | turn(Int) | weigh(Int) | undo | redo | help
 
 const commands: List<Command<Order>> = [
   Command { id: :load(:cloud), label: "Load for a cloud", keys: "1" },
@@ -15,6 +15,7 @@ const commands: List<Command<Order>> = [
   Command { id: :blot, label: "Blot half", keys: "b" },
   Command { id: :resize(-5), label: "Smaller brush", keys: "[" },
   Command { id: :resize(5), label: "Larger brush", keys: "]" },
+  Command { id: :reshape, label: "Round or flat", keys: "f" },
   Command { id: :turn(-1), label: "Turn counterclockwise", keys: "," },
   Command { id: :turn(1), label: "Turn clockwise", keys: "." },
   Command { id: :weigh(-10), label: "Less weight", keys: "-" },
@@ -35,6 +36,7 @@ pub fn press(key: KeyEvent) {
     :load(recipe) => inkstand.follow(recipe)
     :blot => easel.act(:care(:blot))
     :resize(step) => inkstand.resize(step)
+    :reshape => holding.reshape()
     :turn(steps) => holding.turn(steps)
     :weigh(change) => holding.weigh(change)
     :undo => easel.send(:undo)

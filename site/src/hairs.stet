@@ -1,25 +1,39 @@
 // How the brush is made. No two hairs are quite alike, and that's where its streaks come from.
+import math { pi }
 import random
 import vectors { vec2 }
 import extra/perlin
 import ./curves { Point }
+import ./hold { Shape }
 import ./loads { HairId, hair_count }
 
 // Turning by this angle from each root to the next packs them evenly, like a sunflower's seeds.
 const golden_angle = 2.399963
 
-// Only hairs whose roots are this close are ever tested for touching.
-const neighbor_distance = 0.17
+// A flat brush's row reaches this far from its middle: along it, and to either side.
+pub const row_reach = vec2(1.04, 0.15)
 
 pub data Hair {
   root: Point,  // Where it's set in the handle, within a circle of radius 1.
+  in_row: Point,  // Where its tip belongs when the brush is flat.
   length: F64,  // The longest are in the middle, and are about 1.0.
   curl: Point,  // The way that it strays when it's dry.
   flow: F64,    // How freely it gives ink, where 1.0 is usual.
 }
 
+pub fn Hair.seat(self, shape: Shape) -> Point {
+  if shape == :flat { @in_row } else { @root }
+}
+
 pub const hairs: List<Hair> = tie_hairs()
-pub const neighbors: List<(HairId, HairId)> = find_neighbors()
+
+// Only hairs whose seats are this close are ever tested for touching. A row is more crowded.
+const round_neighbors: List<(HairId, HairId)> = find_neighbors(:round, 0.17)
+const flat_neighbors: List<(HairId, HairId)> = find_neighbors(:flat, 0.1)
+
+pub fn neighbors(shape: Shape) -> [(HairId, HairId)] {
+  if shape == :flat { flat_neighbors } else { round_neighbors }
+}
 
 fn tie_hairs() -> List<Hair> {
   var rng = random.new(11)
@@ -29,6 +43,7 @@ fn tie_hairs() -> List<Hair> {
     root = vec2(angle.cos(), angle.sin()) * distance
     Hair {
       root,
+      in_row: pinched(angle, distance),
       length: 1.0 - 0.36 * distance - 0.04 * rng.float(),
       curl: vec2(lock(root, 1) + rng.normal() * 0.35, lock(root, 2) + rng.normal() * 0.35),
       flow: 1.0 + 0.4 * lock(root, 3) + 0.8 * (rng.float() - 0.5),
@@ -36,24 +51,31 @@ fn tie_hairs() -> List<Hair> {
   })
 }
 
+// Pinching opens the bundle like a fan. Each hair stays on its own side, and the long ones from the
+// middle line up from end to end, so that even a light touch marks the whole row.
+fn pinched(angle: F64, distance: F64) -> Point {
+  side = if angle.sin() < 0.0 { -1.0 } else { 1.0 }
+  vec2(angle.cos().asin() / (pi / 2.0), side * distance * distance).times(row_reach)
+}
+
 // Hairs that are near each other come from the same lock, so they vary together, from -1.0 to 1.0.
 fn lock(root: Point, seed: u64) -> F64 {
   perlin.Noise { grid_spacing: 0.55, seed }.sample(root.x + 3.0, root.y + 3.0)
 }
 
-fn find_neighbors() -> List<(HairId, HairId)> {
+fn find_neighbors(shape: Shape, distance: F64) -> List<(HairId, HairId)> {
   var pairs = List<(HairId, HairId)>()
   for a in 0..hair_count {
     for b in 0..a {
-      if (hairs[a].root - hairs[b].root).length() < neighbor_distance { pairs.push((a, b)) }
+      if (hairs[a].seat(shape) - hairs[b].seat(shape)).length() < distance { pairs.push((a, b)) }
     }
   }
 
   pairs
 }
 
-test "every hair has neighbors to share ink with" {
+test "every hair has neighbors to share ink with" (shape: Shape) {
   for hair in 0..hair_count {
-    expect neighbors.count(((a, b)) => a == hair or b == hair) >= 2
+    expect neighbors(shape).count(((a, b)) => a == hair or b == hair) >= 2
   }
 }

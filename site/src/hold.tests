@@ -1,7 +1,7 @@
 // What the brush paints in each hold. Distances are in the sheet's pixels.
 import vectors { vec2 }
 import ./brush { Care, Side }
-import ./curves { Point }
+import ./curves { Point, mix, turned }
 import ./helpers { shade_at }
 import ./picture { Picture, Span }
 import ./recipes { Recipe }
@@ -188,11 +188,84 @@ test "a turn is clockwise, so a quarter takes the underside to the left" {
   expect mark(:cloud, Hold { turn: 90 }, Drag { way: down }).has_dark_edge(1)
 }
 
-test "the side that's touched in black is that side on the paper" (side: Side, steps: u8) {
-  var desk = Desk(:cloud, Hold {}.turned(steps), columns: 1, rows: 1)
+test "the side that's touched in black is that side on the paper" (
+  side: Side,
+  shape: Shape,
+  steps: u8,
+) {
+  var desk = Desk(:cloud, Hold { shape }.turned(steps), columns: 1, rows: 1)
   for care in [Care.dip(100, 0), Care.touch(side)] { desk.session.handle(:act(:care(care))) }
   brush = desk.session.studio.brush
-  var lean = vec2(0.0, 0.0)
-  for id, ink in brush.loads.inks { lean += brush.tips[id] * ink.darkness() }
-  expect lean.normalize_or_zero().dot(vec2(side.x, side.y)) > 0.95
+  outs = brush.tips.map(tip => tip.dot(vec2(side.x, side.y)))
+  var near = 0.0, far = 0.0
+  for out in outs { (near, far) = (max(near, out), min(far, out)) }
+  for id, ink in brush.loads.inks {
+    if outs[id] > mix(far, near, 0.92) { expect ink.darkness() > 0.25 }
+    if outs[id] < mix(far, near, 0.35) { expect ink.soot == 0 }
+  }
+}
+
+const flat = Hold { shape: :flat }
+
+// All the shade in the first 20 pixels.
+fn Mark.first_ink(self) -> Int {
+  var total = 0
+  for across in -70..=70 {
+    for along in -20..=20 { total += @shade(along, across) }
+  }
+
+  total
+}
+
+test "flat rain lands at its full width, and a light pen leaves less ink across it" {
+  set_time_limit(120s)
+  drag = Drag { way: down, length: 60.0, speed: each(0.2, 1.0, 3.0) }
+  (mouse, pen) = (mark(:rain, flat, drag), mark(:rain, flat, Drag { ..drag, pressure: 0.1 }))
+  expect 100 <= mouse.width_in(-20, 20) <= 135 and 100 <= pen.width_in(-20, 20) <= 135
+  expect pen.first_ink() < mouse.first_ink()
+}
+
+test "even the lightest touch of a flat brush marks each quarter of its row" {
+  drawn = mark(:rain, flat, Drag { way: down, speed: 0.2, pressure: each(0.0, 0.1) })
+  for first in -60..60 by 30 { expect drawn.band(first, first + 29) > 1.0 }
+}
+
+test "a flat Line is broad across its row, and thin along it" {
+  set_time_limit(120s)
+  (turn, broad, thin) = each(
+    (0, down, right),
+    (90, right, down),
+    (45, turned(right, -tau / 8.0), turned(right, tau / 8.0)),
+  )
+
+  hold = Hold { ..flat, turn }
+  across = mark(:line, hold, Drag { way: broad, from: vec2(100.0, 220.0), length: 180.0 })
+  along = mark(:line, hold, Drag { way: thin })
+  for at in 10..=160 by 10 {
+    expect 22 <= across.width_at(at) <= 28 and 0 < along.width_at(at) <= 8
+  }
+}
+
+test "turning a flat Line in a stroke makes one unbroken mark, which one Undo removes" {
+  set_time_limit(120s)
+  var desk = Desk(:line, flat, columns: 12, rows: 4)
+  drawn = desk.draw_while(Drag { length: 500.0 }, along => {
+    flat.turned(((along - 188.0) / 12.0).to_int_clamped(0, 6))
+  })
+
+  expect drawn.width_at(150) <= 8 and drawn.width_at(400) >= 22
+  for along in 0..500 { expect drawn.width_at(along) > 0 }
+  for along in 180..320 {
+    expect (drawn.width_at(along + 1) - drawn.width_at(along)).abs() <= 3
+  }
+
+  desk.session.handle(:undo)
+  expect desk.session.studio.sheet.snapshot().is_blank() and not desk.session.history.can_undo()
+}
+
+test "a new Shape waits for the next stroke" {
+  var desk = Desk(:line, Hold {})
+  expect desk.draw_while(Drag {}, _ => flat) == mark(:line, Hold {}, Drag {})
+  desk.load(:line)
+  expect 0 < desk.draw(Drag { from: vec2(100.0, 300.0) }).width_at(150) <= 8
 }

@@ -1,6 +1,6 @@
 // The controls for how the brush is held.
 import ./easel
-import ./hold { Hold, turn_step }
+import ./hold { Hold, Shape, turn_step }
 
 pub var hold = Hold {}
 
@@ -10,12 +10,23 @@ fn change_to(next: Hold) {
   easel.send(:hold(next))
 }
 
+pub fn reshape() { change_to(@hold.reshaped()) }
 pub fn turn(steps: Int) { change_to(@hold.turned(steps)) }
 pub fn weigh(change: Int) { change_to(@hold.weighed(change)) }
 
 pub view Holding() {
   <fieldset>
     <legend>"Hold it"</legend>
+    <div class="slider">
+      <span id="shape">"Shape"</span>
+      <div class="segmented" role="group" aria-labelledby="shape">
+        for shape in Shape.all {
+          <button aria-pressed={@hold.shape == shape} on.click={change_to(Hold { ..@hold, shape })}>
+            {shape.label}
+          </button>
+        }
+      </div>
+    </div>
     <div class="slider">
       <label for="turn">"Turn"</label>
       <input

@@ -2,6 +2,7 @@ import math { pi }
 import vectors { vec2 }
 import ./curves { Point }
 import ./helpers { dipped, shade_at }
+import ./hold { Hold, Shape }
 import ./ink { Percent }
 import ./picture { Picture, tile_size }
 import ./stroke { Sample }
@@ -16,15 +17,15 @@ test "a recipe gives the same ink whatever was on the brush" (recipe: Recipe) {
 const start = vec2(80.0, 80.0)
 
 // A whole stroke of 1,400 pixels, at a steady speed in pixels a millisecond.
-fn stroke(recipe: Recipe, way: Point, speed: F64, pressure: F64?) -> Studio {
+fn stroke(recipe: Recipe, way: Point, speed: F64, pressure: F64?, hold: Hold = Hold {}) -> Studio {
   end = start + way * 1400.0
   span = (end.x / 60.0 + 3.0, end.y / 60.0 + 3.0)
   blank = Picture.blank(span.0.to_int_clamped(1, 32), span.1.to_int_clamped(1, 32))
   var studio = Studio(blank, recipe.brush()), time = 0.0
-  studio.apply(:press(Sample { at: start, time, pressure }, F64(recipe.radius)))
+  studio.apply(:press(Sample { at: start, time, pressure }, F64(recipe.radius)), hold)
   while time * speed < 1400.0 {
     time += 8.0
-    studio.apply(:move(Sample { at: start + way * (time * speed), time, pressure }))
+    studio.apply(:move(Sample { at: start + way * (time * speed), time, pressure }), hold)
   }
 
   studio.apply(:lift)
@@ -35,8 +36,8 @@ fn stroke(recipe: Recipe, way: Point, speed: F64, pressure: F64?) -> Studio {
 // brush.
 data Fall { bands: List<Int>, left: Int }
 
-fn rain(way: Point, speed: F64, pressure: F64?) -> Fall {
-  studio = stroke(:rain, way, speed, pressure)
+fn rain(way: Point, speed: F64, pressure: F64?, hold: Hold = Hold {}) -> Fall {
+  studio = stroke(:rain, way, speed, pressure, hold)
   Fall { bands: bands_of(studio.sheet.snapshot(), way), left: studio.brush.loads.units() }
 }
 
@@ -78,6 +79,35 @@ test "rain fades at any pressure, pace and slant" (force: Percent, pace: Pace, s
   set_time_limit(240s)
   angle = F64(slant) / 100.0 * pi / 2.0
   fall = rain(vec2(angle.sin(), angle.cos()), F64(pace) / 10.0, F64(force) / 100.0)
+  expect fall.bands[..3].sum() * 100 > fall.bands.sum() * 99 and fall.bands[6] == 0
+}
+
+test "rain fades in either shape, at three turns, three weights and three pressures" {
+  set_time_limit(240s)
+  (weight, pressure) = each<(Percent, F64?)>(
+    (0, none),
+    (40, none),
+    (100, none),
+    (40, some(0.0)),
+    (40, some(0.1)),
+    (40, some(1.0)),
+  )
+
+  hold = Hold { shape: each(Shape.round, Shape.flat), turn: each(0, 45, 90), weight }
+  fall = rain(vec2(1.0, 0.0), 1.0, pressure, hold)
+  expect fall.bands[..3].sum() * 100 > fall.bands.sum() * 99 and fall.bands[6] == 0
+}
+
+test "rain fades however the brush is held" (
+  shape: Shape,
+  steps: u8,
+  weight: Percent,
+  force: Percent?,
+  pace: Pace,
+) {
+  set_time_limit(240s)
+  hold = Hold { shape, weight }.turned(steps)
+  fall = rain(vec2(1.0, 0.0), F64(pace) / 10.0, force.map(percent => F64(percent) / 100.0), hold)
   expect fall.bands[..3].sum() * 100 > fall.bands.sum() * 99 and fall.bands[6] == 0
 }
 

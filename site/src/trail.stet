@@ -51,6 +51,9 @@ pub fn Trail.extend(edit self, pose: Pose, edit brush: Brush, edit sheet: Sheet)
   effort = travel + pose.duration * seepage
   haste = (pose.haste() * 100.0).to_int_clamped(0, 100)
   lightness = 1.0 - ramp(0.2, 0.5, pose.bend.spread)
+
+  // A flat brush lands on an edge and not a point, with enough hairs to mark its whole row.
+  sunk = mix(if brush.shape == :flat { 0.1 } else { 0.0 }, 1.0, pose.bend.spread) * pose.touch
   @at = pose.at
   @lingered = (@lingered + pose.duration) * (-travel).exp()
 
@@ -60,7 +63,7 @@ pub fn Trail.extend(edit self, pose: Pose, edit brush: Brush, edit sheet: Sheet)
       and brush.loads.soot() <= old brush.loads.soot()
 
     from = replace(edit @points[id], pose.at + brush.tips[id] * @radius)
-    (held, press) = (brush.loads.inks[id], pressing(hairs[id], pose.bend.spread * pose.touch))
+    (held, press) = (brush.loads.inks[id], pressing(hairs[id], sunk))
     if press > 0.0 and held.units() > 0 {
       @rub(id, from, press * effort, haste, edit brush, edit sheet)
       _ = brush.give(id, units_of(drying_rate * hairs[id].flow * travel * (1.0 - @contact.share)))
