@@ -2,7 +2,7 @@
 import vectors { vec2 }
 import ./clumps { Clumps, Place, Tug, Tugs, holds, is_whole_among }
 import ./curves { Point, mix, ramp, turned }
-import ./hairs { Hair, hairs, neighbors, row_reach }
+import ./hairs { Lie, hairs, neighbors, row_reach }
 import ./hold { Hold, Shape }
 import ./ink { Ink, Percent, Units, capacity }
 import ./loads { HairId, Loads, Tips, after_creeping, amount_of, hair_count }
@@ -39,6 +39,7 @@ pub type Brush {
   // These are as they lie on the paper, and all else turns with the handle.
   pub readonly tips: Tips,
   huddles: Tips,  // How far each tip has been drawn from its own place by its clump.
+  pub readonly lie: Lie = Lie.first(),
   pub readonly shape: Shape = :round,
   pub readonly angle: F64 = 0.0,
 }
@@ -66,6 +67,14 @@ pub fn Brush.take_up(edit self, hold: Hold) {
 
   @tips = @tips.map(tip => turned(tip, hold.angle() - @angle))
   @angle = hold.angle()
+}
+
+// Lets the hairs fall another way.
+pub fn Brush.fall(edit self, lie: Lie) {
+  claim identical(@loads, old @loads)
+
+  @lie = lie
+  @settle()
 }
 
 pub fn Brush.care(edit self, care: Care) {
@@ -167,7 +176,7 @@ fn Brush.flex(edit self, bend: Bend, suppleness: F64) {
   claim identical(@loads, old @loads) and @shape == old @shape
 
   (drag, facing) = (bend.own_drag(), turned(vec2(1.0, 0.0), bend.angle))
-  aims = hairs.map(hair => aim(hair, @shape, bend.spread, drag))
+  aims = List.filled_by(hair_count, id => @aim(id, bend.spread, drag))
   tugs = @tugs(aims, drag)
   prove tugs == tugs_on(self, bend)
   @clumps.regroup(tugs)
@@ -187,10 +196,13 @@ fn Brush.flex(edit self, bend: Bend, suppleness: F64) {
 
 // Where a hair's tip would go by itself. Dragging flattens the bundle into a fan, which trails.
 // Pinched hairs keep to their row, however they're pressed or dragged.
-fn aim(hair: Hair, shape: Shape, spread: F64, drag: Point) -> Point {
-  if shape == :flat { return hair.in_row + hair.curl.times(vec2(0.06, 0.02)) }
-  splayed = hair.root * mix(0.25, 1.0, spread) + hair.curl * mix(0.06, 0.17, spread)
-  splayed - drag * (0.6 * splayed.dot(drag) + 0.5 * spread * (hair.length - 0.7))
+fn Brush.aim(self, id: HairId, spread: F64, drag: Point) -> Point {
+  (hair, curl) = (hairs[id], @lie.curls[id])
+  if @shape == :flat { return hair.in_row + curl.times(vec2(0.06, 0.02)) }
+  splayed = hair.root * mix(0.25, 1.0, spread) + curl * mix(0.06, 0.17, spread)
+  trailing = 0.6 * splayed.dot(drag) + 0.5 * spread * (hair.length - 0.7)
+  slip = spread * @lie.slip(drag.cross(hair.root + curl * 0.17))
+  splayed - drag * trailing + drag.perpendicular() * slip
 }
 
 // How far a clump's hairs are drawn toward its middle. The paper flattens a wide one out, and so
@@ -216,8 +228,8 @@ spec fn tugs_on(brush: Brush, bend: Bend) -> Tugs {
   drag = bend.own_drag()
   heading = drag.normalize() else vec2(0.0, 1.0)
   List.filled_by(hair_count, id => Tug {
-    across: place_of(aim(hairs[id], brush.shape, bend.spread, drag).cross(heading)),
-    along: place_of(aim(hairs[id], brush.shape, bend.spread, drag).dot(heading)),
+    across: place_of(brush.aim(id, bend.spread, drag).cross(heading)),
+    along: place_of(brush.aim(id, bend.spread, drag).dot(heading)),
     units: brush.loads.inks[id].units(),
   })
 }

@@ -82,7 +82,7 @@ test "a damp brush is torn along the stroke, as well as across it" {
   for clump in brush.clumps.all {
     for a in clump {
       for b in clump {
-        apart = aim(hairs[a], :round, 1.0, bend.drag) - aim(hairs[b], :round, 1.0, bend.drag)
+        apart = brush.aim(a, 1.0, bend.drag) - brush.aim(b, 1.0, bend.drag)
         expect apart.x < 0.45 and apart.y < 0.45
       }
     }

@@ -6,7 +6,16 @@ import ./holding
 import ./inkstand
 import ./recipes { Recipe }
 
-type Order = load(Recipe) | blot | resize(Int) | reshape | turn(Int) | weigh(Int) | undo | redo | help
+type Order =
+  | load(Recipe)
+  | blot
+  | resize(Int)
+  | reshape
+  | turn(Int)
+  | weigh(Int)
+  | undo
+  | redo
+  | help
 
 const commands: List<Command<Order>> = [
   Command { id: :load(:cloud), label: "Load for a cloud", keys: "1" },

@@ -1,11 +1,11 @@
 // How the brush is made. No two hairs are quite alike, and that's where its streaks come from.
 import math { pi }
-import random
+import random { Rng }
 import vectors { vec2 }
 import extra/perlin
-import ./curves { Point }
+import ./curves { Point, ramp }
 import ./hold { Shape }
-import ./loads { HairId, hair_count }
+import ./loads { HairId, Tips, hair_count }
 
 // Turning by this angle from each root to the next packs them evenly, like a sunflower's seeds.
 const golden_angle = 2.399963
@@ -14,11 +14,11 @@ const golden_angle = 2.399963
 pub const row_reach = vec2(1.04, 0.15)
 
 pub data Hair {
-  root: Point,  // Where it's set in the handle, within a circle of radius 1.
+  root: Point,    // Where it's set in the handle, within a circle of radius 1.
   in_row: Point,  // Where its tip belongs when the brush is flat.
-  length: F64,  // The longest are in the middle, and are about 1.0.
-  curl: Point,  // The way that it strays when it's dry.
-  flow: F64,    // How freely it gives ink, where 1.0 is usual.
+  length: F64,    // The longest are in the middle, and are about 1.0.
+  curl: Point,    // The way that it strays when it's dry, in a brush that's made no stroke yet.
+  flow: F64,      // How freely it gives ink, where 1.0 is usual.
 }
 
 pub fn Hair.seat(self, shape: Shape) -> Point {
@@ -45,7 +45,7 @@ fn tie_hairs() -> List<Hair> {
       root,
       in_row: pinched(angle, distance),
       length: 1.0 - 0.36 * distance - 0.04 * rng.float(),
-      curl: vec2(lock(root, 1) + rng.normal() * 0.35, lock(root, 2) + rng.normal() * 0.35),
+      curl: curl_at(root, 1, edit rng),
       flow: 1.0 + 0.4 * lock(root, 3) + 0.8 * (rng.float() - 0.5),
     }
   })
@@ -56,6 +56,37 @@ fn tie_hairs() -> List<Hair> {
 fn pinched(angle: F64, distance: F64) -> Point {
   side = if angle.sin() < 0.0 { -1.0 } else { 1.0 }
   vec2(angle.cos().asin() / (pi / 2.0), side * distance * distance).times(row_reach)
+}
+
+// The way that the hairs have fallen, after so many strokes.
+pub type Lie { strokes: Size, pub readonly curls: Tips }
+
+pub fn Lie.first() -> Lie { Lie { strokes: 0, curls: hairs.map(hair => hair.curl) } }
+
+pub fn Lie.next(self) -> Lie {
+  strokes = @strokes + 1
+  var rng = random.stream(11, strokes)
+  curls = hairs.map(hair => {
+    fresh = curl_at(hair.root, u64(2 * strokes + 2), edit rng)
+    hair.curl.mix(fresh, freedom(hair.root.length()))
+  })
+
+  Lie { strokes, curls }
+}
+
+// How far a hair at this distance across a stroke slips sideways, which gathers the hairs in lanes.
+// New curls alone now and then give much the same streaks by chance, so each lie has its lanes near
+// the gaps of the last. A brush that's made no stroke has none.
+pub fn Lie.slip(self, across: F64) -> F64 {
+  if @strokes == 0 { return 0.0 }
+  0.07 * freedom(across.abs()) * (across * 14.0 + F64(@strokes) * golden_angle).sin()
+}
+
+// The outermost hairs always fall the same way, so that the brush keeps its width.
+fn freedom(distance: F64) -> F64 { 1.0 - ramp(0.65, 0.9, distance) }
+
+fn curl_at(root: Point, seed: u64, edit rng: Rng) -> Point {
+  vec2(lock(root, seed) + rng.normal() * 0.35, lock(root, seed + 1) + rng.normal() * 0.35)
 }
 
 // Hairs that are near each other come from the same lock, so they vary together, from -1.0 to 1.0.

@@ -1,11 +1,20 @@
 import test_tabs { BrowserTab, css, open_blank_tab, wait }
 import ./brush { Brush }
+import ./hairs { Lie }
 import ./ink { Percent }
 import ./picture { Picture, tile_size }
 
 pub fn dipped(depth: Percent, strength: Percent = 100) -> Brush {
   var brush = Brush.dry()
   brush.dip(depth, strength)
+  brush
+}
+
+// A dry brush whose hairs lie as they do after so many strokes.
+pub fn worn(strokes: u8) -> Brush {
+  var brush = Brush.dry(), lie = Lie.first()
+  for _ in 0..strokes { lie = lie.next() }
+  brush.fall(lie)
   brush
 }
 

@@ -1,8 +1,9 @@
 // What the brush paints in each hold. Distances are in the sheet's pixels.
+import math
 import vectors { vec2 }
 import ./brush { Care, Side }
 import ./curves { Point, mix, turned }
-import ./helpers { shade_at }
+import ./helpers { shade_at, worn }
 import ./picture { Picture, Span }
 import ./recipes { Recipe }
 import ./session { Session }
@@ -268,4 +269,72 @@ test "a new Shape waits for the next stroke" {
   expect desk.draw_while(Drag {}, _ => flat) == mark(:line, Hold {}, Drag {})
   desk.load(:line)
   expect 0 < desk.draw(Drag { from: vec2(100.0, 300.0) }).width_at(150) <= 8
+}
+
+// The mean shade at each of the 120 pixels across it.
+fn Mark.streaks(self) -> List<F64> { List.filled_by(120, at => @band(at - 60, at - 60)) }
+
+// How alike two sets of streaks are, up to 1.0.
+fn correlation(a: [F64], b: [F64]) -> F64 {
+  covariance(a, b) / (covariance(a, a) * covariance(b, b)).sqrt()
+}
+
+fn covariance(a: [F64], b: [F64]) -> F64 {
+  var products = 0.0
+  for at, value in a { products += value * b[at] }
+  products - math.sum_of(a, value => value) * math.sum_of(b, value => value) / F64(a.size)
+}
+
+test "no two flicks of rain in a row have the same streaks, until one is undone and made again" {
+  set_time_limit(240s)
+  is_reloading = each(true, false)
+  var desk = Desk(:rain, Hold { shape: each(Shape.round, Shape.flat) }, columns: 12, rows: 10)
+  desk.session.handle(:set_reloading(is_reloading))
+  drags = [100.0, 250.0, 400.0, 550.0].map(x => {
+    Drag { way: down, length: 400.0, from: vec2(x, 40.0) }
+  })
+
+  var flicks = List<Mark>()
+  for drag in drags {
+    if not is_reloading { desk.load(:rain) }
+    flicks.push(desk.draw(drag))
+  }
+
+  for at in 1..4 {
+    expect correlation(flicks[at - 1].streaks(), flicks[at].streaks()) <= 0.8
+  }
+
+  desk.session.handle(:undo)
+  expect desk.draw(drags[3]).streaks() == flicks[3].streaks()
+}
+
+// A desk whose brush has made so many strokes.
+fn worn_desk(recipe: Recipe, hold: Hold, strokes: u8) -> Desk {
+  var desk = Desk { session: Session(Picture.blank(6, 6), worn(strokes)) }
+  desk.load(recipe)
+  desk.hold(hold)
+  desk
+}
+
+test "a flick differs from the next, however many came before" (shape: Shape, strokes: u8) {
+  set_time_limit(240s)
+  var desk = worn_desk(:rain, Hold { shape }, strokes)
+  first = desk.draw(Drag { way: down })
+  desk.load(:rain)
+  second = desk.draw(Drag { way: down, from: vec2(260.0, 100.0) })
+  expect correlation(first.streaks(), second.streaks()) <= 0.8
+}
+
+test "a Line keeps its widths, however the hairs have fallen" (strokes: u8) {
+  set_time_limit(240s)
+  for (hold, speed, along, least, most) in [
+    (Hold { weight: 0 }, 0.03, 30, 1, 7),
+    (Hold { weight: 100 }, 3.0, 150, 24, 28),
+    (flat, 1.0, 50, 1, 8),
+    (Hold { ..flat, turn: 90 }, 1.0, 50, 22, 28),
+  ] {
+    var desk = worn_desk(:line, hold, strokes)
+    drawn = desk.draw(Drag { speed, length: F64(along) + 30.0 })
+    expect least <= drawn.width_at(along) <= most
+  }
 }

@@ -1,8 +1,8 @@
 import math { pi }
 import vectors { vec2 }
 import ./curves { Point }
-import ./helpers { dipped, shade_at }
-import ./hold { Hold, Shape }
+import ./helpers { dipped, shade_at, worn }
+import ./hold { Hold, Shape, Turn }
 import ./ink { Percent }
 import ./picture { Picture, tile_size }
 import ./stroke { Sample }
@@ -17,11 +17,19 @@ test "a recipe gives the same ink whatever was on the brush" (recipe: Recipe) {
 const start = vec2(80.0, 80.0)
 
 // A whole stroke of 1,400 pixels, at a steady speed in pixels a millisecond.
-fn stroke(recipe: Recipe, way: Point, speed: F64, pressure: F64?, hold: Hold = Hold {}) -> Studio {
+fn stroke(
+  recipe: Recipe,
+  way: Point,
+  speed: F64,
+  pressure: F64?,
+  hold: Hold = Hold {},
+  strokes: u8 = 0,
+) -> Studio {
   end = start + way * 1400.0
   span = (end.x / 60.0 + 3.0, end.y / 60.0 + 3.0)
   blank = Picture.blank(span.0.to_int_clamped(1, 32), span.1.to_int_clamped(1, 32))
-  var studio = Studio(blank, recipe.brush()), time = 0.0
+  var studio = Studio(blank, worn(strokes)), time = 0.0
+  for care in recipe.steps() { studio.apply(:care(care)) }
   studio.apply(:press(Sample { at: start, time, pressure }, F64(recipe.radius)), hold)
   while time * speed < 1400.0 {
     time += 8.0
@@ -36,8 +44,8 @@ fn stroke(recipe: Recipe, way: Point, speed: F64, pressure: F64?, hold: Hold = H
 // brush.
 data Fall { bands: List<Int>, left: Int }
 
-fn rain(way: Point, speed: F64, pressure: F64?, hold: Hold = Hold {}) -> Fall {
-  studio = stroke(:rain, way, speed, pressure, hold)
+fn rain(way: Point, speed: F64, pressure: F64?, hold: Hold = Hold {}, strokes: u8 = 0) -> Fall {
+  studio = stroke(:rain, way, speed, pressure, hold, strokes)
   Fall { bands: bands_of(studio.sheet.snapshot(), way), left: studio.brush.loads.units() }
 }
 
@@ -98,17 +106,24 @@ test "rain fades in either shape, at three turns, three weights and three pressu
   expect fall.bands[..3].sum() * 100 > fall.bands.sum() * 99 and fall.bands[6] == 0
 }
 
-test "rain fades however the brush is held" (
+test "rain fades however the brush is held, and however its hairs have fallen" (
   shape: Shape,
   steps: u8,
   weight: Percent,
   force: Percent?,
   pace: Pace,
+  strokes: u8,
 ) {
   set_time_limit(240s)
   hold = Hold { shape, weight }.turned(steps)
-  fall = rain(vec2(1.0, 0.0), F64(pace) / 10.0, force.map(percent => F64(percent) / 100.0), hold)
+  pressure = force.map(percent => F64(percent) / 100.0)
+  fall = rain(vec2(1.0, 0.0), F64(pace) / 10.0, pressure, hold, strokes)
   expect fall.bands[..3].sum() * 100 > fall.bands.sum() * 99 and fall.bands[6] == 0
+}
+
+test "rain fades even when a slow hair has fallen apart, or hairs are held just off the paper" {
+  (speed, turn, strokes) = each<(F64, Turn, u8)>((2.8, 0, 108), (0.4439, 255, 190))
+  expect rain(vec2(1.0, 0.0), speed, none, Hold { turn, weight: 0 }, strokes).bands[5..].sum() == 0
 }
 
 // The bands are in thousands, and come from strokes that the owner is happy with.
@@ -125,6 +140,16 @@ test "clouds and a mouse's strokes keep their look" {
   for at, shade in bands_of(stroke(recipe, way, 1.0, pressure).sheet.snapshot(), way) {
     expect (shade / 1000 - bands[at]).abs() <= bands[at] / 10 + 1
   }
+}
+
+test "on the whole, later strokes are about as dark as the first" (recipe: Recipe) {
+  set_time_limit(120s)
+  way = vec2(1.0, 0.0)
+  shades = List.filled_by(9, strokes => {
+    bands_of(stroke(recipe, way, 1.0, none, Hold {}, u8(strokes)).sheet.snapshot(), way).sum()
+  })
+
+  expect (shades[1..].sum() / 8 - shades[0]).abs() <= shades[0] / 10
 }
 
 // The darkest shade in a stretch of a light, level stroke, and how wide the stretch is.

@@ -92,7 +92,7 @@ pub fn Session.handle(edit self, request: Request) {
     :set_reloading(is_on) => {
       @is_reloading = is_on
       if is_on {
-        @studio.swap_brush(@loaded)
+        @reload()
         @loadings += 1
       }
     }
@@ -156,7 +156,14 @@ fn Session.act(edit self, act: Act) {
 fn Session.end_stroke(edit self) {
   if not @studio.is_painting() { return }
   @studio.apply(:lift)
-  if @is_reloading { @studio.swap_brush(@loaded) }
+  if @is_reloading { @reload() }
+}
+
+// The ink goes back to what it was, but the hairs stay as they've fallen.
+fn Session.reload(edit self) {
+  var brush = @loaded
+  brush.fall(@studio.brush.lie)
+  @studio.swap_brush(brush)
 }
 
 fn Session.end_show(edit self) {

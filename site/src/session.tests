@@ -91,6 +91,7 @@ test "a new sheet takes ink as an unused one does, whatever was on the last" {
   var used = Session(each(Shape.wide, Shape.tall).blank(), dipped(each(0, 30, 100), each(0, 100)))
   var unused = Session(Shape.tall.blank(), Brush.dry())
   used.line(30.0)
+  unused.line(30.0)  // This leaves no mark, but its hairs then lie as the other's do.
   used.handle(:new_sheet(:tall))
   expect used.try_in_black() == unused.try_in_black()
 }
@@ -102,21 +103,34 @@ fn Session.try_in_black(edit self) -> Picture {
   @version().picture
 }
 
-test "reloading gives each stroke the brush that last left the dishes" {
+test "reloading gives each stroke the ink that last left the dishes" {
   var session = small_session()
   session.handle(:act(:care(:blot)))
-  blotted = copy session.studio.brush
+  blotted = copy session.studio.brush.loads
   session.line(30.0)
-  expect session.studio.brush != blotted
+  expect session.studio.brush.loads != blotted
 
   session.handle(:set_reloading(true))
-  expect session.studio.brush == blotted
+  expect session.studio.brush.loads == blotted
   session.line(90.0)
-  expect session.studio.brush == blotted
+  expect session.studio.brush.loads == blotted
 
   session.handle(:set_reloading(false))
   session.line(60.0)
-  expect session.studio.brush != blotted
+  expect session.studio.brush.loads != blotted
+}
+
+test "the hairs fall anew after each stroke, and no loading changes how they lie" (care: Care) {
+  var session = small_session(), lies = [session.studio.brush.lie].list()
+  for is_reloading in [false, true, true] {
+    session.line(60.0)
+    fallen = copy session.studio.brush.lie
+    expect lies.all(lie => lie.curls != fallen.curls)
+    lies.push(fallen)
+    session.handle(:act(:care(care)))
+    session.handle(:set_reloading(is_reloading))
+    expect session.studio.brush.lie == fallen
+  }
 }
 
 test "a storm hands back the brush when it's stopped, and is undone in one step" {

@@ -87,4 +87,5 @@ fn Studio.lift(edit self) {
   @paint((edit stroke) => stroke.finish())
   @hand = none
   @brush.lift()
+  @brush.fall(@brush.lie.next())
 }

@@ -3,7 +3,7 @@ import ./brush { Brush, units_of }
 import ./curves { Point, mix, ramp }
 import ./grain
 import ./hairs { Hair, hairs }
-import ./ink { Ink, Percent }
+import ./ink { Ink, Percent, capacity }
 import ./loads { HairId, hair_count }
 import ./sheet { Contact, Drop, Sheet }
 import ./stroke { Pose }
@@ -14,6 +14,9 @@ const flow_rate = 0.00055
 // What a hair loses to the air instead, for each pixel that it skips or is held above the paper.
 // This is what ends a faint mark.
 const drying_rate = 0.00034
+
+// A brush with less than this in all its hairs is spent.
+const spent_units = hair_count * capacity / 250
 
 // Resting for a millisecond gives as much ink as moving this many pixels.
 const seepage = 0.09
@@ -29,7 +32,8 @@ pub type Trail {
   at: Point,
   points: List<Point>,
   contact: Contact = Contact(),
-  lingered: F64 = 0.0,  // About how many milliseconds it has spent on its last pixel.
+  lingered: F64 = 0.0,   // About how many milliseconds it has been on its last pixel.
+  spent_for: F64 = 0.0,  // How many pixels it has gone since the brush was spent.
 }
 
 pub fn Trail.new(brush: Brush, at: Point, radius: F64) -> Trail {
@@ -57,6 +61,11 @@ pub fn Trail.extend(edit self, pose: Pose, edit brush: Brush, edit sheet: Sheet)
   @at = pose.at
   @lingered = (@lingered + pose.duration) * (-travel).exp()
 
+  // The air soon finishes a spent brush, and sooner at a light touch. A hair that had fallen apart
+  // from the others, or was just off the paper, would otherwise leave specks down to the ground.
+  if brush.loads.units() < spent_units { @spent_for += travel }
+  parching = 8.0 * ramp(mix(210.0, 50.0, lightness), 400.0, @spent_for)
+
   for id in 0..hair_count {
     // Bending has kept both totals, and each hair's turn can only lower them.
     invariant brush.loads.water() <= old brush.loads.water()
@@ -69,8 +78,9 @@ pub fn Trail.extend(edit self, pose: Pose, edit brush: Brush, edit sheet: Sheet)
       _ = brush.give(id, units_of(drying_rate * hairs[id].flow * travel * (1.0 - @contact.share)))
     }
 
-    if lightness > 0.0 {
-      _ = brush.give(id, units_of(drying_rate * travel * lightness * airing(held, press)))
+    if lightness > 0.0 or parching > 0.0 {
+      drying = lightness * airing(held, press) + parching
+      _ = brush.give(id, units_of(drying_rate * travel * drying))
     }
   }
 }
