@@ -77,6 +77,9 @@ pub fn Brush.fall(edit self, lie: Lie) {
   @settle()
 }
 
+// Where a hair is set in the handle, as that's now turned.
+pub fn Brush.root(self, hair: HairId) -> Point { turned(hairs[hair].root, @angle) }
+
 pub fn Brush.care(edit self, care: Care) {
   match care {
     :dip(depth, strength) => @dip(depth, strength)

@@ -60,3 +60,33 @@ test "Shape is switched by its buttons and by f, and paints so" {
   drag(tab, (0.2, 0.7), (0.6, 0.7))
   expect light_at(tab, 0.4, 0.76) < 60
 }
+
+test "the outline under the pointer has the brush's shape and turn" {
+  set_time_limit(120s)
+  tab = open_quietly()
+  tab.type("Size", "72")
+  tab.point_at(css("#paper"), 200.0, 200.0)
+  width = tab.bounding_box(css("#paper")).width / 10.0
+  tab.press("f")
+  level = tab.bounding_box(css(".ring"))
+  expect level.width.is_near(width, 0.5) and level.height <= width / 4.0
+
+  for _ in 0..6 { tab.press(".") }
+  upright = tab.bounding_box(css(".ring"))
+  expect upright.height.is_near(width, 0.5) and upright.width <= width / 4.0
+  expect (upright.x + upright.width / 2.0).is_near(level.x + level.width / 2.0, 0.5)
+}
+
+test "the strip is tried again when the hold changes" {
+  set_time_limit(120s)
+  tab = open_quietly()
+  tab.click("Dip in black")
+  box = tab.bounding_box(css("#scrap"))
+  corners = ["Round", "Flat"].map(label => {
+    tab.click(label)
+    wait(200ms)
+    tab.color_at(css("#scrap"), 0.022 * box.width, 0.15 * box.height).g
+  })
+
+  expect corners[0] > 225 and corners[1] < 150
+}

@@ -18,3 +18,16 @@ canvas {
   border-radius: 50%;
   pointer-events: none;
 }
+
+.flat { aspect-ratio: 6; border-radius: 3px }
+
+/* This dot shows the turn, as the one in the close-up does. */
+.ring::before {
+  content: "";
+  position: absolute;
+  inset: -3px auto auto calc(50% - 2.5px);
+  width: 5px;
+  height: 5px;
+  border-radius: 50%;
+  background: #c4492fb0;
+}

@@ -2,6 +2,7 @@
 import browser
 import vectors { vec2 }
 import ./easel
+import ./holding
 import ./inkstand
 import ./stroke { Sample }
 
@@ -105,10 +106,12 @@ pub view Paper() {
       on.pointerleave={if not is_palm(event) { @hover = none }}
       on.contextmenu={if @holder is not none or is_palm(event) { event.prevent_default() }}
     ></canvas>
-    // The ring is as wide as the brush when it's fully spread.
+    // The ring is as wide as the brush when it's fully spread, and has its shape and turn.
     if @hover is some((x, y)) {
       <div
         class="ring"
+        class.flat={holding.hold.shape == :flat}
+        style.rotate="{holding.hold.turn}deg"
         style.left="{x}px"
         style.top="{y}px"
         style.width="{F64(inkstand.radius) * 200.0 / F64(easel.size.0)}%"

@@ -20,7 +20,10 @@ const pixels_a_frame = 72.0
 
 pub type Rehearsal { pub readonly studio: Studio, hold: Hold, x: F64 = margin }
 
-pub fn Rehearsal.new(brush: Brush, radius: F64, hold: Hold = Hold {}) -> Rehearsal {
+pub fn Rehearsal.new(brush: Brush, radius: F64, own: Hold = Hold {}) -> Rehearsal {
+  // Along its edge, a flat brush would show none of its streaks.
+  broadside = if own.turn < 180 { 90 } else { 270 }
+  hold = if own.shape == :flat { Hold { ..own, turn: broadside } } else { own }
   var studio = Studio(Picture.blank(24, 2), brush)
   studio.apply(:press(sample_at(margin), min(radius, largest_radius)), hold)
   Rehearsal { studio, hold }

@@ -3,7 +3,7 @@ import browser
 import math { tau }
 import vectors { vec2 }
 import ./brush { Brush, belly }
-import ./curves { Point, curve, mix }
+import ./curves { Point, curve, mix, turned }
 import ./hairs { hairs }
 import ./ink { Ink, Percent }
 import ./loads { HairId, hair_count }
@@ -27,22 +27,24 @@ pub fn draw(pen: CanvasRenderingContext2D, brush: Brush, depth: Percent) {
   pen.fill_rect(0, 0, width, height)
   pen.line_cap = :round
   (rightward, scale) = (side_axis(brush), zoom(brush, 3.0) * 76.0)
-  for id in back_to_front(rightward) { draw_hair(pen, brush, id, rightward, scale) }
+  for id in back_to_front(brush, rightward) { draw_hair(pen, brush, id, rightward, scale) }
   draw_handle(pen)
   draw_depth(pen, depth)
   draw_end(pen, brush)
 }
 
-// The side view is turned so that a darker side shows at its left or right, and isn't hidden.
+// The side view is turned so that a darker side shows at its left or right, and isn't hidden. A
+// flat brush is always seen from the front, where its breadth shows its turn.
 fn side_axis(brush: Brush) -> Point {
+  if brush.shape == :flat { return vec2(1.0, 0.0) }
   var lean = vec2(0.0, 0.0)
-  for id, ink in brush.loads.inks { lean += hairs[id].root * ink.darkness() }
+  for id, ink in brush.loads.inks { lean += brush.root(id) * ink.darkness() }
   if lean.y.abs() > lean.x.abs() + 4.0 { vec2(0.0, 1.0) } else { vec2(1.0, 0.0) }
 }
 
-fn back_to_front(rightward: Point) -> List<HairId> {
+fn back_to_front(brush: Brush, rightward: Point) -> List<HairId> {
   ids = List.filled_by(hair_count, id => HairId(id))
-  ids.sorted_by(id => (rightward.cross(hairs[id].root) * 1000.0).to_int_clamped())
+  ids.sorted_by(id => (rightward.cross(brush.root(id)) * 1000.0).to_int_clamped())
 }
 
 // The view zooms in part of the way as the tips gather, so that a point and a fan both show well.
@@ -62,7 +64,7 @@ fn draw_hair(
   scale: F64,
 ) {
   (hair, ink) = (hairs[id], brush.loads.inks[id])
-  (across, length) = (hair.root.dot(rightward), hair.length * hair_length)
+  (across, length) = (brush.root(id).dot(rightward), hair.length * hair_length)
   out = brush.tips[id].dot(rightward) * scale
   path = (
     ferrule + vec2(across * handle_radius, 0.0),
@@ -124,6 +126,11 @@ fn draw_depth(pen: CanvasRenderingContext2D, depth: Percent) {
 fn draw_end(pen: CanvasRenderingContext2D, brush: Brush) {
   pen.fill_style = "#faf6ec"
   fill_circle(pen, end_middle, end_radius + 2.0)
+
+  // A red dot on the rim goes round with the handle.
+  pen.fill_style = "#c4492f"
+  fill_circle(pen, end_middle + turned(vec2(0.0, -end_radius - 2.0), brush.angle), 3.0)
+
   scale = zoom(brush, 14.0) * end_radius * 0.88
   for id, ink in brush.loads.inks {
     pen.fill_style = if ink.units() == 0 { dry_color } else { ink_color(ink) }

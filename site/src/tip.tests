@@ -90,3 +90,32 @@ test "both views show which side has been touched in black" {
     expect light_at(tab, belly_middle + out) < 100 and light_at(tab, belly_middle - out) > 170
   }
 }
+
+test "both views show a flat brush and its turn at once, and the figures keep its ink" {
+  set_time_limit(120s)
+  tab = open_quietly()
+  tab.click("Dip in black")
+  tab.press("f")
+  wait(50ms)
+  (low, end) = (ferrule + vec2(0.0, 115.0), vec2(0.0, 36.0))
+  expect black_width(tab, end_middle) > 85 and black_width(tab, low) > 75
+  expect light_at(tab, end_middle + end) > 230
+
+  tab.type("Turn", "90")
+  wait(50ms)
+  expect black_width(tab, end_middle) < 30 and black_width(tab, low) < 45
+  expect light_at(tab, end_middle + end) < 100
+  expect tab.texts(css("figure dd")) == ["100%", "240 of 240", "1"]
+}
+
+test "a round brush's dark side, and the red dot, go round with its turn" {
+  set_time_limit(120s)
+  tab = open_quietly()
+  tab.click("Dip in water")
+  tab.click("Touch the top in black")
+  tab.type("Turn", "90")
+  wait(50ms)
+  expect [14.0, 19.0].any(out => light_at(tab, end_middle + vec2(out, 0.0)) < 100)
+  expect light_at(tab, ferrule + vec2(20.0, 40.0)) < 100
+  expect tab.color_at(css("#tip"), end_middle.x + end_radius + 2.0, end_middle.y).g < 100
+}
