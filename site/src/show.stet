@@ -27,7 +27,7 @@ pub fn Show.play(edit self, now: F64, edit studio: Studio) {
   @clock += min(now - (@last_frame else now), longest_frame)
   @last_frame = now
   while @cues.get(@played) is some(cue) and cue.time <= @clock {
-    studio.apply(cue.act)
+    studio.apply(cue.act, cue.stage.hold())
     @played += 1
   }
 }

@@ -5,6 +5,7 @@ import random { Rng }
 import vectors { vec2 }
 import ./brush { Care }
 import ./curves { Point, curve, mix }
+import ./hold { Hold }
 import ./recipes { Dish, Recipe }
 import ./stroke { Sample }
 import ./studio { Act }
@@ -18,6 +19,11 @@ pub table Stage | caption: Str {
   rain          | "A shallow dip runs dry, and the rain fades before it reaches the ground."
   shore         | "A half-dry brush catches only the paper's bumps."
   details       | "A light touch uses only the longest hairs."
+}
+
+// The rain is painted with a flat brush, which is turned to lie across its slant.
+pub fn Stage.hold(self) -> Hold {
+  if self == :rain { Hold { shape: :flat, turn: 15 } } else { Hold {} }
 }
 
 // An act, and how many milliseconds after the start it happens.

@@ -1,14 +1,14 @@
 import ./brush { Brush }
 import ./helpers { mean_shade }
 import ./picture { Picture }
-import ./session { Shape }
+import ./session { Session, Shape }
 import ./studio { Studio }
 
 fn painted_until(seed: Int, shape: Shape, last: Stage) -> Picture {
   blank = shape.blank()
   var studio = Studio(blank, Brush.dry())
   for cue in plan(seed, vec2(F64(blank.width()), F64(blank.height()))) {
-    if Int(cue.stage) <= Int(last) { studio.apply(cue.act) }
+    if Int(cue.stage) <= Int(last) { studio.apply(cue.act, cue.stage.hold()) }
   }
 
   studio.sheet.snapshot()
@@ -30,4 +30,25 @@ test "each seed plans a different storm, of under twenty seconds" (seed: u16) {
   cues = plan(seed, vec2(1440.0, 900.0))
   expect cues != plan(Int(seed) + 1, vec2(1440.0, 900.0))
   expect cues.all(cue => cue.time < 20_000.0)
+}
+
+// Watches a whole storm, and takes this hold soon after it starts.
+fn watched_with(hold: Hold) -> Picture {
+  var session = Session(Shape.tall.blank(), Brush.dry()), flat_frames = 0
+  session.handle(:watch(:tall, 1))
+  for frame in 0..500 {
+    if frame == 3 { session.handle(:hold(hold)) }
+    _ = session.advance(F64(frame) * 40.0)
+    if not session.studio.is_painting() { continue }
+    expect (session.studio.brush.shape == :flat) == (session.stage() == :rain)
+    if session.stage() == :rain { flat_frames += 1 }
+  }
+
+  expect flat_frames > 0 and session.stage() is none and session.hold == hold
+  session.studio.sheet.snapshot()
+}
+
+test "a storm paints only its rain with a flat brush, and neither uses nor changes the hold" {
+  set_time_limit(240s)
+  expect watched_with(Hold { shape: :flat, turn: 135, weight: 0 }) == watched_with(Hold {})
 }
