@@ -62,8 +62,12 @@ legend { margin-bottom: 5px; padding: 0; font-size: 0.8rem; font-weight: 500; co
 .slider input + span { text-align: right; font-variant-numeric: tabular-nums }
 
 /* This keeps every control in sight on a small laptop. */
-@media (orientation: landscape) and (height < 720px) {
+@media (orientation: landscape) and (height < 830px) {
   aside { gap: 6px; padding-block: 8px }
+}
+
+@media (orientation: landscape) and (640px <= height < 770px) {
+  #tip { justify-self: center; width: auto; height: calc(100dvh - 540px) }
 }
 
 /* An upright phone or tablet has the controls under the paper, with the quickest of them first. */
@@ -81,7 +85,7 @@ legend { margin-bottom: 5px; padding: 0; font-size: 0.8rem; font-weight: 500; co
   }
 
   aside > fieldset:first-of-type { order: -1; grid-column: 1 / -1 }
-  aside > figure { grid-row: span 5 }
+  aside > figure { grid-row: span 6 }
 }
 
 /* A phone on its side has no room for the scrap. */
@@ -92,4 +96,12 @@ legend { margin-bottom: 5px; padding: 0; font-size: 0.8rem; font-weight: 500; co
   main { margin-bottom: 0 }
   main > * { width: min(100cqw, (100cqh - 48px) * var(--aspect)) }
   main > figure { display: none }
+}
+
+/* The help's keys go in two columns, so that it all fits. */
+dialog { width: 44rem; max-width: calc(100vw - 32px) }
+
+@media (width >= 640px) {
+  dialog dl.wide-only { display: block; columns: 2; column-gap: 32px }
+  dialog dl > div { break-inside: avoid }
 }

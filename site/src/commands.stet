@@ -66,11 +66,14 @@ pub view Help() {
       </li>
       <li>
         <strong>"Rain. "</strong>
-        "Flick down from the cloud. Speed spreads the hairs, and a shallow dip runs out on the way."
+        "Flick down from the cloud. Speed spreads the hairs, and a shallow dip runs out on the way. "
+        "For a curtain, hold the brush Flat at a Turn of 0, turn on “Load it again”, and flick "
+        "down side by side."
       </li>
       <li>
         <strong>"Line. "</strong>
-        "Move slowly, or press a pen lightly, and the hairs stay together in a fine point."
+        "Move slowly, or press a pen lightly, and the hairs stay together in a fine point. For "
+        "a fine line by mouse, set Weight to 0 and go slowly, or draw a Flat brush along its edge."
       </li>
     </ol>
     <p>
