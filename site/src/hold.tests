@@ -338,3 +338,29 @@ test "a Line keeps its widths, however the hairs have fallen" (strokes: u8) {
     expect least <= drawn.width_at(along) <= most
   }
 }
+
+test "the hold changes no hair's ink, isn't a step for Undo, and doesn't count as loading" {
+  var desk = Desk(:cloud, Hold {})
+  _ = desk.draw(Drag { length: 200.0 })
+  left = copy desk.session.studio.brush.loads
+  desk.hold(desk.session.hold.reshaped())
+  for _ in 0..25 { desk.hold(desk.session.hold.turned(1)) }
+  for _ in 0..5 { desk.hold(desk.session.hold.weighed(-10)) }
+  _ = desk.session.advance(desk.now + 16.0)
+  held = Hold { shape: :flat, turn: 15, weight: 0 }
+  expect desk.session.hold == held and desk.session.studio.brush.loads == left
+
+  desk.session.handle(:undo)
+  expect desk.session.studio.sheet.snapshot().is_blank() and desk.session.hold == held
+  expect desk.session.studio.brush.loads.percent_full() == 100
+}
+
+test "a stroke has the same streaks, whatever holds were tried before it" (tried: [Hold; 2]) {
+  set_time_limit(120s)
+  var desk = Desk(:rain, Hold {}, columns: 3, rows: 3)
+  first = desk.draw(Drag { length: 60.0 })
+  desk.session.handle(:undo)
+  for hold in tried { desk.hold(hold) }
+  desk.hold(Hold {})
+  expect desk.draw(Drag { length: 60.0 }) == first
+}

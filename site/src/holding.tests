@@ -121,3 +121,48 @@ test "Help lists the hold's keys, and says how to paint a curtain and a fine lin
     expect tab.has_text(css("dialog"), words)
   }
 }
+
+fn settings(tab: BrowserTab) -> List<Text> { shape(tab) + [tab.value("Turn"), tab.value("Weight")] }
+
+test "only its own controls change the hold, until a reload resets it" {
+  set_time_limit(240s)
+  tab = open_quietly()
+  drag(tab, (0.2, 0.3), (0.34, 0.3))
+  left = tab.texts(css("figure dd"))[..2].list()
+  tab.press("f")
+  for _ in 0..25 { tab.press(".") }
+  for _ in 0..5 { tab.press("-") }
+  wait(50ms)
+  expect settings(tab) == ["Flat", "15", "0"] and tab.texts(css("figure dd"))[..2] == left
+
+  click_and_wait(tab, "Undo")
+  expect light_at(tab, 0.3, 0.3) > 225 and tab.texts(css("figure dd"))[0] == "100%"
+  for label in ["Redo", "New sheet", "Rain", "Wipe dry", "Load it again after each stroke"] {
+    click_and_wait(tab, label)
+  }
+
+  expect settings(tab) == ["Flat", "15", "0"]
+  tab.reload()
+  expect settings(tab) == ["Round", "0", "40"]
+}
+
+test "the keys turn the brush in a stroke, which goes on" {
+  set_time_limit(120s)
+  tab = open_quietly()
+  tab.click("Dip in black")
+  tab.click("Flat")
+  scale = tab.bounding_box(css("#paper")).width / 1440.0
+  for x in 100..=600 by 20 {
+    tab.point_at(css("#paper"), F64(x) * scale, 450.0 * scale)
+    if x == 100 { tab.pointer_down() }
+    if 300 <= x < 420 { tab.press(".") }
+    wait(16ms)
+  }
+
+  tab.pointer_up()
+  wait(50ms)
+  expect light_at(tab, 0.12, 0.5) < 60 and light_at(tab, 0.12, 0.57) > 225
+  expect light_at(tab, 0.39, 0.43) < 120 and light_at(tab, 0.39, 0.57) < 120
+  click_and_wait(tab, "Undo")
+  expect light_at(tab, 0.12, 0.5) > 225 and tab.is_disabled("Undo")
+}

@@ -140,7 +140,7 @@ spec fn is_loss(drop: Drop, had: Ink, has: Ink, radius: F64) -> Bool {
 fn Trail.drop(self, given: Ink, held: Ink) -> Drop {
   // A little thick ink runs from a hair that's soaked or held still. In a fine line, even that much
   // would wet the paper for the hairs behind it, and theirs would all run too.
-  oozing = 0.1 * max(ramp(0.62, 0.8, held.wetness()), ramp(200.0, 400.0, @lingered))
+  oozing = if @lingered > 300.0 { 0.1 } else { 0.1 * ramp(0.62, 0.8, held.wetness()) }
   Drop {
     soot: F64(given.soot) * soot_density * @radius,
     water: F64(given.units()) * water_depth * @radius,
