@@ -58,7 +58,19 @@ pub fn Brush.dry() -> Brush {
 
 // Takes the brush in a hold. Its hairs move, but no time passes for their ink to creep.
 pub fn Brush.take_up(edit self, hold: Hold) {
-  claim identical(@loads, old @loads)
+  claim identical(@loads, old @loads) and @shape == hold.shape
+
+  // A new shape judges each clump by where its hairs then belong, and a turn alone changes none.
+  spec felt = tugs_on(Brush { ..old self, shape: hold.shape }, Bend { angle: old @angle })
+  claim if old @shape == hold.shape {
+    identical(@clumps, old @clumps)
+  } else {
+    every clump in @clumps.all { holds(clump, felt) }
+  }
+
+  claim every clump in old @clumps.all {
+    if holds(clump, felt) { is_whole_among(@clumps.all, clump) }
+  }
 
   if @shape != hold.shape {
     @shape = hold.shape

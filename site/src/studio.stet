@@ -41,6 +41,11 @@ pub fn Studio.apply(edit self, act: Act, hold: Hold = Hold {}) {
   claim act is :care(_) or @brush.loads.water() <= old @brush.loads.water()
   claim act is :care(_) or @brush.loads.soot() <= old @brush.loads.soot()
 
+  // The brush takes up its hold as it lands, and that leaves every hair's ink as it was.
+  claim if act is :press(_, _) {
+    identical(@brush.loads, old @brush.loads) and @brush.shape == hold.shape
+  }
+
   match act {
     :care(care) => {
       @brush.take_up(hold)
