@@ -18,28 +18,34 @@ The page opens by painting a storm with the same brush that you get. Take the br
 - **Load it** for a Cloud, Rain or a Line. Or choose a depth and dip it in a dish, and perhaps touch
   one side in black. A dip replaces only as much ink as that depth holds, and a hair's ink mixes at
   once. So blot or wipe the brush to make it drier, and dip all of it to rinse it.
-- **Hold it** by a Shape, a Turn and a Weight, which start at Round, 0 and 40 on each visit. The hold
-  isn't a step for Undo, doesn't count as loading the brush, and doesn't stop a storm. Only its own
-  controls and keys change it. In a stroke, Turn and Weight ease in, and Shape waits for the next.
+- **Hold it** by a Shape, a Turn and a Weight, which start at Round, 0 and 40 on each visit. The
+  hold isn't a step for Undo, doesn't count as loading the brush, and doesn't stop a storm. Only its
+  own controls and keys change it. In a stroke, Turn and Weight ease in, and Shape waits for the
+  next.
   - **Flat** pinches the hairs into a row. It lands as wide as the round brush fully spread, and is
     at most a quarter as thick. A lighter touch puts fewer hairs down, across the whole row.
   - **Turn** is clockwise, in steps of 15 degrees, and at 0 a row lies level. Each hair keeps its
-    ink. A side that's touched in black, or a Cloud's underside, is that side on the paper just then.
-  - **Weight** is how far a mouse or a finger spreads the hairs at rest, as a percent of a pen's full
-    pressure. Speed spreads them the rest of the way. A pen ignores it.
+    ink. A side that's touched in black, or a Cloud's underside, is that side on the paper just
+    then.
+  - **Weight** is how far a mouse or a finger spreads the hairs at rest, as a percent of a pen's
+    full pressure. Speed spreads them the rest of the way. A pen ignores it.
 - **No two flicks are alike.** The hairs fall a little differently after each stroke, however the
   brush is loaded next. Where Undo puts a stroke's ink back, it puts the hairs back too.
+- **Load it again** gives each hair the ink that it had, so a dark side stays as you've turned it.
 - **Drag on the paper.** Speed spreads the hairs, and so does a pen's pressure. Holding still makes
-  a blot, and ink runs into paper that's still wet.
+  a blot, and ink runs into paper that's still wet. A Line's black ink starts to run only once the
+  brush has rested for about a third of a second, so a crawl stays fine.
 - **Once a pen** has touched the paper or hovered over it, fingers do nothing there until a reload.
   They still work the controls, and a mouse still paints.
-- **Rain** leaves 99% of its mark in the first 600 of the sheet's pixels, from a mouse or a pen at
-  any pressure. A few specks go further, but none goes past 1,200. That's tested for straight,
-  steady strokes at the Rain size. A light touch uses only the longest hairs, and the others dry in
-  the air once they're under about a third full. So fine rain runs out, but a fine Line doesn't.
+- **Rain** leaves 99% of its mark in the first 600 of the sheet's pixels, in any hold and at any
+  pressure. A few specks go further, but none goes past 1,200. That's tested for straight, steady
+  strokes at the Rain size. A light touch uses only the longest hairs, and the others dry in the air
+  once they're under about a third full. So fine rain runs out, but a fine Line doesn't. A brush
+  that's under 0.4% full dries altogether in another 400 pixels or so.
 - **The close-up** shows what each hair has left, and the strip under the paper tries out your next
   stroke with a copy of the brush, as you hold it. A size over 56 is tried at 56 there, so that it
-  fits, and a flat brush is tried broadside.
+  fits, and a flat brush is tried broadside. A red dot in the close-up, and on the outline under the
+  pointer, shows the turn. During a storm, the close-up shows the storm's own hold.
 - **A storm** that you start over your ink, or over another such storm, is only for watching.
   Pressing the paper, or Take the brush, brings your painting back as Undo would, however many
   storms cover it. That press makes no mark. A storm over a bare sheet can be painted on, and is
@@ -49,11 +55,11 @@ The page opens by painting a storm with the same brush that you get. Take the br
   sheet. Turning on "Load it again" counts as loading it.
 - **Save** downloads a PNG, and Help lists the keys.
 
-The browser keeps one painting across reloads, but not the brush or Undo. It's saved as each stroke
-ends, and again once it's dry. Hiding the tab lifts the brush, dries the sheet and saves it. A storm
-that you only watch doesn't replace it. There's a warning each time that saving stops working. If
-the browser can't read the painting within ten seconds, the page says so, and saves nothing until
-it's reloaded. One that's read but damaged gives way to a new sheet.
+The browser keeps one painting across reloads, but not the brush, its hold or Undo. It's saved as
+each stroke ends, and again once it's dry. Hiding the tab lifts the brush, dries the sheet and saves
+it. A storm that you only watch doesn't replace it. There's a warning each time that saving stops
+working. If the browser can't read the painting within ten seconds, the page says so, and saves
+nothing until it's reloaded. One that's read but damaged gives way to a new sheet.
 
 A tab never saves over a painting that another has saved since this one last read or saved it. At
 its next change it gives a warning, which stays until it's dismissed, and it saves nothing more
@@ -67,6 +73,10 @@ storm starts by itself.
 ## Its limits
 
 - The keyboard works every control, but can't paint, or show the ring that gives the brush's width.
+- Flat flicks along the row's edge are all one thin line, so they look much alike.
+- Thin ink from a wet flat brush bleeds when it's drawn along its edge, and so does a Line that
+  begins with a blot. Those marks dry wider than the row is thick.
+- In a window under 770 pixels high the close-up shrinks, and under 640 the controls scroll.
 - Only one painting is kept, and New sheet replaces it. Undo brings it back only until a reload.
 - Undo dries the sheet, so earlier strokes lose whatever they've bled since the step. A stroke that
   leaves no mark is still a step, so it clears Redo.
@@ -80,12 +90,22 @@ storm starts by itself.
 
 ## Its rules
 
-They hold for every shape and turn.
+They hold for every shape and turn, and so do their proofs.
 
-**Changing how you hold the brush between strokes never changes any hair's ink.**
+**Changing how you hold the brush between strokes never changes any hair's ink.** These are proved
+(session, studio, brush):
 
-**Rain fades before the ground, however you hold the brush or press it.** This is only tested, at pressures from
-0 to 1 and speeds from 0.1 to 6 pixels a millisecond.
+- A new hold changes nothing else in the session: not the brush, Undo, a stroke or a storm. No other
+  request changes the session's hold.
+- The brush takes up that hold when it's next used, and doing so leaves each hair's ink as it was.
+  So does letting the hairs fall anew.
+
+It's only tested that the controls send the hold that they show, that a storm has its own, and what
+each hold paints. So is how unlike two flicks are, for the first 256 in a sitting.
+
+**Rain fades before the ground, however you hold the brush or press it.** This is only tested, in
+drawn holds and lies of the hairs, at pressures from 0 to 1 and speeds from 0.1 to 6 pixels a
+millisecond.
 
 **Neither a storm nor a tab that's out of date ever replaces your painting.** These are proved
 (session, keeping, app):
@@ -114,7 +134,8 @@ It's only tested that a drop is all there once it's been shared among pixels and
 much is asked of a hair, how much dries on it in the air, and how much a depth takes up.
 
 **Ink passes only between touching hairs.** Two hairs touch if their tips are within 0.09 of the
-brush's radius. Each time that the brush bends, the pairs of hairs whose roots are close take turns.
+brush's radius. Each time that the brush bends, the pairs of hairs that belong close together take
+turns. That goes by their roots in a round brush, and by their places in the row in a flat one.
 These are proved, for the places where the tips then are (loads, brush, app):
 
 - If a pair touches, the wetter hair passes the drier a 24th of its lead, rounded down. If it
@@ -126,8 +147,8 @@ It's only tested that every hair is in some pairs.
 
 **A clump splits when the pull on it exceeds what its wetness can hold.** The pull is the furthest
 that two of its hairs are trying to go apart, across the stroke or along it. Each time that the
-brush bends, a clump is judged by its own hairs, with the ink that they had just before. These are
-proved (clumps, brush):
+brush bends, changes its shape or falls anew, a clump is judged by its own hairs, with the ink that
+they had just before. These are proved (clumps, brush):
 
 - A clump that can hold its pull stays whole, though it may be joined to others.
 - No clump is left that's pulled harder than it can hold. The pieces of a torn one may at once join
@@ -137,7 +158,7 @@ proved (clumps, brush):
 
 The proofs take the code's word for where a hair is trying to go, and for the curve from wetness to
 hold. Those are only tested. So is where a clump tears, that wet clumps join again, and that a
-clump's tips draw together.
+clump's tips draw together and turn with the handle.
 
 **Dry hairs catch only the bumps.** These are proved (grain, sheet, trail):
 
@@ -168,10 +189,10 @@ It's all in site/src. The first four rows have no vars or views.
 | | |
 |-|-|
 | The rules | ink, loads, clumps, grain |
-| The brush | hairs, brush, recipes, stroke (the hand's path), trail (hairs on paper) |
+| The brush | hairs, brush, hold, recipes, stroke (the hand's path), trail (hairs on paper) |
 | The paper | sheet, wash (its water), picture (its pixels) |
 | Using them | studio, session (Undo), rehearsal, storm, show |
-| The page | app, easel (the frame loop), paper, inkstand, closeup, tip, scrap, and a few small parts |
+| The page | app, easel (the frame loop), paper, inkstand, holding, closeup, tip, scrap, and others |
 
 The page uses Stet's look, icons, dialog, toasts, tooltips, shortcuts and extra/undo. It leaves out
 extra/zoomable, since a drag on the paper has to paint and not pan.
