@@ -26,12 +26,16 @@ fn line_width(tab: BrowserTab, pixels_a_frame: Int) -> Int {
 
   tab.pointer_up()
   wait(50ms)
-  var black = List<Int>()
-  for y in 380..=520 by 4 {
-    if light_at(tab, 270.0 / 1440.0, F64(y) / 900.0) < 100 { black.push(y) }
+  black_reach(tab, -1) + black_reach(tab, 1)
+}
+
+// How far up or down the black goes. This tries every row, since any one may fall between streaks.
+fn black_reach(tab: BrowserTab, way: Int) -> Int {
+  for out in reverse 0..=60 {
+    if light_at(tab, 270.0 / 1440.0, F64(450 + way * out) / 900.0) < 100 { return out }
   }
 
-  (black.max() else 0) - (black.min() else 0)
+  0
 }
 
 test "a fast mouse spreads the hairs to the brush's size, and a slow one doesn't" {

@@ -216,7 +216,10 @@ fn Brush.aim(self, id: HairId, spread: F64, drag: Point) -> Point {
   if @shape == :flat { return hair.in_row + curl.times(vec2(0.06, 0.02)) }
   splayed = hair.root * mix(0.25, 1.0, spread) + curl * mix(0.06, 0.17, spread)
   trailing = 0.6 * splayed.dot(drag) + 0.5 * spread * (hair.length - 0.7)
-  slip = spread * @lie.slip(drag.cross(hair.root + curl * 0.17))
+
+  // Wet hairs stick where they are, so a wash stays smooth.
+  looseness = spread * (1.0 - ramp(0.35, 0.6, @loads.inks[id].wetness()))
+  slip = looseness * @lie.slip(drag.cross(hair.root + curl * 0.17))
   splayed - drag * trailing + drag.perpendicular() * slip
 }
 
