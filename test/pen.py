@@ -50,6 +50,7 @@ def each_report_in_one_event_has_its_own_time(tab):
             tab.click(label)
         packed_stroke(tab, range(110, 501, 10), lambda x: 0.2, gap)
         widths.append(tab.black_width(350))
+        tab.click("Undo")  # This puts the hairs back, so that only the speed differs.
 
     slow, fast = widths
     assert abs(slow - 22) <= 3 and abs(fast - 53) <= 3, widths
