@@ -18,6 +18,10 @@ The page opens by painting a storm with the same brush that you get. Take the br
 - **Load it** for a Cloud, Rain or a Line. Or choose a depth and dip it in a dish, and perhaps touch
   one side in black. A dip replaces only as much ink as that depth holds, and a hair's ink mixes at
   once. So blot or wipe the brush to make it drier, and dip all of it to rinse it.
+- **Stir** evens out the ink that's in the brush, so that no two hairs differ by more than 500 units
+  of water, or of soot. For a tone between two dishes, dip in the paler, dip the tip in the darker,
+  and stir. The saucer keeps nothing. Like Blot half, it counts as loading the brush, isn't a step
+  for Undo, and first ends any stroke or storm.
 - **Hold it** by a Shape, a Turn and a Weight, which start at Round, 0 and 40 on each visit. The
   hold isn't a step for Undo, doesn't count as loading the brush, and doesn't stop a storm. Only its
   own controls and keys change it. In a stroke, Turn and Weight ease in, and Shape waits for the
@@ -51,8 +55,8 @@ The page opens by painting a storm with the same brush that you get. Take the br
   storms cover it. That press makes no mark. A storm over a bare sheet can be painted on, and is
   then your painting.
 - **Undo** goes back 60 steps. It puts a stroke's ink back in the brush, and Redo takes it out. But
-  if the brush has been loaded, dipped, touched, blotted or wiped since a step, they change only the
-  sheet. Turning on "Load it again" counts as loading it.
+  if the brush has been loaded, dipped, touched, blotted, stirred or wiped since a step, they change
+  only the sheet. Turning on "Load it again" counts as loading it.
 - **Save** downloads a PNG, and Help lists the keys.
 
 The browser keeps one painting across reloads, but not the brush, its hold or Undo. It's saved as
@@ -144,6 +148,10 @@ These are proved, for the places where the tips then are (loads, brush, app):
 - Only `Brush.bend` may make ink creep, and only `Brush.care` may dip a hair.
 
 It's only tested that every hair is in some pairs.
+
+**Stirring never adds or loses a unit of water or soot, and never puts ink on the paper.** It too
+passes ink only between touching hairs. The saucer rolls the hairs of either shape into a round
+bundle, where each touches its neighbors, and those share their ink until it's even.
 
 **A clump splits when the pull on it exceeds what its wetness can hold.** The pull is the furthest
 that two of its hairs are trying to go apart, across the stroke or along it. Each time that the
