@@ -26,6 +26,11 @@ pub fn Ink.wetness(self) -> F64 { F64(@units()) / F64(capacity) }
 // This runs from 0.0 for clear water to 1.0 for pure soot.
 pub fn Ink.darkness(self) -> F64 { F64(@soot) / F64(max(@units(), 1)) }
 
+// Whether it differs from some other ink by at most so many units of water, and of soot.
+pub fn Ink.is_within(self, units: Int, other: Ink) -> Bool {
+  (@water - other.water).abs() <= units and (@soot - other.soot).abs() <= units
+}
+
 // Whether it has the same share of soot as some other ink, to the nearest unit.
 pub spec fn Ink.is_mixed_like(self, other: Ink) -> Bool {
   (@soot * other.units() - @units() * other.soot).abs() * 2 <= other.units()

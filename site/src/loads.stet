@@ -190,3 +190,24 @@ fn Loads.level(edit self, a: HairId, b: HairId) {
   passed = @inks[wetter].draw_off(lead / wicking_slowness)
   @inks[drier] = @inks[drier].plus(passed)
 }
+
+// Has each pair that touches share its ink, round after round, until none has any more to share.
+pub fn Loads.stir(edit self, pairs: [(HairId, HairId)], tips: Tips) {
+  var has_moved = true
+  while has_moved {
+    has_moved = false
+    for (a, b) in pairs {
+      if not are_touching(tips[a], tips[b]) or @inks[a].is_within(1, @inks[b]) { continue }
+      @mingle(a, b)
+      has_moved = true
+    }
+  }
+}
+
+// Leaves each of two hairs with half of their water and half of their soot. One gets any odd unit
+// of water and the other any of soot, so that neither is overfilled.
+fn Loads.mingle(edit self, a: HairId, b: HairId) {
+  (water, soot) = (@inks[a].water + @inks[b].water, @inks[a].soot + @inks[b].soot)
+  @inks[a] = Ink { water: water - water / 2, soot: soot / 2 }
+  @inks[b] = Ink { water: water / 2, soot: soot - soot / 2 }
+}

@@ -50,3 +50,21 @@ test "tips touch at the same distance in every direction" {
   (from, way) = (vec2(0.3, -0.5), vec2(angle.cos(), angle.sin()))
   expect are_touching(from, from + way * 0.089) and not are_touching(from, from + way * 0.091)
 }
+
+test "stirring mixes two full hairs, and their odd units overfill neither" {
+  var loads = Loads.dry()
+  loads.dip(0, capacity, 0)
+  loads.dip(1, capacity, 0)
+  loads.dip(1, 7, 100)
+  loads.stir([(0, 1)], row(0.089))
+  expect loads.inks[..2] == [Ink { water: 99_997, soot: 3 }, Ink { water: 99_996, soot: 4 }]
+}
+
+test "stirring hands ink on from hair to hair, but never across a gap" {
+  var loads = Loads.dry(), tips = row(0.06)
+  tips[3].y = 0.07
+  loads.dip(0, 90_000, 100)
+  loads.stir([(0, 1), (1, 2), (2, 3), (0, 4)], tips)
+  expect loads.inks[..3].all(ink => 29_999 <= ink.soot <= 30_001)
+  expect loads.inks[..3].sum(ink => ink.soot) == 90_000 and loads.units() == 90_000
+}
