@@ -3,6 +3,7 @@ import math
 import vectors { vec2 }
 import ./brush { Care, Side }
 import ./curves { Point, mix, turned }
+import ./desk { Desk, Drag, Mark }
 import ./helpers { shade_at, worn }
 import ./picture { Picture, Span }
 import ./recipes { Recipe }
@@ -16,71 +17,9 @@ const down = vec2(0.0, 1.0)
 // 24, as the owner found.
 const faint = 20
 
-// A straight stroke at a steady speed, in pixels a millisecond. With no pressure, it's a mouse's.
-data Drag {
-  way: Point = right,
-  length: F64 = 250.0,
-  speed: F64 = 1.0,
-  pressure: F64? = none,
-  from: Point = vec2(100.0, 100.0),
-}
-
-type Desk { session: Session, radius: F64 = 0.0, now: F64 = 0.0 }
-
-fn Desk.new(recipe: Recipe, hold: Hold, columns: Span = 7, rows: Span = 7) -> Desk {
-  var desk = Desk { session: Session(Picture.blank(columns, rows), Recipe.cloud.brush()) }
-  desk.load(recipe)
-  desk.hold(hold)
-  desk
-}
-
-fn Desk.load(edit self, recipe: Recipe) {
-  for care in recipe.steps() { @session.handle(:act(:care(care))) }
-  @radius = F64(recipe.radius)
-}
-
-fn Desk.hold(edit self, hold: Hold) { @session.handle(:hold(hold)) }
-
-// The pointer reports every 8 milliseconds, and the mark is left to dry. `hold_at` gives the hold
-// at each distance along.
-fn Desk.draw_while(edit self, drag: Drag, hold_at: fn(F64) -> Hold) -> Mark {
-  @session.handle(:act(:press(drag.sample(0.0, @now), @radius)))
-  var along = 0.0
-  start = copy @now
-  while along < drag.length {
-    along = min(along + 8.0 * drag.speed, drag.length)
-    @hold(hold_at(along))
-    report = drag.sample(along, start)
-    @session.handle(:act(:move(report)))
-    @now = report.time
-    _ = @session.advance(@now)
-  }
-
-  @session.handle(:act(:lift))
-  _ = @session.step_away()
-  Mark { picture: @session.studio.sheet.snapshot(), drag }
-}
-
-fn Desk.draw(edit self, drag: Drag) -> Mark {
-  hold = copy @session.hold
-  @draw_while(drag, _ => hold)
-}
-
-fn Drag.sample(self, along: F64, start: F64 = 0.0) -> Sample {
-  Sample { at: @from + @way * along, time: start + along / @speed, pressure: @pressure }
-}
-
-type Mark { picture: Picture, drag: Drag }
-
 fn mark(recipe: Recipe, hold: Hold, drag: Drag) -> Mark {
   var desk = Desk(recipe, hold)
   desk.draw(drag)
-}
-
-// On a stroke to the right, `across` counts downward from its middle.
-fn Mark.shade(self, along: Int, across: Int) -> Int {
-  at = @drag.from + @drag.way * F64(along) + @drag.way.perpendicular() * F64(across)
-  shade_at(@picture, at.x.round().to_int_clamped(), at.y.round().to_int_clamped())
 }
 
 // How far the ink reaches from side to side, in a stretch of the mark.
