@@ -2,7 +2,7 @@
 import vectors { vec2 }
 import ./clumps { Clumps, Place, Tug, Tugs, holds, is_whole_among }
 import ./curves { Point, mix, ramp, turned }
-import ./hairs { Lie, hairs, neighbors, row_reach }
+import ./hairs { Lie, bundled_tips, hairs, neighbors, row_reach }
 import ./hold { Hold, Shape }
 import ./ink { Ink, Percent, Units, capacity }
 import ./loads { HairId, Loads, Tips, after_creeping, amount_of, hair_count }
@@ -21,7 +21,7 @@ pub table Side | label: Str | x: F64 | y: F64 {
 }
 
 // Something that's done to the brush between strokes.
-pub type Care = dip(depth: Percent, strength: Percent) | touch(Side) | blot | wipe
+pub type Care = dip(depth: Percent, strength: Percent) | touch(Side) | blot | wipe | stir
 
 // What the hand is doing to the hairs. The default is a brush in the air.
 pub data Bend {
@@ -98,6 +98,7 @@ pub fn Brush.care(edit self, care: Care) {
     :touch(side) => @touch_side(side)
     :blot => @blot()
     :wipe => @wipe()
+    :stir => @stir()
   }
 }
 
@@ -134,6 +135,14 @@ pub fn Brush.blot(edit self) {
 
 fn Brush.wipe(edit self) {
   @loads = Loads.dry()
+  @clumps = Clumps.gathered()
+  @settle()
+}
+
+// Works the brush round a clean saucer, until its ink is even.
+fn Brush.stir(edit self) {
+  @tips = bundled_tips
+  @loads.stir(neighbors(:round), @tips)
   @clumps = Clumps.gathered()
   @settle()
 }

@@ -35,6 +35,10 @@ pub fn neighbors(shape: Shape) -> [(HairId, HairId)] {
   if shape == :flat { flat_neighbors } else { round_neighbors }
 }
 
+// A saucer rolls the hairs of either shape into a snug, round bundle. There each tip touches its
+// neighbors', whether it's wet or dry, and whatever clump it was in.
+pub const bundled_tips: Tips = hairs.map(hair => hair.root * 0.25)
+
 fn tie_hairs() -> List<Hair> {
   var rng = random.new(11)
   List.filled_by(hair_count, index => {

@@ -24,12 +24,14 @@ fn stroke(
   pressure: F64?,
   hold: Hold = Hold {},
   strokes: u8 = 0,
+  is_stirred: Bool = false,
 ) -> Studio {
   end = start + way * 1400.0
   span = (end.x / 60.0 + 3.0, end.y / 60.0 + 3.0)
   blank = Picture.blank(span.0.to_int_clamped(1, 32), span.1.to_int_clamped(1, 32))
   var studio = Studio(blank, worn(strokes)), time = 0.0
   for care in recipe.steps() { studio.apply(:care(care)) }
+  if is_stirred { studio.apply(:care(:stir), hold) }
   studio.apply(:press(Sample { at: start, time, pressure }, F64(recipe.radius)), hold)
   while time * speed < 1400.0 {
     time += 8.0
@@ -119,6 +121,22 @@ test "rain fades however the brush is held, and however its hairs have fallen" (
   pressure = force.map(percent => F64(percent) / 100.0)
   fall = rain(vec2(1.0, 0.0), F64(pace) / 10.0, pressure, hold, strokes)
   expect fall.bands[..3].sum() * 100 > fall.bands.sum() * 99 and fall.bands[6] == 0
+}
+
+test "rain that's been stirred fades too" (
+  shape: Shape,
+  steps: u8,
+  weight: Percent,
+  force: Percent?,
+  pace: Pace,
+  strokes: u8,
+) {
+  set_time_limit(240s)
+  (way, hold) = (vec2(1.0, 0.0), Hold { shape, weight }.turned(steps))
+  pressure = force.map(percent => F64(percent) / 100.0)
+  studio = stroke(:rain, way, F64(pace) / 10.0, pressure, hold, strokes, is_stirred: true)
+  bands = bands_of(studio.sheet.snapshot(), way)
+  expect bands[..3].sum() * 100 > bands.sum() * 99 and bands[6] == 0
 }
 
 test "rain fades even when a slow hair has fallen apart, or hairs are held just off the paper" {

@@ -42,9 +42,9 @@ pub type Session {
   pub readonly studio: Studio,
   pub readonly history: History<Version> = History.new(max_steps: undo_steps),
   pub readonly hold: Hold = Hold {},
-  loaded: Brush,  // The brush as it last left the dishes.
+  loaded: Brush,               // The brush as it last left the dishes.
   is_reloading: Bool = false,  // Whether it goes back to that after each stroke.
-  loadings: Int = 0,  // How often the painter has loaded, dipped, touched, blotted or wiped it.
+  loadings: Int = 0,           // How often the painter has loaded it, or given it any other care.
   show: Show? = none,
   showing: Showing = :painting,
   keeping: Keeping = :up_to_date,
