@@ -103,5 +103,5 @@ dialog { width: 44rem; max-width: calc(100vw - 32px) }
 
 @media (width >= 640px) {
   dialog dl.wide-only { display: block; columns: 2; column-gap: 32px }
-  dialog dl > div { break-inside: avoid }
+  dialog dl.wide-only > div { break-inside: avoid; padding-block: 2px }
 }

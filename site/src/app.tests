@@ -261,6 +261,43 @@ test "the scrap is tried again when the brush's size changes" {
   expect scrap_light(tab, 0.15, y: 0.3) > 225 and scrap_light(tab, 0.15) < 60
 }
 
+test "Stir evens the strip at once, and leaves the figures, the settings and Undo alone" {
+  set_time_limit(120s)
+  tab = open_quietly()
+  for (label, value) in [("Depth", "35"), ("Size", "70"), ("Weight", "60")] {
+    tab.type(label, value)
+  }
+
+  wait(200ms)
+  expect scrap_light(tab, 0.15, y: 0.25) - scrap_light(tab, 0.15, y: 0.75) > 60
+  tab.click("Stir")
+  wait(200ms)
+  expect (scrap_light(tab, 0.15, y: 0.25) - scrap_light(tab, 0.15, y: 0.75)).abs() < 25
+  expect scrap_light(tab, 0.15) < 140 and figures(tab)[..2] == ["100%", "240 of 240"]
+  expect ["Depth", "Size", "Weight"].map(label => tab.value(label)) == ["35", "70", "60"]
+
+  tab.click("Line")
+  tab.press("s")
+  expect figures(tab)[0] == "48%"
+  tab.click("Wipe dry")
+  tab.click("Stir")
+  expect figures(tab) == ["0%", "0 of 240", "0"] and tab.is_disabled("Undo")
+}
+
+test "s stops a storm, and Help lists it and says how to mix a tone" {
+  set_time_limit(120s)
+  tab = open_quietly()
+  tab.click("Watch a storm")
+  wait(1s)
+  expect tab.is_visible("Take the brush")
+  tab.press("s")
+  expect figures(tab) == ["100%", "240 of 240", "1"] and not tab.is_visible("Take the brush")
+
+  tab.click("Help")
+  expect tab.texts(css("dialog dl > div")).has("Stir S")
+  expect tab.has_text(css("dialog"), "For a tone between two dishes")
+}
+
 test "Save downloads the whole sheet as a PNG" {
   set_time_limit(120s)
   tab = open_quietly()

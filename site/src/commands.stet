@@ -9,6 +9,7 @@ import ./recipes { Recipe }
 type Order =
   | load(Recipe)
   | blot
+  | stir
   | resize(Int)
   | reshape
   | turn(Int)
@@ -22,6 +23,7 @@ const commands: List<Command<Order>> = [
   Command { id: :load(:rain), label: "Load for rain", keys: "2" },
   Command { id: :load(:line), label: "Load for a line", keys: "3" },
   Command { id: :blot, label: "Blot half", keys: "b" },
+  Command { id: :stir, label: "Stir", keys: "s" },
   Command { id: :resize(-5), label: "Smaller brush", keys: "[" },
   Command { id: :resize(5), label: "Larger brush", keys: "]" },
   Command { id: :reshape, label: "Round or flat", keys: "f" },
@@ -44,6 +46,7 @@ pub fn press(key: KeyEvent) {
   match order {
     :load(recipe) => inkstand.follow(recipe)
     :blot => easel.act(:care(:blot))
+    :stir => easel.act(:care(:stir))
     :resize(step) => inkstand.resize(step)
     :reshape => holding.reshape()
     :turn(steps) => holding.turn(steps)
@@ -77,7 +80,8 @@ pub view Help() {
       </li>
     </ol>
     <p>
-      "A dip replaces only the ink below the dashed line. For a drier brush, blot it or wipe it first."
+      "A dip replaces only the ink below the dashed line. For a drier brush, blot it or wipe it first. "
+      "For a tone between two dishes, dip in the paler, dip just the tip in the darker, and Stir."
     </p>
     <p>
       "Once a pen has touched the paper or hovered over it, fingers do nothing on the paper until "

@@ -8,7 +8,6 @@ import ./helpers { shade_at, worn }
 import ./picture { Picture, Span }
 import ./recipes { Recipe }
 import ./session { Session }
-import ./stroke { Sample }
 
 const right = vec2(1.0, 0.0)
 const down = vec2(0.0, 1.0)

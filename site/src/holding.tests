@@ -96,7 +96,7 @@ test "every control shows without scrolling, in a window of 1440 by 900 and on a
   tab = open_quietly()
   for (width, height) in [(1440, 900), (1440, 830), (1280, 770), (1366, 650)] {
     tab.resize(width, height)
-    for label in ["Help", "Cloud", "Size", "Flat", "Turn", "Weight"] {
+    for label in ["Help", "Cloud", "Stir", "Size", "Flat", "Turn", "Weight"] {
       box = tab.bounding_box(label)
       expect box.y >= 0.0 and box.y + box.height <= F64(height)
     }

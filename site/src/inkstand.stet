@@ -72,6 +72,7 @@ pub view Inkstand() {
   <div class="choices">
     <button on.click={easel.act(:care(:blot))}>"Blot half"</button>
     <button on.click={easel.act(:care(:wipe))}>"Wipe dry"</button>
+    <button on.click={easel.act(:care(:stir))}>"Stir"</button>
   </div>
   <div class="slider">
     <label for="size">"Size"</label>

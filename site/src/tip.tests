@@ -1,5 +1,5 @@
 import test_tabs { BrowserTab, css, wait }
-import ./helpers { dipped, open_quietly }
+import ./helpers { dipped, drag, open_quietly }
 
 with test_tabs
 
@@ -89,6 +89,28 @@ test "both views show which side has been touched in black" {
     (belly_middle, out) = (ferrule + vec2(0.0, 40.0), vec2((way.x + way.y) * 20.0, 0.0))
     expect light_at(tab, belly_middle + out) < 100 and light_at(tab, belly_middle - out) > 170
   }
+}
+
+test "the close-up loses its dark side as the brush is stirred, and can be given another" {
+  set_time_limit(120s)
+  tab = open_quietly()
+  tab.click("Load it again after each stroke")
+  tab.click("Cloud")
+  wait(50ms)
+  expect bead_light(tab, vec2(0.0, -1.0)) - bead_light(tab, vec2(0.0, 1.0)) > 50
+  tab.press("s")
+  wait(50ms)
+  expect (bead_light(tab, vec2(0.0, -1.0)) - bead_light(tab, vec2(0.0, 1.0))).abs() <= 5
+
+  drag(tab, (0.2, 0.5), (0.34, 0.5))
+  tab.click("Touch the left in black")
+  wait(50ms)
+  expect bead_light(tab, vec2(1.0, 0.0)) - bead_light(tab, vec2(-1.0, 0.0)) > 30
+}
+
+// How light the ink is at one side of the end-on view. One point could fall between the beads.
+fn bead_light(tab: BrowserTab, way: Point) -> Int {
+  min(light_at(tab, end_middle + way * 14.0), light_at(tab, end_middle + way * 19.0))
 }
 
 test "both views show a flat brush and its turn at once, and the figures keep its ink" {
