@@ -25,6 +25,9 @@ claim never uses wash.Wash.pour except [sheet.Sheet.soak]
 // `wick` believes any tips that it's given, and only `bend` claims to give it the true ones.
 claim never uses loads.Loads.wick except [brush.Brush.bend]
 
+// The same goes for `stir`, which is given the tips as they lie in the saucer.
+claim never uses loads.Loads.stir except [brush.Brush.stir]
+
 // Otherwise a stroke could take ink from one hair and put it in another that's far away.
 claim never uses loads.Loads.dip except [brush.Brush.care]
 

@@ -2,7 +2,7 @@
 import vectors { vec2 }
 import ./clumps { Clumps, Place, Tug, Tugs, holds, is_whole_among }
 import ./curves { Point, mix, ramp, turned }
-import ./hairs { Lie, bundled_tips, hairs, neighbors, row_reach }
+import ./hairs { Lie, bundle, hairs, neighbors, row_reach }
 import ./hold { Hold, Shape }
 import ./ink { Ink, Percent, Units, capacity }
 import ./loads { HairId, Loads, Tips, after_creeping, amount_of, hair_count }
@@ -141,8 +141,19 @@ fn Brush.wipe(edit self) {
 
 // Works the brush round a clean saucer, until its ink is even.
 fn Brush.stir(edit self) {
-  @tips = bundled_tips
-  @loads.stir(neighbors(:round), @tips)
+  claim @loads.is_stirred_from(old @loads)
+
+  // Ink is shared just once, with the tips where the saucer has put them.
+  claim Loads.stir.calls.size == 1
+  claim before Loads.stir(tips: tips) { identical(tips, bundle.tips) }
+
+  // The bundle comes out as one clump, which splits unless its stirred ink can hold it.
+  claim every clump in @clumps.all {
+    holds(clump, tugs_on(Brush { ..old self, loads: @loads }, Bend { angle: old @angle }))
+  }
+
+  @tips = bundle.tips
+  @loads.stir(bundle.pairs, @tips)
   @clumps = Clumps.gathered()
   @settle()
 }

@@ -5,7 +5,7 @@ import vectors { vec2 }
 import extra/perlin
 import ./curves { Point, ramp }
 import ./hold { Shape }
-import ./loads { HairId, Tips, hair_count }
+import ./loads { HairId, Tips, are_linked, hair_count }
 
 // Turning by this angle from each root to the next packs them evenly, like a sunflower's seeds.
 const golden_angle = 2.399963
@@ -37,7 +37,9 @@ pub fn neighbors(shape: Shape) -> [(HairId, HairId)] {
 
 // A saucer rolls the hairs of either shape into a snug, round bundle. There each tip touches its
 // neighbors', whether it's wet or dry, and whatever clump it was in.
-pub const bundled_tips: Tips = hairs.map(hair => hair.root * 0.25)
+pub const bundle = Bundle { pairs: round_neighbors, tips: hairs.map(hair => hair.root * 0.25) }
+
+pub data Bundle { pairs: List<(HairId, HairId)>, tips: Tips } where are_linked(pairs, tips)
 
 fn tie_hairs() -> List<Hair> {
   var rng = random.new(11)

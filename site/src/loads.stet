@@ -193,21 +193,99 @@ fn Loads.level(edit self, a: HairId, b: HairId) {
 
 // Has each pair that touches share its ink, round after round, until none has any more to share.
 pub fn Loads.stir(edit self, pairs: [(HairId, HairId)], tips: Tips) {
-  var has_moved = true
-  while has_moved {
-    has_moved = false
-    for (a, b) in pairs {
+  claim @water() == old @water() and @soot() == old @soot()
+  claim if are_linked(pairs, tips) { @is_even() }
+  claim terminates
+
+  // Only hairs that touch share ink, so none enters or leaves a group that touches no other.
+  claim before Loads.mingle(a: a, b: b) { are_touching(tips[a], tips[b]) }
+  claim every group: Set<Int> {
+    if is_apart(group, tips) { held_by(group, @inks) == held_by(group, old @inks) }
+  }
+
+  loop {
+    decreases @unevenness()
+
+    spec at_first = @unevenness()
+    var has_moved = false
+    for at, (a, b) in pairs {
+      invariant has_moved or are_mingled(pairs[..at], tips, @inks)
+      invariant @unevenness() <= at_first and (not has_moved or @unevenness() < at_first)
+
       if not are_touching(tips[a], tips[b]) or @inks[a].is_within(1, @inks[b]) { continue }
       @mingle(a, b)
       has_moved = true
     }
+
+    if not has_moved { break }
   }
+
+  if are_linked(pairs, tips) {
+    proof links_keep_close(pairs, tips, @inks, hair_count - 1)
+  }
+}
+
+// No two hairs differ by more than 500 units of water, or by more than 500 of soot.
+pub spec fn Loads.is_even(self) -> Bool {
+  every a in @inks {
+    every b in @inks { a.water - b.water <= 500 and a.soot - b.soot <= 500 }
+  }
+}
+
+// Sharing always lowers this, and so stirring comes to an end.
+spec fn Loads.unevenness(self) -> Int {
+  claim result >= 0
+
+  @inks.sum(ink => ink.water * ink.water + ink.soot * ink.soot)
+}
+
+pub spec fn Loads.is_stirred_from(self, earlier: Loads) -> Bool {
+  @is_even() and @water() == earlier.water() and @soot() == earlier.soot()
+}
+
+// Whether each hair but the first is paired with an earlier one that it touches.
+pub fn are_linked(pairs: [(HairId, HairId)], tips: Tips) -> Bool {
+  every hair in 1..hair_count {
+    pairs.any(((a, b)) => a == hair and b < a and are_touching(tips[a], tips[b]))
+  }
+}
+
+spec fn are_mingled(pairs: [(HairId, HairId)], tips: Tips, inks: [Ink]) -> Bool {
+  require inks.size == hair_count
+
+  every (a, b) in pairs {
+    if are_touching(tips[a], tips[b]) { inks[a].is_within(1, inks[b]) }
+  }
+}
+
+// Each link allows a unit's difference, and no hair is more than 239 links from the first.
+proof fn links_keep_close(pairs: [(HairId, HairId)], tips: Tips, inks: [Ink], last: HairId) {
+  require inks.size == hair_count and are_linked(pairs, tips) and are_mingled(pairs, tips, inks)
+  claim every hair in 0..=last { inks[hair].is_within(hair, inks[0]) }
+
+  if last > 0 { links_keep_close(pairs, tips, inks, last - 1) }
 }
 
 // Leaves each of two hairs with half of their water and half of their soot. One gets any odd unit
 // of water and the other any of soot, so that neither is overfilled.
 fn Loads.mingle(edit self, a: HairId, b: HairId) {
+  proved require not @inks[a].is_within(1, @inks[b])
+  claim @unevenness() < old @unevenness()
+  claim @water() == old @water() and @soot() == old @soot()
+  claim every other in 0..hair_count {
+    other == a or other == b or @inks[other] == old @inks[other]
+  }
+
+  claim every group: Set<Int> {
+    if group.has(a) == group.has(b) { held_by(group, @inks) == held_by(group, old @inks) }
+  }
+
   (water, soot) = (@inks[a].water + @inks[b].water, @inks[a].soot + @inks[b].soot)
   @inks[a] = Ink { water: water - water / 2, soot: soot / 2 }
   @inks[b] = Ink { water: water / 2, soot: soot - soot / 2 }
+  prove every group: Set<Int> {
+    if group.has(a) == group.has(b) { held_by(group, @inks) == held_by(group, old @inks) }
+  } by {
+    only_two_differ(group, old @inks, @inks, a, b)
+  }
 }

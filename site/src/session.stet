@@ -81,6 +81,15 @@ pub fn Session.handle(edit self, request: Request) {
     @showing is :painting and @studio.sheet.picture == painting and not @studio.is_painting()
   }
 
+  // Stirring always evens the brush. With no stroke or storm to end first, it keeps every unit of
+  // the ink, and changes neither the paper nor Undo.
+  claim if request is :act(:care(:stir)) { @studio.brush.loads.is_even() }
+  claim if request is :act(:care(:stir)) and old @show is none and not old @studio.is_painting() {
+    @studio.brush.loads.is_stirred_from(old @studio.brush.loads)
+      and identical(@studio.sheet, old @studio.sheet)
+      and identical(@history, old @history)
+  }
+
   if request is not :hold(_) { @end_show() }
   if request is not :hold(_) | :act(:move(_)) { @end_stroke() }
   match request {

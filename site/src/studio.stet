@@ -46,6 +46,10 @@ pub fn Studio.apply(edit self, act: Act, hold: Hold = Hold {}) {
     identical(@brush.loads, old @brush.loads) and @brush.shape == hold.shape
   }
 
+  // Stirring evens the ink and keeps every unit of it. Like any care, it leaves the paper alone.
+  claim if act is :care(:stir) { @brush.loads.is_stirred_from(old @brush.loads) }
+  claim if act is :care(_) { identical(@sheet, old @sheet) }
+
   match act {
     :care(care) => {
       @brush.take_up(hold)
