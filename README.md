@@ -109,7 +109,7 @@ each hold paints. So is how unlike two flicks are, for the first 256 in a sittin
 
 **Rain fades before the ground, however you hold the brush or press it.** This is only tested, in
 drawn holds and lies of the hairs, at pressures from 0 to 1 and speeds from 0.1 to 6 pixels a
-millisecond.
+millisecond, both stirred and not.
 
 **Neither a storm nor a tab that's out of date ever replaces your painting.** These are proved
 (session, keeping, app):
@@ -140,7 +140,8 @@ much is asked of a hair, how much dries on it in the air, and how much a depth t
 **Ink passes only between touching hairs.** Two hairs touch if their tips are within 0.09 of the
 brush's radius. Each time that the brush bends, the pairs of hairs that belong close together take
 turns. That goes by their roots in a round brush, and by their places in the row in a flat one.
-These are proved, for the places where the tips then are (loads, brush, app):
+Stirring has its own rule, below. These are proved of bending, for the places where the tips then
+are (loads, brush, app):
 
 - If a pair touches, the wetter hair passes the drier a 24th of its lead, rounded down. If it
   doesn't, nothing passes. No other ink moves, so ink gets to a third hair only by being handed on.
@@ -150,13 +151,25 @@ These are proved, for the places where the tips then are (loads, brush, app):
 It's only tested that every hair is in some pairs.
 
 **Stirring never adds or loses a unit of water or soot, and never puts ink on the paper.** It too
-passes ink only between touching hairs. The saucer rolls the hairs of either shape into a round
-bundle, where each touches its neighbors, and those share their ink until it's even.
+passes ink only between touching hairs. The saucer rolls the hairs of either shape into a snug,
+round bundle. There each pair of neighbors that touch splits its water and its soot evenly, round
+after round, until no pair differs by more than a unit. Then the hairs spring back. These are proved
+(loads, brush, studio, session, app):
+
+- The rounds come to an end, and then no two hairs differ by more than 500 units of water or soot.
+- The brush has exactly the water and the soot that it had, and the sheet and Undo are unchanged.
+- Two hairs share only if their tips touch in that bundle, and that changes no other hair. Only
+  `Brush.stir` may have them do so.
+
+A stroke or a storm that's under way ends first, and what follows from that is only tested: the
+stroke leaves just the mark that lifting would, and it's your own brush that's stirred. So is that
+the button and the key ask for a stir, and that it counts as loading the brush.
 
 **A clump splits when the pull on it exceeds what its wetness can hold.** The pull is the furthest
 that two of its hairs are trying to go apart, across the stroke or along it. Each time that the
 brush bends, changes its shape or falls anew, a clump is judged by its own hairs, with the ink that
-they had just before. These are proved (clumps, brush):
+they had just before. A dip or a stir first gathers them all in one. These are proved (clumps,
+brush):
 
 - A clump that can hold its pull stays whole, though it may be joined to others.
 - No clump is left that's pulled harder than it can hold. The pieces of a torn one may at once join
