@@ -101,28 +101,28 @@ They hold for every shape and turn, and so do their proofs.
 
 - A new hold changes nothing else in the session: not the brush, Undo, a stroke or a storm. No other
   request changes the session's hold.
-- The brush takes up that hold when it's next used, and doing so leaves each hair's ink as it was.
-  So does letting the hairs fall anew.
+- Reshaping or turning the brush leaves each hair's ink as it was. So does letting the hairs fall
+  anew after a stroke.
 
-It's only tested that the controls send the hold that they show, that a storm has its own, and what
-each hold paints. So is how unlike two flicks are, for the first 256 in a sitting.
+It's only tested that the brush gets the hold that the controls show, that a storm has its own, and
+what each hold paints. So is how unlike two flicks are, for the first 256 in a sitting.
 
-**Rain fades before the ground, however you hold the brush or press it.** This is only tested, in
-drawn holds and lies of the hairs, at pressures from 0 to 1 and speeds from 0.1 to 6 pixels a
+**Rain fades before the ground, however you hold the brush or press it.** This is only tested, with
+random holds and falls of the hairs, at pressures from 0 to 1 and speeds from 0.1 to 6 pixels a
 millisecond, both stirred and not.
 
 **Neither a storm nor a tab that's out of date ever replaces your painting.** These are proved
 (session, keeping, app):
 
-- While a storm is showing, the session offers nothing for saving but a picture that it set aside.
-- A press or Take the brush, on a storm that covers a painting, shows the picture that the storm
-  holds, and starts no stroke.
+- While the sheet is marked as a storm, only a picture that was set aside is offered for saving.
+- A press or Take the brush, on a storm that covers a painting, brings back the picture that was put
+  under it, and starts no stroke.
 - A save writes only if the read just before it found no painting, or the one that this tab last
   saw. Only `save_alone` may write a file.
 
-It's only tested that the picture that's held or set aside is your painting, that `save_alone`
-always makes that check, that a tab remembers and recognizes the right save, and that the lock keeps
-other tabs out between the read and the write.
+It's only tested that every storm is marked as one, and that the picture that's set aside or put
+under it is your painting. It's also only tested that every save goes through that check, that a tab
+recognizes the save that it last saw, and that no other tab saves between the read and the write.
 
 **Each hair holds a whole number of ink units, and never gives more than it has.** A unit is water
 or soot, and a hair holds up to 100,000. These are proved (ink, loads, trail, studio, app):
@@ -131,15 +131,15 @@ or soot, and a hair holds up to 100,000. These are proved (ink, loads, trail, st
   gives, and no other hair changes.
 - Each drop that's put on the paper is just what one hair has lost. `Trail.rub` does that, and no
   other code on the page may call `Sheet.soak`.
-- No stroke adds to the brush's water or soot. Undo and reloading swap in an earlier brush.
+- No stroke adds to the brush's water or soot, though Undo and "Load it again" can put ink back.
 - A dipped hair has all the ink that it took from the dish, and the rest is ink that it had.
 
 It's only tested that a drop is all there once it's been shared among pixels and has bled. So is how
 much is asked of a hair, how much dries on it in the air, and how much a depth takes up.
 
 **Ink passes only between touching hairs.** Two hairs touch if their tips are within 0.09 of the
-brush's radius. Each time that the brush bends, the pairs of hairs that belong close together take
-turns. That goes by their roots in a round brush, and by their places in the row in a flat one.
+brush's radius. Each time that the brush bends, each pair of neighbors has a turn to pass ink.
+Neighbors are hairs that are close at the root in a round brush, or in the row in a flat one.
 Stirring has its own rule, below. These are proved of bending, for the places where the tips then
 are (loads, brush, app):
 
@@ -148,28 +148,28 @@ are (loads, brush, app):
 - No ink is made or lost, and none enters or leaves a group of hairs that touches no other.
 - Only `Brush.bend` may make ink creep, and only `Brush.care` may dip a hair.
 
-It's only tested that every hair is in some pairs.
+It's only tested that every hair has neighbors.
 
-**Stirring never adds or loses a unit of water or soot, and never puts ink on the paper.** It too
-passes ink only between touching hairs. The saucer rolls the hairs of either shape into a snug,
-round bundle. There each pair of neighbors that touch splits its water and its soot evenly, round
-after round, until no pair differs by more than a unit. Then the hairs spring back. These are proved
-(loads, brush, studio, session, app):
+**Stirring never adds or loses a unit of water or soot, and never puts ink on the paper.** The
+saucer rolls the hairs of either shape into the same snug bundle, where all neighbors touch,
+whatever clumps they were in. Neighbors share their ink until it's even, and then the hairs spring
+back. These are proved of a stir with no stroke or storm under way (loads, brush, studio, session,
+app):
 
-- The rounds come to an end, and then no two hairs differ by more than 500 units of water or soot.
+- Stirring ends, and then no two hairs differ by more than 500 units of water or soot.
 - The brush has exactly the water and the soot that it had, and the sheet and Undo are unchanged.
 - Two hairs share only if their tips touch in that bundle, and that changes no other hair. Only
   `Brush.stir` may have them do so.
 
-A stroke or a storm that's under way ends first, and what follows from that is only tested: the
-stroke leaves just the mark that lifting would, and it's your own brush that's stirred. So is that
-the button and the key ask for a stir, and that it counts as loading the brush.
+The rest is only tested. A stir in a stroke first lifts the brush, which leaves the stroke's tail on
+the paper, and refills the brush if "Load it again" is on. A stir in a storm stops it, and stirs
+your own brush. A nearly dry brush, where 500 units is a lot, comes to one tone too. The button and
+the key both stir, and that counts as loading the brush.
 
 **A clump splits when the pull on it exceeds what its wetness can hold.** The pull is the furthest
-that two of its hairs are trying to go apart, across the stroke or along it. Each time that the
-brush bends, changes its shape or falls anew, a clump is judged by its own hairs, with the ink that
-they had just before. A dip or a stir first gathers them all in one. These are proved (clumps,
-brush):
+that two of its hairs are trying to go apart, across the stroke or along it. These are proved for
+each time that the brush bends or changes shape, with the ink that the hairs had just before
+(clumps, brush):
 
 - A clump that can hold its pull stays whole, though it may be joined to others.
 - No clump is left that's pulled harder than it can hold. The pieces of a torn one may at once join
@@ -177,9 +177,13 @@ brush):
 - A greater mean wetness never holds less, and hairs that all have no ink are never left in a clump.
 - Every hair is in exactly one clump.
 
-The proofs take the code's word for where a hair is trying to go, and for the curve from wetness to
-hold. Those are only tested. So is where a clump tears, that wet clumps join again, and that a
-clump's tips draw together and turn with the handle.
+A dip, a wipe or a stir first gathers all the hairs in one clump. It's proved that a stir then
+leaves only clumps that can hold. The same rule applies after a dip, a blot or a wipe, and when the
+hairs fall anew, but that isn't proved.
+
+Where a hair is trying to go, and how much a given wetness holds, are only tested. So is where a
+clump tears, that wet clumps join again, and that a clump's tips draw together and turn with the
+handle.
 
 **Dry hairs catch only the bumps.** These are proved (grain, sheet, trail):
 
@@ -188,9 +192,10 @@ clump's tips draw together and turn with the handle.
   drop isn't runny.
 - One that's at least two fifths full can reach every hollow, and drying never lets it catch more.
 
-It's only tested that a hair does mark what it can reach, along its tip's path, and that the picture
-shows the stain. So is how the hand's speed is worked out, and that a drop that isn't runny stays
-put on dry paper. On wet paper, a dry mark blurs into the hollows.
+It's only tested that the bumps are under half of the paper, that a hair does mark what it can reach
+along its tip's path, and that the picture shows the stain. So is how the hand's speed is worked
+out, and that a drop that isn't runny stays put on dry paper. On wet paper, a dry mark blurs into
+the hollows.
 
 It's also proved that the "Ink left" figure is worked out as the true percent, rounded up, and that
 a report from the pointer keeps its time, and is given a pressure only if it's a pen's. Where one
