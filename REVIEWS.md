@@ -59,3 +59,65 @@ run on them. README.md now says where each of those proofs stops.
 - `Brush.fall` doesn't judge the clumps.
 - `Brush.wipe` leaves all the dry hairs in one clump.
 - The paper is all bumps.
+
+## 2027-01-09, at aff80ce
+
+A second look at the same code, where the first didn't go. One bug was found, and it takes a fault
+in the browser to show it. The pen's bug above is still there.
+
+### The bug: if a write never ends, saving stops with no warning
+
+- **Input.** Paint a Line and let it be saved. Then have the browser leave its next write unfinished,
+  as a stalled disk might, by running this in the console. Paint three more Lines, 20 seconds apart,
+  wait another 20 seconds, and reload.
+
+      const put = IDBObjectStore.prototype.put
+      IDBObjectStore.prototype.put = function (...all) {
+        const request = put.apply(this, all), hold = () => { this.count().onsuccess = hold }
+        hold()
+        return request
+      }
+
+- **The right answer.** "This browser can't keep your painting. Use Save to download it." README.md
+  says that there's a warning each time that saving stops working, and a save whose read never ends
+  does bring that one.
+- **What it did.** It gave no warning in over a minute, and after the reload all three Lines were
+  gone. The stall was made by hand, and none was seen to happen by itself.
+
+### For the owner to decide
+
+Each was seen. The first four can lose work, and README.md allows them.
+
+1. **New sheet on a storm replaces the painting that's hidden under it.** Paint, Watch a storm, and
+   press New sheet to clear the storm. Nothing asks or warns, and after a reload the painting is
+   gone. Pressing Save first doesn't help, since that downloads the storm.
+2. **An out-of-date tab's only warning covers controls.** In a window of 1366 by 768 it hides Shape,
+   Turn and Weight, so a painter will dismiss it. Nothing then shows that the tab isn't saving, and
+   a reload lost two more strokes. Should a sign stay in sight?
+3. **A damaged painting goes without a word.** With one byte cut from the kept file, the page opened
+   on a bare sheet with no message, and the first stroke replaced the file.
+4. **With no locks, as on plain http, two tabs that save at once both seem to succeed.** With the
+   locks removed and storage held up for two seconds, one tab's stroke was lost, and neither warned.
+5. **A slow start looks like a bare sheet, and takes strokes.** With the read held up for three
+   seconds, a drag showed nothing, and then landed on the kept painting.
+6. **The least tremor in a pen stops a Line's blot from running.** Held at a pressure of 0.6 for
+   three seconds, a still pen made a blot 60 pixels wide. One that circled by a tenth of a pixel
+   made one of 20. The pen was emulated, so this is worth trying with a real one.
+7. **Under a tall sheet, the strip is at two thirds of the paper's scale.** It fits 1,440 pixels in
+   the width where the paper has 960, so the next stroke looks thinner and shorter than it will be.
+8. **A stroke that begins off the paper leaves nothing,** though the storm's own strokes sweep in
+   from there.
+
+### What else was tried, with nothing found
+
+- Input: Help opened in a stroke; painting with the page's text selected; Caps Lock, Ctrl+S and the
+  browser's zoom keys; pinch zoom and dense screens; reports up to 150 milliseconds late; and a
+  processor six times slower, which gave a Line of the same size.
+- Keeping: clearing the site's data under an open tab, and Save, whose PNG matched to the pixel.
+  After 750 strokes, memory and storage had stopped growing, and a reload gave the same picture.
+- The proved rules, in Chromium, for 120 random loads: a new hold or a stir never changed "Ink
+  left", and a stir never marked the paper. Undo put back the picture and the close-up exactly.
+- In scratch tests: taps at sizes from 3 to 120; a spent brush in short strokes; fine Lines, stirred
+  or not; and the strip against the real stroke, whose ends were within about a tenth of each other.
+- Two rough edges: at a quarter of the processor's speed, holding Ctrl+Z for a second froze the page
+  for two. With text at 150% in a window of 1280 by 720, a storm's caption overlaps the paper.
