@@ -81,6 +81,13 @@ pub fn Session.handle(edit self, request: Request) {
     @showing is :painting and @studio.sheet.picture == painting and not @studio.is_painting()
   }
 
+  // Nothing replaces a painting that a storm covers: it stays there, or comes back. Undo and Redo
+  // go by what's in the history, so that's only tested of them.
+  claim if old @showing is :storm_over(painting) and request is not :undo | :redo {
+    (@showing == old @showing and @keeping == old @keeping)
+      or (@showing is :painting and @studio.sheet.picture == painting)
+  }
+
   // Stirring always evens the brush. With no stroke or storm to end first, it keeps every unit of
   // the ink, and changes neither the paper nor Undo.
   claim if request is :act(:care(:stir)) { @studio.brush.loads.is_even() }

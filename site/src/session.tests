@@ -322,6 +322,36 @@ test "nothing puts a storm in a painting's place, and a press brings it back" (
   expect sitting.kept == painting
 }
 
+// What can be pressed, with the storm's own sheet among the new ones.
+const presses: List<Request> = [
+  :watch(:tall, 2),
+  :new_sheet(:wide),
+  :new_sheet(:tall),
+  :undo,
+  :redo,
+  :stop_watching,
+  :set_reloading(true),
+  :act(:care(:blot)),
+  :act(:press(Sample { at: vec2(60.0, 30.0), time: 0.0 }, 15.0)),
+]
+
+test "whatever is pressed while a storm hides a painting, that painting is the one that's kept" (
+  picks: [u8; 6],
+) {
+  set_time_limit(240s)
+  var sitting = Sitting.resumed()
+  sitting.session.handle(:watch(:tall, 1))
+  for pick in picks {
+    before = copy sitting.session.showing
+    sitting.session.handle(presses[Int(pick) % presses.size])
+    sitting.frame()
+    if before is :storm_over(painting) {
+      expect sitting.kept == painting
+      expect sitting.session.showing == before or sitting.session.version().picture == painting
+    }
+  }
+}
+
 test "a press brings the painting back from under more storms than Undo can reach" {
   set_time_limit(120s)
   var sitting = Sitting.resumed()
