@@ -52,8 +52,8 @@ The page opens by painting a storm with the same brush that you get. Take the br
   pointer, shows the turn. During a storm, the close-up shows the storm's own hold.
 - **A storm** that you start over your ink, or over another such storm, is only for watching.
   Pressing the paper, or Take the brush, brings your painting back as Undo would, however many
-  storms cover it. That press makes no mark. A storm over a bare sheet can be painted on, and is
-  then your painting.
+  storms cover it. That press makes no mark, and New sheet is disabled until then, even once the
+  storm has ended. A storm over a bare sheet can be painted on, and is then your painting.
 - **Undo** goes back 60 steps. It puts a stroke's ink back in the brush, and Redo takes it out. But
   if the brush has been loaded, dipped, touched, blotted, stirred or wiped since a step, they change
   only the sheet. Turning on "Load it again" counts as loading it.
@@ -117,12 +117,14 @@ millisecond, both stirred and not.
 - While the sheet is marked as a storm, only a picture that was set aside is offered for saving.
 - A press or Take the brush, on a storm that covers a painting, brings back the picture that was put
   under it, and starts no stroke.
+- Any other request but Undo or Redo leaves that picture under the storm, or brings it back.
 - A save writes only if the read just before it found no painting, or the one that this tab last
   saw. Only `save_alone` may write a file.
 
 It's only tested that every storm is marked as one, and that the picture that's set aside or put
-under it is your painting. It's also only tested that every save goes through that check, that a tab
-recognizes the save that it last saw, and that no other tab saves between the read and the write.
+under it is your painting. So is that Undo and Redo never replace a covered painting. It's also only
+tested that every save goes through that check, that a tab recognizes the save that it last saw, and
+that no other tab saves between the read and the write.
 
 **Each hair holds a whole number of ink units, and never gives more than it has.** A unit is water
 or soot, and a hair holds up to 100,000. These are proved (ink, loads, trail, studio, app):

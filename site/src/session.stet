@@ -66,8 +66,8 @@ pub fn Session.is_busy(self) -> Bool {
   @show is not none or @studio.is_painting() or not @studio.sheet.is_dry()
 }
 
-// A new hold changes nothing else. Any other request stops a storm, and any but a move ends the
-// stroke that's under way.
+// A new hold changes nothing else, and a new sheet is refused while a storm covers a painting. Any
+// other request stops a storm, and any but a move ends the stroke that's under way.
 pub fn Session.handle(edit self, request: Request) {
   claim if request is :hold(hold) {
     identical(self, Session { ..old self, hold })
@@ -97,6 +97,7 @@ pub fn Session.handle(edit self, request: Request) {
       and identical(@history, old @history)
   }
 
+  if request is :new_sheet(_) and @is_painting_covered() { return }
   if request is not :hold(_) { @end_show() }
   if request is not :hold(_) | :act(:move(_)) { @end_stroke() }
   match request {
@@ -228,9 +229,7 @@ fn Session.travel(edit self, step: fn(edit History<Version>, edit Version) -> Bo
 
 // Clear water doesn't show in the picture.
 fn Session.has_fresh_sheet(self, shape: Shape) -> Bool {
-  not @is_painting_covered()
-    and @studio.sheet.is_dry()
-    and @studio.sheet.snapshot() == shape.blank()
+  @studio.sheet.is_dry() and @studio.sheet.snapshot() == shape.blank()
 }
 
 fn Session.start_sheet(edit self, shape: Shape, showing: Showing = :painting) {
@@ -243,11 +242,8 @@ fn Session.start_sheet(edit self, shape: Shape, showing: Showing = :painting) {
 fn Session.lay_out(edit self, version: Version) {
   if version.showing is :painting {
     @keeping = :due
-  } else if @showing is :painting {
-    // These differ when New sheet is undone, and its blank has to give way to the covered painting.
-    leaving = @studio.sheet.snapshot()
-    painting = if version.showing is :storm_over(covered) { covered } else { leaving }
-    if @keeping is :due | :due_when_dry or painting != leaving { @keeping = :set_aside(painting) }
+  } else if @keeping is :due | :due_when_dry {
+    @keeping = :set_aside(@studio.sheet.snapshot())
   }
 
   if version.loadings == @loadings { @studio.swap_brush(version.brush) }

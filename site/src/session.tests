@@ -192,7 +192,6 @@ test "a storm over a bare sheet can be painted on, even if it follows another" {
 
 test "a new sheet can be painted on, even if the storm before it had made no mark yet" {
   var session = small_session()
-  session.line(30.0)
   session.handle(:watch(:tall, 1))
   session.handle(:new_sheet(:tall))
   session.start_line(30.0)
@@ -363,12 +362,14 @@ test "a press brings the painting back from under more storms than Undo can reac
   expect sitting.kept == Sitting.resumed().kept
 }
 
-test "undoing a new sheet that followed a storm keeps the painting under that storm again" {
+// The button is disabled only from the next frame.
+test "a new sheet that's asked for just after a storm over a painting doesn't even stop it" {
   var sitting = Sitting.resumed()
   for request in [Request.watch(:tall, 1), Request.new_sheet(:wide), Request.undo] {
     sitting.session.handle(request)
     sitting.frame()
-    expect (sitting.kept == Sitting.resumed().kept) == (request != :new_sheet(:wide))
+    expect sitting.kept == Sitting.resumed().kept
+    expect (sitting.session.stage() == :sky) == (request != :undo)
   }
 }
 
