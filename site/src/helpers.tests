@@ -66,3 +66,13 @@ pub fn click_and_wait(tab: BrowserTab, label: Str) {
   tab.click(label)
   wait(50ms)
 }
+
+pub fn line(tab: BrowserTab, y: F64) {
+  tab.click("Line")
+  drag(tab, (0.2, y), (0.3, y), moves: 1)
+}
+
+pub const warning = "This browser can't keep your painting. Use Save to download it."
+
+pub const outdated =
+  "Another tab has changed your painting. Use Save to download this one, or reload to see that one."

@@ -1,5 +1,5 @@
 import test_tabs { BrowserTab, becomes_true, css, wait }
-import ./helpers { click_and_wait, drag, light_at, open_quietly, shade_at }
+import ./helpers { click_and_wait, drag, light_at, line, open_quietly, outdated, shade_at, warning }
 
 with test_tabs
 
@@ -132,8 +132,6 @@ test "New sheet clears away a storm that's over a bare sheet" {
   expect light_at(tab, 0.2, 0.07) >= 232 and not tab.is_visible("Take the brush")
 }
 
-const warning = "This browser can't keep your painting. Use Save to download it."
-
 test "a damaged painting gives a bare sheet, and a full device gives a warning" {
   set_time_limit(120s)
   tab = open_quietly()
@@ -173,14 +171,6 @@ test "there's a warning each time that saving stops working, and only then" {
     expect warns_of_stroke(tab, is_full) == (is_full and not was_full)
     was_full = is_full
   }
-}
-
-const outdated =
-  "Another tab has changed your painting. Use Save to download this one, or reload to see that one."
-
-fn line(tab: BrowserTab, y: F64) {
-  tab.click("Line")
-  drag(tab, (0.2, y), (0.3, y), moves: 1)
 }
 
 // Which of these rows have a line on the paper.

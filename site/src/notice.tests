@@ -1,0 +1,50 @@
+import test_tabs { BoundingBox, BrowserTab, css, wait }
+import ./helpers { line, open_quietly, outdated, warning }
+import ./picture { Picture }
+
+with test_tabs
+
+const controls = "button, input, label"
+
+fn bring_on(tab: BrowserTab, words: Str) {
+  if words == outdated {
+    tab.store_file("painting", Picture.blank(1, 1).to_bytes())
+  } else {
+    tab.set_storage_full(true)
+  }
+
+  line(tab, 0.2)
+}
+
+fn is_within(box: BoundingBox, window: (Int, Int)) -> Bool {
+  0.0 <= box.x <= F64(window.0) - box.width and 0.0 <= box.y <= F64(window.1) - box.height
+}
+
+fn box_of(tab: BrowserTab, words: Str) -> BoundingBox {
+  tab.bounding_box(css("body :not(:has(*))", text: words))
+}
+
+fn expect_in_the_clear(tab: BrowserTab, words: Str, window: (Int, Int)) {
+  box = box_of(tab, words)
+  expect is_within(box, window)
+  for other in tab.bounding_boxes(css("#paper, {controls}")) { expect not box.overlaps(other) }
+}
+
+test "a warning stays in sight, covers nothing, and leaves the paper where it was" {
+  set_time_limit(240s)
+  (window, words) = (each((1440, 900), (1366, 768), (390, 844)), each(warning, outdated))
+  tab = open_quietly()
+  tab.resize(window.0, window.1)
+  (paper, buttons) = (tab.bounding_box(css("#paper")), tab.count(css("button")))
+  bring_on(tab, words)
+  expect_in_the_clear(tab, words, window)
+
+  for y in [0.4, 0.6, 0.8] { line(tab, y) }
+  tab.press("escape")
+  wait(6s)
+  expect_in_the_clear(tab, words, window)
+  expect tab.bounding_box(css("#paper")) == paper and tab.count(css("button")) == buttons
+  if window == (1440, 900) {
+    expect tab.bounding_boxes(css(controls)).all(control => is_within(control, window))
+  }
+}
