@@ -48,3 +48,39 @@ test "a warning stays in sight, covers nothing, and leaves the paper where it wa
     expect tab.bounding_boxes(css(controls)).all(control => is_within(control, window))
   }
 }
+
+// These lie on both sides of each width and height at which the layout changes.
+const widths = [320, 390, 639, 640, 768, 899, 900, 1189, 1190, 1366, 1920]
+const heights = [375, 519, 520, 640, 769, 830, 1024]
+
+fn places(tab: BrowserTab) -> List<BoundingBox> { tab.bounding_boxes(css("#paper, {controls}")) }
+
+test "in any window, a warning is in sight, covers nothing and moves nothing" {
+  set_time_limit(240s)
+  windows = widths.flat_map(width => heights.map(height => (width, height)))
+  tab = open_quietly()
+  before = windows.map(window => {
+    tab.resize(window.0, window.1)
+    places(tab)
+  })
+
+  for words in [warning, outdated] {
+    bring_on(tab, words)
+    for at, window in windows {
+      tab.resize(window.0, window.1)
+      expect_in_the_clear(tab, words, window)
+      expect places(tab) == before[at] and not tab.overflows_horizontally(css("html"))
+    }
+  }
+}
+
+test "a warning is still in sight on a phone that's scrolled down to the last control" {
+  set_time_limit(120s)
+  tab = open_quietly()
+  tab.resize(390, 844)
+  bring_on(tab, outdated)
+  box = box_of(tab, outdated)
+  tab.scroll_by("Line", 0.0, 2000.0)
+  wait(500ms)
+  expect is_within(tab.bounding_box("Weight"), (390, 844)) and box_of(tab, outdated) == box
+}
