@@ -66,10 +66,13 @@ working. If the browser can't read the painting within ten seconds, the page say
 nothing until it's reloaded. One that's read but damaged gives way to a new sheet.
 
 A tab never saves over a painting that another has saved since this one last read or saved it. At
-its next change it gives a warning, which stays until it's dismissed, and it saves nothing more
-until it's reloaded. You can go on painting there, and Save still downloads it. A picture that
-hasn't changed isn't saved again. Tabs take turns to save, and one that can't get its turn in ten
-seconds warns that it can't.
+its next change it gives a warning, and it saves nothing more until it's reloaded. You can go on
+painting there, and Save still downloads it. A picture that hasn't changed isn't saved again. Tabs
+take turns to save, and one that can't get its turn in ten seconds warns that it can't.
+
+Either warning takes the title's place for as long as it's true, and can't be dismissed. If both are
+true, it's the one about another tab. Its room is always kept, so it covers and moves nothing, and
+on a phone the header stays put while the rest scrolls. Help shows it too, beside Close.
 
 A new sheet is tall in an upright window, and wide otherwise. If you've asked for reduced motion, no
 storm starts by itself.
@@ -223,4 +226,5 @@ It's all in site/src. The first four rows have no vars or views.
 | The page | app, easel (the frame loop), paper, inkstand, holding, closeup, tip, scrap, and others |
 
 The page uses Stet's look, icons, dialog, toasts, tooltips, shortcuts and extra/undo. It leaves out
-extra/zoomable, since a drag on the paper has to paint and not pan.
+extra/zoomable, since a drag on the paper has to paint and not pan. The two warnings about saving
+aren't toasts, since those cover the controls and can be dismissed.

@@ -30,7 +30,14 @@ body { background: var(--slate) }
   padding: 10px 20px;
 }
 
+/* A warning takes the title's place, and some of the header's padding. */
+.title { flex: auto; display: grid; align-items: center; margin-block: -2px }
+.title > * { grid-area: 1 / 1 }
+.title:has(p) h1 { opacity: 0 }
+
 h1 { margin: 0; font-size: 1.4rem; font-weight: 400; letter-spacing: 0.01em; color: var(--paper) }
+
+.desk { display: contents }
 
 /* The paper is as large as will fit, with the caption and the scrap below it. */
 main {
@@ -72,8 +79,11 @@ legend { margin-bottom: 5px; padding: 0; font-size: 0.8rem; font-weight: 500; co
 
 /* An upright phone or tablet has the controls under the paper, with the quickest of them first. */
 @media (orientation: portrait), (width < 640px) {
-  .studio { display: block; height: auto; min-height: 100dvh }
-  .studio > header { justify-content: center; padding: 8px 12px 4px }
+  .studio { display: flex; flex-direction: column }
+  .studio > header { justify-content: center; padding: 8px 12px 4px; text-align: center }
+
+  /* The header doesn't scroll, so a warning there stays in sight and covers nothing. */
+  .desk { display: block; overflow-y: auto }
   main { container-type: normal; display: block; margin: 0 12px 12px }
   main > * { width: min(100%, 62dvh * var(--aspect)); margin-inline: auto }
 

@@ -11,6 +11,7 @@ import ./holding { Holding }
 import ./inkstand { Inkstand }
 import ./keeping
 import ./loads
+import ./notice { Notice }
 import ./paper { Paper }
 import ./scrap { Scrap }
 import ./sheet
@@ -41,11 +42,13 @@ view Page() {
     on.keydown={commands.press(event)}
   >
     <header>
-      <h1>"The Brush That Runs Dry"</h1>
+      <div class="title"><h1>"The Brush That Runs Dry"</h1><Notice/></div>
       <Toolbar/>
     </header>
-    <main style.--aspect={F64(easel.size.0) / F64(easel.size.1)}><Paper/><Caption/><Scrap/></main>
-    <aside aria-label="The brush"><Closeup/><Inkstand/><Holding/></aside>
+    <div class="desk">
+      <main style.--aspect={F64(easel.size.0) / F64(easel.size.1)}><Paper/><Caption/><Scrap/></main>
+      <aside aria-label="The brush"><Closeup/><Inkstand/><Holding/></aside>
+    </div>
     <commands.Help/>
     <toasts.ToastList/>
     <tooltips.Tooltips/>

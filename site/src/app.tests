@@ -393,6 +393,7 @@ test "a phone gets a tall sheet that fits, and ink lands under the pointer" {
   click_and_wait(tab, "New sheet")
   box = tab.bounding_box(css("#paper"))
   expect box.height > box.width and not tab.overflows_horizontally(css("html"))
+  expect not tab.overflows_horizontally(css(".desk"))
   expect tab.bounding_box("Rain").y < 700.0
 
   tab.click("Line")

@@ -4,6 +4,7 @@ import widgets/shortcuts { Command }
 import ./easel
 import ./holding
 import ./inkstand
+import ./notice { Notice }
 import ./recipes { Recipe }
 
 type Order =
@@ -89,6 +90,9 @@ pub view Help() {
       "still paints."
     </p>
     <shortcuts.Sheet commands={commands} class="wide-only"/>
-    <footer><button class="primary" on.click={@shows_help = false}>"Close"</button></footer>
+    // The dialog may hide the header's warning, and keeps it from a screen reader.
+    <footer>
+      <Notice/><button class="primary" on.click={@shows_help = false}>"Close"</button>
+    </footer>
   </dialog.Dialog>
 }

@@ -11,7 +11,7 @@ const patience = 10s
 data Kept { name: Text, bytes: List<u8> }
 
 type Reading = found(Frozen<Kept>) | missing | failed
-type Outcome = saved | refused | outdated
+pub type Outcome = saved | refused | outdated
 
 // What the browser had when this tab last read or saved the painting.
 var last_seen = Reading.failed
@@ -19,8 +19,8 @@ var last_seen = Reading.failed
 // The newest picture that's waiting for an earlier save to end.
 var unsaved: Picture? = none
 
-// How the last save ended. A run of failures gets one warning.
-var outcome = Outcome.saved
+// How the last save ended.
+pub var outcome = Outcome.saved
 
 pub fn load() -> Picture? {
   @last_seen = await read_kept()
@@ -113,16 +113,4 @@ fn replace_kept(seen: Reading, picture: Picture) -> Outcome {
   :saved
 }
 
-fn report(latest: Outcome) {
-  if replace(edit @outcome, latest) == latest { return }
-  match latest {
-    :saved => {}
-    :refused =>
-      toasts.show("This browser can't keep your painting. Use Save to download it.", kind: :warning)
-    :outdated => toasts.show(
-      "Another tab has changed your painting. Use Save to download this one, or reload to see that one.",
-      kind: :warning,
-      duration: 0s,
-    )
-  }
-}
+fn report(latest: Outcome) { @outcome = latest }

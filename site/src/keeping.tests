@@ -145,13 +145,14 @@ test "a damaged painting gives a bare sheet, and a full device gives a warning" 
   expect tab.is_visible(warning)
 }
 
-// Makes a stroke, and says whether that brought a warning, which is then given time to go.
+// Makes a stroke, and says whether there's then a warning, which must be the same a while later.
 fn warns_of_stroke(tab: BrowserTab, is_full: Bool) -> Bool {
   tab.set_storage_full(is_full)
   tab.click("Rain")
   drag(tab, (0.2, 0.6), (0.22, 0.6), moves: 1)
   is_warned = tab.is_visible(warning)
   wait(6s)
+  expect tab.is_visible(warning) == is_warned
   is_warned
 }
 
@@ -161,15 +162,13 @@ test "a device that fills up for a second time gives a second warning" {
   expect [true, false, true].map(is_full => warns_of_stroke(tab, is_full)) == [true, false, true]
 }
 
-test "there's a warning each time that saving stops working, and only then" {
+test "there's a warning for as long as saving doesn't work, and only then" {
   set_time_limit(240s)
   tab = open_quietly()
-  var was_full = false
 
   // Every run of three saves that work or fail is somewhere in this.
   for is_full in [false, false, false, true, false, true, true, true, false, false] {
-    expect warns_of_stroke(tab, is_full) == (is_full and not was_full)
-    was_full = is_full
+    expect warns_of_stroke(tab, is_full) == is_full
   }
 }
 

@@ -8,11 +8,11 @@ const controls = "button, input, label"
 
 fn bring_on(tab: BrowserTab, words: Str) {
   if words == outdated {
+    tab.set_storage_full(false)
     tab.store_file("painting", Picture.blank(1, 1).to_bytes())
-  } else {
-    tab.set_storage_full(true)
   }
 
+  tab.set_storage_full(true)
   line(tab, 0.2)
 }
 
@@ -83,4 +83,17 @@ test "a warning is still in sight on a phone that's scrolled down to the last co
   tab.scroll_by("Line", 0.0, 2000.0)
   wait(500ms)
   expect is_within(tab.bounding_box("Weight"), (390, 844)) and box_of(tab, outdated) == box
+}
+
+test "one warning shows at a time, in a region that a screen reader is already listening to" {
+  set_time_limit(120s)
+  tab = open_quietly()
+  expect tab.count(css("header [aria-live]")) == 1 and tab.count(css("header p")) == 0
+  for words in [warning, outdated] {
+    bring_on(tab, words)
+    expect tab.texts(css("header [aria-live]")) == [words]
+    tab.click("Help")
+    expect tab.texts(css("dialog footer [aria-live]")) == [words]
+    tab.click("Close")
+  }
 }

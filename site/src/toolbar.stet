@@ -30,7 +30,12 @@ pub view Toolbar() {
       disabled={not easel.can_redo}
       on.click={easel.send(:redo)}
     />
-    <Tool label="New sheet" icon={icons.file} disabled={easel.is_painting_covered} on.click={easel.new_sheet()}/>
+    <Tool
+      label="New sheet"
+      icon={icons.file}
+      disabled={easel.is_painting_covered}
+      on.click={easel.new_sheet()}
+    />
     <Tool label="Save" icon={icons.download} on.click={download()}/>
     <Tool label="Help" icon={icons.circle_help} on.click={commands.open_help()}/>
   </div>
