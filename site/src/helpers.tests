@@ -72,6 +72,24 @@ pub fn line(tab: BrowserTab, y: F64) {
   drag(tab, (0.2, y), (0.3, y), moves: 1)
 }
 
+// Which of these rows have a line on the paper.
+pub fn shown(tab: BrowserTab, rows: [F64]) -> List<F64> {
+  rows.filter(y => light_at(tab, 0.24, y) < 60)
+}
+
+// Whether the painting that the browser has is black at shares of its width and height.
+pub fn is_kept_black(tab: BrowserTab, x: F64, y: F64) -> Bool {
+  file = tab.stored_file("painting") else return false
+  picture = Picture.from_bytes(file.body) else panic("the page saves whole pictures")
+  (column, row) = (x * F64(picture.width()), y * F64(picture.height()))
+  shade_at(picture, column.to_int_clamped(), row.to_int_clamped()) > 200
+}
+
+pub fn reload(tab: BrowserTab) {
+  tab.reload()
+  wait(200ms)
+}
+
 pub const warning = "This browser can't keep your painting. Use Save to download it."
 
 pub const outdated =

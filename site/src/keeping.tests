@@ -1,5 +1,5 @@
 import test_tabs { BrowserTab, becomes_true, css, wait }
-import ./helpers { click_and_wait, drag, light_at, line, open_quietly, outdated, shade_at, warning }
+import ./helpers { click_and_wait, drag, is_kept_black, light_at, line, open_quietly, outdated, reload, shown, warning }
 
 with test_tabs
 
@@ -25,14 +25,6 @@ test "a run of quick strokes is still there after a reload" {
   tab.reload()
   wait(200ms)
   for y in rows { expect light_at(tab, 0.24, y) < 60 }
-}
-
-// Whether the painting that the browser has is black at shares of its width and height.
-fn is_kept_black(tab: BrowserTab, x: F64, y: F64) -> Bool {
-  file = tab.stored_file(key) else return false
-  picture = Picture.from_bytes(file.body) else panic("the page saves whole pictures")
-  (column, row) = (x * F64(picture.width()), y * F64(picture.height()))
-  shade_at(picture, column.to_int_clamped(), row.to_int_clamped()) > 200
 }
 
 test "the browser has each kind of change as soon as the paper shows it" {
@@ -65,11 +57,6 @@ test "a storm that's undone and redone doesn't replace the painting" {
   tab.reload()
   wait(200ms)
   expect light_at(tab, 0.3, 0.6) < 60
-}
-
-fn reload(tab: BrowserTab) {
-  tab.reload()
-  wait(200ms)
 }
 
 test "a drag on a storm brings back the painting that it covers, and makes no mark" {
@@ -170,11 +157,6 @@ test "there's a warning for as long as saving doesn't work, and only then" {
   for is_full in [false, false, false, true, false, true, true, true, false, false] {
     expect warns_of_stroke(tab, is_full) == is_full
   }
-}
-
-// Which of these rows have a line on the paper.
-fn shown(tab: BrowserTab, rows: [F64]) -> List<F64> {
-  rows.filter(y => light_at(tab, 0.24, y) < 60)
 }
 
 fn download(tab: BrowserTab) -> List<u8> {

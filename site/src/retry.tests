@@ -1,0 +1,58 @@
+import test_tabs { wait }
+import ./helpers { light_at, line, open_quietly, outdated, reload, shown, warning }
+
+with test_tabs
+
+test "a refused save is warned of until writes work, and is then made with no new stroke" {
+  set_time_limit(120s)
+  tab = open_quietly()
+  line(tab, 0.2)
+  tab.set_storage_full(true)
+  for y in [0.4, 0.6] { line(tab, y) }
+  wait(1m)
+  expect tab.is_visible(warning)
+
+  tab.set_storage_full(false)
+  wait(10s)
+  expect not tab.is_visible(warning)
+  reload(tab)
+  expect shown(tab, [0.2, 0.4, 0.6]) == [0.2, 0.4, 0.6]
+}
+
+test "a save that's tried again in a storm keeps the painting, and not the storm" {
+  set_time_limit(120s)
+  tab = open_quietly()
+  tab.set_storage_full(true)
+  line(tab, 0.6)
+  tab.set_frame_rate(5)
+  tab.click("Watch a storm")
+  wait(3s)
+  expect tab.is_visible(warning) and light_at(tab, 0.2, 0.07) < 232
+
+  tab.set_storage_full(false)
+  wait(10s)
+  expect not tab.is_visible(warning)
+  reload(tab)
+  expect shown(tab, [0.6]) == [0.6] and light_at(tab, 0.2, 0.07) >= 232
+}
+
+test "a save that's tried again doesn't replace what another tab has saved since" {
+  set_time_limit(120s)
+  (first, second) = (open_quietly(), open_quietly())
+  first.set_storage_full(true)
+  line(first, 0.2)
+  wait(1s)
+  expect first.is_visible(warning)
+  first.hide()
+  wait(50ms)
+  first.set_storage_full(false)
+  line(second, 0.4)
+
+  first.show()
+  wait(10s)
+  expect first.is_visible(outdated) and not first.is_visible(warning)
+  wait(1m)
+  reload(first)
+  expect shown(first, [0.2, 0.4]) == [0.4]
+  expect not first.is_visible(outdated) and not first.is_visible(warning)
+}
