@@ -1,5 +1,7 @@
-import test_tabs { wait }
-import ./helpers { light_at, line, open_quietly, outdated, reload, shown, warning }
+import test_tabs { BrowserTab, wait }
+import ./helpers {
+  click_and_wait, is_kept_black, light_at, line, open_quietly, outdated, reload, shown, warning,
+}
 
 with test_tabs
 
@@ -55,4 +57,46 @@ test "a save that's tried again doesn't replace what another tab has saved since
   reload(first)
   expect shown(first, [0.2, 0.4]) == [0.4]
   expect not first.is_visible(outdated) and not first.is_visible(warning)
+}
+
+const rows = [0.3, 0.6]
+
+fn kept_rows(tab: BrowserTab) -> List<F64> { rows.filter(y => is_kept_black(tab, 0.24, y)) }
+
+type Meanwhile = idle | storm | away
+
+test "whatever change is refused, there's a warning until it's kept, and it's kept by itself" {
+  set_time_limit(240s)
+  meanwhile = each(Meanwhile.idle, Meanwhile.storm, Meanwhile.away)
+  tab = open_quietly()
+  line(tab, rows[0])
+  for change in ["stroke", "Undo", "New sheet", "Undo"] {
+    wait(1s)
+    before = kept_rows(tab)
+    tab.set_storage_full(true)
+    if change == "stroke" { line(tab, rows[1]) } else { click_and_wait(tab, change) }
+    painting = shown(tab, rows)
+    expect painting != before
+
+    match meanwhile {
+      :idle => {}
+      :storm => for label in ["Watch a storm", "Blot half"] { click_and_wait(tab, label) }
+      :away => tab.hide()
+    }
+
+    wait(12s)
+    expect tab.is_visible(warning) and kept_rows(tab) == before
+    tab.set_storage_full(false)
+
+    // A hidden tab waits, so as not to put the one that's in use out of date.
+    if meanwhile == :away {
+      wait(12s)
+      expect tab.is_visible(warning) and kept_rows(tab) == before
+      tab.show()
+    }
+
+    wait(10s)
+    expect not tab.is_visible(warning) and kept_rows(tab) == painting
+    if meanwhile == :storm { click_and_wait(tab, "Undo") }
+  }
 }
