@@ -61,9 +61,12 @@ The page opens by painting a storm with the same brush that you get. Take the br
 
 The browser keeps one painting across reloads, but not the brush, its hold or Undo. It's saved as
 each stroke ends, and again once it's dry. Hiding the tab lifts the brush, dries the sheet and saves
-it. A storm that you only watch doesn't replace it. There's a warning each time that saving stops
-working. If the browser can't read the painting within ten seconds, the page says so, and saves
-nothing until it's reloaded. One that's read but damaged gives way to a new sheet.
+it. A storm that you only watch doesn't replace it. If the browser can't read the painting within
+ten seconds, the page says so, and saves nothing until it's reloaded. One that's read but damaged
+gives way to a new sheet.
+
+If a save fails, there's a warning until your latest painting has been kept. The tab tries again
+every five seconds while it's in sight, and as it's hidden or shown, by all the rules of any save.
 
 A tab never saves over a painting that another has saved since this one last read or saved it. At
 its next change it gives a warning, and it saves nothing more until it's reloaded. You can go on
@@ -222,8 +225,8 @@ It's all in site/src. The first four rows have no vars or views.
 | The rules | ink, loads, clumps, grain |
 | The brush | hairs, brush, hold, recipes, stroke (the hand's path), trail (hairs on paper) |
 | The paper | sheet, wash (its water), picture (its pixels) |
-| Using them | studio, session (Undo), rehearsal, storm, show |
-| The page | app, easel (the frame loop), paper, inkstand, holding, closeup, tip, scrap, and others |
+| Using them | studio, session (Undo), backlog (saving), rehearsal, storm, show |
+| The page | app, easel (the frame loop), paper, keeping, notice, inkstand, closeup, and others |
 
 The page uses Stet's look, icons, dialog, toasts, tooltips, shortcuts and extra/undo. It leaves out
 extra/zoomable, since a drag on the paper has to paint and not pan. The two warnings about saving

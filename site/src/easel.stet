@@ -33,7 +33,11 @@ fn best_shape() -> Shape {
 }
 
 pub fn run(paper: HTMLCanvasElement) {
-  document.on_visibilitychange(_ => @is_hidden = not Window.is_visible())
+  document.on_visibilitychange(_ => {
+    @is_hidden = not Window.is_visible()
+    keeping.catch_up()
+  })
+
   var session = await open_session()
   var wipes_seen = canvas.wipes
   loop {

@@ -1,26 +1,24 @@
 // Keeps the painting in the browser, so that it's still there after a reload. Every tab shares it.
 import browser
 import widgets/toasts
+import ./backlog { Backlog, Outcome }
 import ./picture { Picture }
 
 const key = "painting"
 const patience = 10s
+const retry_gap = 5s
 
 // Each save gives its file a new name, so one that's been seen needn't be read again. Older builds
 // of the page name them all `key`, and only their bytes tell those apart.
 data Kept { name: Text, bytes: List<u8> }
 
 type Reading = found(Frozen<Kept>) | missing | failed
-pub type Outcome = saved | refused | outdated
 
 // What the browser had when this tab last read or saved the painting.
 var last_seen = Reading.failed
 
-// The newest picture that's waiting for an earlier save to end.
-var unsaved: Picture? = none
-
-// How the last save ended.
-pub var outcome = Outcome.saved
+var backlog = Backlog()
+pub live warning = @backlog.warning
 
 pub fn load() -> Picture? {
   @last_seen = await read_kept()
@@ -62,31 +60,49 @@ fn give_up() -> Reading {
 
 // The page may close at any moment, so this starts at once.
 pub fn save(picture: Picture) {
-  @unsaved = picture
-  save_in_turn()
+  @backlog.add(picture)
+  catch_up()
 }
 
-action save_in_turn() {
+// Tries to save the latest picture, and then any that has come meanwhile.
+pub action catch_up() {
   skip if running
 
-  while @outcome != :outdated and @unsaved.take() is some(picture) { await save_alone(picture) }
+  while @backlog.next() is some(picture) {
+    change = copy @backlog.changes
+    await save_alone(change, picture)
+    if change == @backlog.changes { return }
+  }
+}
+
+// A hidden tab waits, since its save would put the tab that's in use out of date.
+task try_again {
+  run while @backlog.next() is not none
+
+  loop {
+    await sleep(retry_gap)
+    await until not catch_up.running
+    if Window.is_visible() { catch_up() }
+  }
 }
 
 // The lock stops another tab from saving between this one's read and its write. A browser has no
 // locks for a page that's served by plain http.
-fn save_alone(picture: Picture) {
+fn save_alone(change: Int, picture: Picture) {
   seen = copy @last_seen
-  if not window.is_secure_context { return report(await replace_kept(seen, picture)) }
+  if not window.is_secure_context { return report(change, await replace_kept(seen, picture)) }
 
   options = LockOptions(signal: AbortSignal.timeout(patience.ms()))
   _ = await navigator.locks.request(
     key,
     options,
-    _ => report(await replace_kept(seen, picture)),
+    _ => report(change, await replace_kept(seen, picture)),
   ) catch _ {
-    report(:refused)
+    report(change, :refused)
   }
 }
+
+fn report(change: Int, outcome: Outcome) { @backlog.record(change, outcome) }
 
 fn replace_kept(seen: Reading, picture: Picture) -> Outcome {
   // It writes only if it has just found nothing, or the very save that this tab last saw.
@@ -94,8 +110,8 @@ fn replace_kept(seen: Reading, picture: Picture) -> Outcome {
     last read_kept() returned current and (current is :missing or current == seen)
   }
 
-  bytes = picture.to_bytes()
   if seen is :failed { return :refused }
+  bytes = picture.to_bytes()
 
   // Saving the same picture again would put other tabs out of date for nothing.
   if seen is :found(kept) and kept.bytes == bytes { return :saved }
@@ -112,5 +128,3 @@ fn replace_kept(seen: Reading, picture: Picture) -> Outcome {
   @last_seen = :found(Frozen.of(Kept { name, bytes }))
   :saved
 }
-
-fn report(latest: Outcome) { @outcome = latest }

@@ -1,5 +1,8 @@
 import test_tabs { BrowserTab, becomes_true, css, wait }
-import ./helpers { click_and_wait, drag, is_kept_black, light_at, line, open_quietly, outdated, reload, shown, warning }
+import ./helpers {
+  click_and_wait, drag, is_kept_black, light_at, line, open_quietly, outdated, reload, shown,
+  warning,
+}
 
 with test_tabs
 

@@ -100,3 +100,16 @@ test "whatever change is refused, there's a warning until it's kept, and it's ke
     if meanwhile == :storm { click_and_wait(tab, "Undo") }
   }
 }
+
+test "a tab tries a refused save once more as it's hidden" {
+  set_time_limit(120s)
+  tab = open_quietly()
+  tab.set_storage_full(true)
+  line(tab, rows[0])
+  wait(1s)
+  tab.set_storage_full(false)
+  expect kept_rows(tab).is_empty()
+  tab.hide()
+  wait(50ms)
+  expect kept_rows(tab) == [rows[0]]
+}
