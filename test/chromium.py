@@ -15,6 +15,7 @@ import threading
 import time
 
 PATIENCE = 60  # The seconds to wait for the page, which is ample on a busy machine.
+CANT_KEEP = "This browser can't keep your painting. Use Save to download it."
 
 
 class Tab:
@@ -87,6 +88,15 @@ class Tab:
         """Lets the page draw all that it has been sent."""
         for _ in range(3):
             self.run("new Promise(done => requestAnimationFrame(done))")
+
+    def listen(self):
+        """Has `said` list each change of the warning, with the `seconds()` since the next stroke."""
+        self.run("""window.said = []
+            paper.addEventListener("pointerup", () => window.start ??= performance.now())
+            window.seconds = () => (performance.now() - start) / 1000
+            const region = document.querySelector("header [aria-live]")
+            new MutationObserver(() => said.push([region.textContent, seconds()]))
+                .observe(region, { subtree: true, childList: true, characterData: true })""")
 
     def click(self, label):
         self.run(f"""[...document.querySelectorAll("button")]
