@@ -32,10 +32,11 @@ class Tab:
             stdin=subprocess.PIPE, stdout=subprocess.PIPE)
         self.sent, self.unread, self.session = 0, b"", {}
 
-    def open(self, address):
+    def open(self, address, is_apart=False):
         """Opens another window, which gets the commands until `session` is changed."""
         self.session = {}
-        target = self.call("Target.createTarget", url=address, newWindow=True)["targetId"]
+        storage = self.call("Target.createBrowserContext") if is_apart else {}
+        target = self.call("Target.createTarget", url=address, newWindow=True, **storage)["targetId"]
         self.session = self.call("Target.attachToTarget", targetId=target, flatten=True)
         self.wait_until("window.paper?.width == 1440")
 
