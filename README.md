@@ -65,8 +65,10 @@ it. A storm that you only watch doesn't replace it. If the browser can't read th
 ten seconds, the page says so, and saves nothing until it's reloaded. One that's read but damaged
 gives way to a new sheet.
 
-If a save fails, there's a warning until your latest painting has been kept. The tab tries again
-every five seconds while it's in sight, and as it's hidden or shown, by all the rules of any save.
+If a save fails, or a change is still unkept after ten seconds, there's a warning until your latest
+painting has been kept. The tab tries again every five seconds while it's in sight, and as it's
+hidden or shown, by all the rules of any save. A write that hasn't ended is waited for, and no tab
+saves until it has.
 
 A tab never saves over a painting that another has saved since this one last read or saved it. At
 its next change it gives a warning, and it saves nothing more until it's reloaded. You can go on

@@ -1,7 +1,8 @@
 // How far saving is behind the painter, and what the page has to say about that.
 import ./picture { Picture }
 
-pub type Outcome = saved | refused | outdated
+// A change is `late` once its time is up, which only matters if it hasn't been kept by then.
+pub type Outcome = saved | refused | late | outdated
 pub type Warning = cant_keep | outdated
 
 // Changes are numbered from 1. Each picture has all the changes before it, so only the latest waits.
@@ -31,15 +32,23 @@ pub fn Backlog.next(self) -> Picture? {
   if @warning == :outdated { none } else { @unkept }
 }
 
-// Notes how a try to save a change went. Later changes may have been added since it began.
+// Notes what has become of a change. Later ones may have been added meanwhile.
 pub fn Backlog.record(edit self, change: Int, outcome: Outcome) {
   require change <= @changes
 
   // A tab that's out of date stays so, whatever else goes wrong.
   claim (@warning == :outdated) == (old @warning == :outdated or outcome == :outdated)
 
-  // A refusal brings a warning. Nothing ends one, or lets go of the picture, but keeping the latest.
-  claim if outcome == :refused and change > old @last_kept { @warning is not none }
+  // There's a warning for a change that's refused or late, unless it has been kept.
+  claim if outcome is :refused | :late {
+    (@warning is not none) == (change > @last_kept or old @warning is not none)
+  }
+
+  // Only a save counts as keeping, and only of the changes that were in its picture.
+  claim @changes == old @changes
+  claim @last_kept == old @last_kept or (outcome == :saved and @last_kept == change)
+
+  // Nothing ends a warning, or lets go of the picture, but keeping the latest change.
   claim if outcome == :saved and change == @changes and old @warning != :outdated {
     @warning is none and @unkept is none
   } else {
@@ -55,7 +64,7 @@ pub fn Backlog.record(edit self, change: Int, outcome: Outcome) {
         @warning = none
       }
     }
-    :refused => if change > @last_kept { @warning = :cant_keep }
+    :refused | :late => if change > @last_kept { @warning = :cant_keep }
     :outdated => @warning = :outdated
   }
 }

@@ -61,7 +61,17 @@ fn give_up() -> Reading {
 // The page may close at any moment, so this starts at once.
 pub fn save(picture: Picture) {
   @backlog.add(picture)
+  warn_if_late(@backlog.changes)
   catch_up()
+}
+
+// The save itself is left to go on. A write can't be called back, so the tab has to hold the lock
+// until that ends, and then note it as its own.
+action warn_if_late(change: Int) {
+  overlap if running
+
+  await sleep(patience)
+  report(change, :late)
 }
 
 // Tries to save the latest picture, and then any that has come meanwhile.
