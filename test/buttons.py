@@ -1,0 +1,66 @@
+#!/usr/bin/env python3
+"""Paints with a pen's side button, or a mouse's other buttons, going down and up meanwhile."""
+from chromium import run
+
+BITS = {"left": 1, "right": 2, "middle": 4}
+
+
+class Pointer:
+    """A pen or a mouse that goes along one row of the sheet. A pen's tip is its left button."""
+
+    def __init__(self, tab, kind, y):
+        self.tab, self.kind, self.x, self.y, self.buttons = tab, kind, 100, y, 0
+        self.send("Moved")
+
+    def send(self, event, button=None):
+        held = next((name for name, bit in BITS.items() if self.buttons & bit), "none")
+        self.tab.call("Input.dispatchMouseEvent", type=f"mouse{event}", pointerType=self.kind,
+                      button=button or held, buttons=self.buttons, force=0.6 * (self.buttons & 1),
+                      **self.tab.place(self.x, self.y))
+
+    def toggle(self, button):
+        self.buttons ^= BITS[button]
+        self.send("Pressed" if self.buttons & BITS[button] else "Released", button)
+
+    def do(self, *steps):
+        """Each step is a button to press or let go, or an x to move to."""
+        for step in steps:
+            if step in BITS:
+                self.toggle(step)
+            else:
+                for self.x in range(self.x + 50, step + 1, 50):
+                    self.send("Moved")
+
+    def marks(self):
+        """Each x that has any ink near this row."""
+        self.tab.settle()
+        return self.tab.run(f"""
+            const band = paper.getContext("2d").getImageData(0, {self.y - 20}, 1440, 40).data
+            const isInked = x => [...Array(40).keys()].some(y => band[4 * (y * 1440 + x) + 1] < 215);
+            [...Array(1440).keys()].filter(isInked)""")
+
+
+def a_stroke_ends_though_another_button_is_still_down(tab):
+    for kind in ["pen", "mouse"]:
+        tab.click("New sheet")
+        tab.click("Line")
+        pointer = Pointer(tab, kind, 300)
+        pointer.do("left", 300, "right", "left", 900, "right")
+        assert 290 <= max(pointer.marks()) <= 330, (kind, max(pointer.marks()))
+
+        pointer.do("left", 1100, "left")
+        assert set(range(910, 1090)) <= set(pointer.marks()), kind
+
+
+def another_button_doesnt_break_a_stroke(tab):
+    for kind in ["pen", "mouse"]:
+        tab.click("Line")
+        pointer = Pointer(tab, kind, 300)
+        pointer.do("left", 200, "right", 300, "right", 500, "left")
+        assert set(range(110, 490)) <= set(pointer.marks()), kind
+        tab.click("Undo")
+        assert pointer.marks() == [], kind
+
+
+run(a_stroke_ends_though_another_button_is_still_down,
+    another_button_doesnt_break_a_stroke)
