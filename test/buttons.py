@@ -1,5 +1,7 @@
 #!/usr/bin/env python3
 """Paints with a pen's side button, or a mouse's other buttons, going down and up meanwhile."""
+import itertools
+
 from chromium import run
 
 BITS = {"left": 1, "right": 2, "middle": 4}
@@ -62,5 +64,23 @@ def another_button_doesnt_break_a_stroke(tab):
         assert pointer.marks() == [], kind
 
 
+def in_any_order_theres_ink_just_while_the_left_button_that_came_first_is_down(tab):
+    for kind, other in [("pen", "right"), ("mouse", "right"), ("mouse", "middle")]:
+        for order in itertools.product(["left", other], repeat=4):
+            tab.click("New sheet")
+            tab.click("Line")
+            pointer, is_painting, expected = Pointer(tab, kind, 300), False, {}
+            for button in order:
+                if button == "left":
+                    is_painting = pointer.buttons == 0
+                pointer.do(button, pointer.x + 100)
+                expected[pointer.x - 50] = is_painting
+
+            pointer.do(*[name for name, bit in BITS.items() if pointer.buttons & bit])
+            marks = pointer.marks()
+            assert {x: x in marks for x in expected} == expected, (kind, order)
+
+
 run(a_stroke_ends_though_another_button_is_still_down,
-    another_button_doesnt_break_a_stroke)
+    another_button_doesnt_break_a_stroke,
+    in_any_order_theres_ink_just_while_the_left_button_that_came_first_is_down)
