@@ -39,6 +39,8 @@ The page opens by painting a storm with the same brush that you get. Take the br
 - **Drag on the paper.** Speed spreads the hairs, and so does a pen's pressure. Holding still makes
   a blot, and ink runs into paper that's still wet. A Line's black ink starts to run only once the
   brush has rested for about a third of a second, so a crawl stays fine.
+- **A stroke ends** when the tip lifts or the left button is let go, whatever other buttons are
+  down. Those neither start a stroke nor end one, and touching down while one is held makes no mark.
 - **Once a pen** has touched the paper or hovered over it, fingers do nothing there until a reload.
   They still work the controls, and a mouse still paints.
 - **Rain** leaves 99% of its mark in the first 600 of the sheet's pixels, in any hold and at any

@@ -4,7 +4,7 @@ import ./keeping
 
 table words_for(trouble: Warning) -> Str {
   :cant_keep => "This browser can't keep your painting. Use Save to download it."
-  :outdated => "Another tab has changed your painting. Use Save to download this one, or reload to see that one."
+  :outdated  => "Another tab has changed your painting. Use Save to download this one, or reload to see that one."
 }
 
 // A screen reader announces a change to a region that's already there, so that's always drawn.

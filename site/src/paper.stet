@@ -37,10 +37,21 @@ fn press(event: PointerEvent) {
 fn move(event: PointerEvent) {
   watch_for_pen(event)
   if @holder?.id == event.id {
+    if not is_on_paper(event) { return lift() }
     for report in samples(event) { easel.act(:move(report)) }
   } else if @holder is none and not event.touch {
     @hover = (event.x, event.y)
   }
+}
+
+// A browser sends `pointerup` only as the last button is let go, and any other change as a move.
+fn is_on_paper(event: PointerEvent) -> Bool {
+  whole = browser.event_of(event.handle)?.as<browser.PointerEvent>() else return true
+  has_main_button = whole.buttons % 2 == 1
+
+  // Some pens report their side button in place of the tip, which is then known by its pressure.
+  is_pressing = event.pen and event.pressure > 0.0 and event.button != 0
+  event.touch or has_main_button or is_pressing
 }
 
 fn release(event: PointerEvent) {
