@@ -1,8 +1,9 @@
 #!/usr/bin/env python3
 """Has the browser fail to read the painting, or wipe a canvas."""
 import signal
+import time
 
-from chromium import PATIENCE, keep_a_line, run
+from chromium import CANT_KEEP, PATIENCE, keep_a_line, run
 
 # Each step of reading a painting may fail, and the browser may never answer at all.
 READ_FAULTS = [
@@ -24,6 +25,17 @@ def a_painting_that_cant_be_read_stops_nothing_and_isnt_replaced(tab):
         tab.wait_until("document.body.textContent.includes('Use Save to download it')")
         tab.reload()
         assert tab.black_width(200) > 0 and tab.black_width(800) == 0, fault
+
+
+def that_tab_still_saves_nothing_once_reads_work_again(tab):
+    keep_a_line(tab, 200)
+    tab.reload(f"window.read = IDBObjectStore.prototype.get; {READ_FAULTS[1]}")
+    tab.run("IDBObjectStore.prototype.get = read; null")
+    tab.line(800)
+    time.sleep(6)  # It has tried again by now.
+    assert CANT_KEEP in tab.run("document.body.innerText")
+    tab.reload()
+    assert tab.black_width(200) > 0 and tab.black_width(800) == 0
 
 
 def wipe(tab, canvas):
@@ -51,5 +63,6 @@ def every_canvas_is_drawn_again_in_full(tab):
 
 
 run(a_painting_that_cant_be_read_stops_nothing_and_isnt_replaced,
+    that_tab_still_saves_nothing_once_reads_work_again,
     the_painting_comes_back_when_the_browser_wipes_it,
     every_canvas_is_drawn_again_in_full)

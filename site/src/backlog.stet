@@ -5,8 +5,7 @@ import ./picture { Picture }
 pub type Outcome = saved | refused | late | outdated
 pub type Warning = cant_keep | outdated
 
-// Changes are numbered from 1. Each picture has all the changes before it, so only the latest
-// waits.
+// Changes are numbered from 1. A picture has all the changes so far, so only the latest waits.
 pub type Backlog {
   pub readonly changes: Int = 0,
   pub readonly warning: Warning? = none,

@@ -120,6 +120,9 @@ fn replace_kept(seen: Reading, picture: Picture) -> Outcome {
     last read_kept() returned current and (current is :missing or current == seen)
   }
 
+  // A tab that couldn't read the painting at the start never writes, however often it tries.
+  claim if seen is :failed { Storage.set_file never called }
+
   if seen is :failed { return :refused }
   bytes = picture.to_bytes()
 
