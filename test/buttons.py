@@ -18,9 +18,10 @@ class Pointer:
 
     def send(self, event, button=None):
         held = next((name for name, bit in BITS.items() if self.buttons & bit), "none")
+        force = self.pressure or 0.6 * (self.buttons & 1)
         self.tab.call("Input.dispatchMouseEvent", type=f"mouse{event}", pointerType=self.kind,
-                      button=button or held, buttons=self.buttons,
-                      force=self.pressure or 0.6 * (self.buttons & 1), **self.tab.place(self.x, self.y))
+                      button=button or held, buttons=self.buttons, force=force,
+                      **self.tab.place(self.x, self.y))
 
     def toggle(self, button):
         self.buttons ^= BITS[button]
@@ -40,7 +41,8 @@ class Pointer:
         self.tab.settle()
         return self.tab.run(f"""
             const band = paper.getContext("2d").getImageData(0, {self.y - 20}, 1440, 40).data
-            const isInked = x => [...Array(40).keys()].some(y => band[4 * (y * 1440 + x) + 1] < 215);
+            const rows = [...Array(40).keys()]
+            const isInked = x => rows.some(y => band[4 * (y * 1440 + x) + 1] < 215);
             [...Array(1440).keys()].filter(isInked)""")
 
 

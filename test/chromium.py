@@ -36,8 +36,8 @@ class Tab:
         """Opens another window, which gets the commands until `session` is changed."""
         self.session = {}
         storage = self.call("Target.createBrowserContext") if is_apart else {}
-        target = self.call("Target.createTarget", url=address, newWindow=True, **storage)["targetId"]
-        self.session = self.call("Target.attachToTarget", targetId=target, flatten=True)
+        target = self.call("Target.createTarget", url=address, newWindow=True, **storage)
+        self.session = self.call("Target.attachToTarget", flatten=True, **target)
         self.wait_until("window.paper?.width == 1440")
 
     def close(self):
@@ -91,7 +91,7 @@ class Tab:
             self.run("new Promise(done => requestAnimationFrame(done))")
 
     def listen(self):
-        """Has `said` list each change of the warning, with the `seconds()` since the next stroke."""
+        """Has `said` list each change of the warning, with the `seconds()` since a stroke."""
         self.run("""window.said = []
             paper.addEventListener("pointerup", () => window.start ??= performance.now())
             window.seconds = () => (performance.now() - start) / 1000

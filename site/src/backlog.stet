@@ -12,7 +12,7 @@ pub type Backlog {
   last_kept: Int = 0,
   unkept: Picture? = none,
 }
-  // A picture is held for just as long as it hasn't been kept, and only then is there a warning.
+  // A picture is held just while it's unkept, and only then is there a warning that it can't be.
   claim @last_kept <= @changes and (@unkept is none) == (@last_kept == @changes)
   claim @warning != :cant_keep or @unkept is not none
 
