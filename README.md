@@ -54,12 +54,12 @@ The page opens by painting a storm with the same brush that you get. Take the br
   pointer, shows the turn. During a storm, the close-up shows the storm's own hold.
 - **A storm** that you start over your ink, or over another such storm, is only for watching.
   Pressing the paper, or Take the brush, brings your painting back as Undo would, however many
-  storms cover it. That press makes no mark, and New sheet is disabled until then, even once the
-  storm has ended. A storm over a bare sheet can be painted on, and is then your painting.
+  storms cover it. That press makes no mark. New sheet is disabled while a painting is covered, even
+  once the storm has ended. A storm over a bare sheet can be painted on, and is then your painting.
 - **Undo** goes back 60 steps. It puts a stroke's ink back in the brush, and Redo takes it out. But
   if the brush has been loaded, dipped, touched, blotted, stirred or wiped since a step, they change
   only the sheet. Turning on "Load it again" counts as loading it.
-- **Save** downloads a PNG, and Help lists the keys.
+- **Save** downloads a PNG of whatever is on the paper, and Help lists the keys.
 
 The browser keeps one painting across reloads, but not the brush, its hold or Undo. It's saved as
 each stroke ends, and again once it's dry. Hiding the tab lifts the brush, dries the sheet and saves
@@ -97,6 +97,7 @@ storm starts by itself.
 - A palm that lands before the pen has first come near paints until it does. Its mark stays until
   it's undone.
 - A save takes up to about a fifth of a second, and a tab that's closed meanwhile can lose it.
+- Save on a storm downloads the storm, so take the brush first if a warning tells you to use it.
 - The save that follows drying counts as a change, so a tab that's opened beside a wet sheet is soon
   out of date.
 - Browsers give no lock to a page that's served by plain http, except from the same machine. There,
@@ -129,12 +130,24 @@ millisecond, both stirred and not.
   under it, and starts no stroke.
 - Any other request but Undo or Redo leaves that picture under the storm, or brings it back.
 - A save writes only if the read just before it found no painting, or the one that this tab last
-  saw. Only `save_alone` may write a file.
+  saw. It never writes if the tab has seen only a failed read. Only `save_alone` may write a file.
 
 It's only tested that every storm is marked as one, and that the picture that's set aside or put
 under it is your painting. So is that Undo and Redo never replace a covered painting. It's also only
 tested that every save goes through that check, that a tab recognizes the save that it last saw, and
 that no other tab saves between the read and the write.
+
+**If your painting has gone unkept for about ten seconds, the page is saying so.** These are proved
+of the record of what's been kept (backlog):
+
+- A change that's reported as refused or late brings a warning, unless it has been kept.
+- The latest picture is held, and a warning stays, until that picture is reported as saved. Then the
+  warning goes.
+- Once a tab is found to be out of date, that's its warning for good, and it has nothing to save.
+
+It's only tested that those reports are true and come on time, that a save is tried again, and that
+a late write is known as the tab's own. So is where a warning shows, and that its words change just
+once as it comes and once as it goes. No real screen reader has been tried.
 
 **Each hair holds a whole number of ink units, and never gives more than it has.** A unit is water
 or soot, and a hair holds up to 100,000. These are proved (ink, loads, trail, studio, app):
@@ -214,11 +227,11 @@ a report from the pointer keeps its time, and is given a pressure only if it's a
 event packs several reports, it's only tested that each keeps its own place, pressure and time. A
 proof says nothing about a call that panics, and none shows that the page never does.
 
-The rest is only tested: speed and pressure, bleeding, palms, Undo and the rest of saving. Page
-tests read back the figures and some pixels of the paper, the strip, and both views of the close-up.
-The scripts in test/ paint with Chromium's emulated pen and fingers, but no real pen has been tried.
-They also have two windows save at once, make reads fail, and wipe each canvas as a browser does
-when its graphics start again.
+The rest is only tested: speed and pressure, bleeding, palms, buttons, Undo and the rest of saving.
+Page tests read back the figures and some pixels of the paper, the strip, and both views of the
+close-up. The scripts in test/ paint with Chromium's emulated pen and fingers, but no real pen has
+been tried. They also have two windows save at once, make reads fail, hold up each step of a save,
+and wipe each canvas as a browser does when its graphics start again.
 
 ## The code
 
