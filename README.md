@@ -46,8 +46,8 @@ The page opens by painting a storm with the same brush that you get. Take the br
 - **Rain** leaves 99% of its mark in the first 600 of the sheet's pixels, in any hold and at any
   pressure. A few specks go further, but none goes past 1,200. That's tested for straight, steady
   strokes at the Rain size. A light touch uses only the longest hairs, and the others dry in the air
-  once they're under about a third full. So fine rain runs out, but a fine Line doesn't. A brush
-  that's under 0.4% full dries altogether in another 400 pixels or so.
+  once they're under about a third full. So fine rain runs out, and a fine Line lasts much longer.
+  A brush that's under 0.4% full dries altogether in another 400 pixels or so.
 - **The close-up** shows what each hair has left, and the strip under the paper tries out your next
   stroke with a copy of the brush, as you hold it. A size over 56 is tried at 56 there, so that it
   fits, and a flat brush is tried broadside. A red dot in the close-up, and on the outline under the
@@ -90,6 +90,17 @@ storm starts by itself.
 - Flat flicks along the row's edge are all one thin line, so they look much alike.
 - Thin ink from a wet flat brush bleeds when it's drawn along its edge, and so does a Line that
   begins with a blot. Those marks dry wider than the row is thick.
+- A fine Line can run out. By mouse at a Weight of 0, a flat one that's drawn along its edge is
+  nearly gone after 1,100 pixels.
+- A pen that trembles even slightly gets a much smaller blot from a Line.
+- A stroke that begins off the paper leaves nothing.
+- After a storm, Redo no longer brings back an undone stroke.
+- A double click on a storm leaves a dot on the painting under it.
+- Under a tall sheet the strip is at two thirds scale, and on an upright tablet it's off center.
+- A stroke made during a slow start lands on the kept painting, and a reload in a stroke loses that
+  stroke.
+- A damaged painting goes with no message, and the message about an unreadable one can cover
+  controls.
 - In a window under 770 pixels high the close-up shrinks, and under 640 the controls scroll.
 - Only one painting is kept, and New sheet replaces it. Undo brings it back only until a reload.
 - Undo dries the sheet, so earlier strokes lose whatever they've bled since the step. A stroke that
