@@ -94,3 +94,15 @@ pub const warning = "This browser can't keep your painting. Use Save to download
 
 pub const outdated =
   "Another tab has changed your painting. Use Save to download this one, or reload to see that one."
+
+// Ink left, Hairs with ink and Clumps.
+pub fn figures(tab: BrowserTab) -> List<Text> {
+  wait(50ms)
+  tab.texts(css("figure dd"))
+}
+
+// How light the scrap is, at shares of its length and height.
+pub fn scrap_light(tab: BrowserTab, x: F64, y: F64 = 0.5) -> Int {
+  box = tab.bounding_box(css("#scrap"))
+  tab.color_at(css("#scrap"), x * box.width, y * box.height).g
+}

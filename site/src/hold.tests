@@ -2,10 +2,10 @@
 import math
 import vectors { vec2 }
 import ./brush { Care, Side }
-import ./curves { Point, mix, turned }
+import ./curves { mix, turned }
 import ./desk { Desk, Drag, Mark }
-import ./helpers { shade_at, worn }
-import ./picture { Picture, Span }
+import ./helpers { worn }
+import ./picture { Picture }
 import ./recipes { Recipe }
 import ./session { Session }
 

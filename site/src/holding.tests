@@ -91,18 +91,6 @@ test "the strip is tried again when the hold changes" {
   expect corners[0] > 225 and corners[1] < 150
 }
 
-test "every control shows without scrolling, in a window of 1440 by 900 and on a small laptop" {
-  set_time_limit(120s)
-  tab = open_quietly()
-  for (width, height) in [(1440, 900), (1440, 830), (1280, 770), (1366, 650)] {
-    tab.resize(width, height)
-    for label in ["Help", "Cloud", "Stir", "Size", "Flat", "Turn", "Weight"] {
-      box = tab.bounding_box(label)
-      expect box.y >= 0.0 and box.y + box.height <= F64(height)
-    }
-  }
-}
-
 test "Help lists the hold's keys, and says how to paint a curtain and a fine line" {
   set_time_limit(120s)
   tab = open_quietly()

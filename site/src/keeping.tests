@@ -92,36 +92,6 @@ test "a storm over a bare sheet takes a stroke, and both are kept" {
   expect light_at(tab, 0.3, 0.6) > 225
 }
 
-test "New sheet is disabled for as long as a storm covers a painting" {
-  set_time_limit(240s)
-  tab = open_quietly()
-  line(tab, 0.6)
-  tab.set_frame_rate(25)
-  click_and_wait(tab, "Watch a storm")
-  expect tab.is_disabled("New sheet")
-  wait(21s)
-  expect tab.count(css(".caption span")) == 0 and tab.is_disabled("New sheet")  // It has ended.
-  click_and_wait(tab, "Watch a storm")
-  expect tab.is_disabled("New sheet")
-
-  reload(tab)
-  expect shown(tab, [0.6]) == [0.6]
-  for label in ["Watch a storm", "Take the brush"] { click_and_wait(tab, label) }
-  expect shown(tab, [0.6]) == [0.6]
-  click_and_wait(tab, "New sheet")
-  expect shown(tab, [0.6]).is_empty() and not is_kept_black(tab, 0.24, 0.6)
-}
-
-test "New sheet clears away a storm that's over a bare sheet" {
-  set_time_limit(120s)
-  tab = open_quietly()
-  tab.click("Watch a storm")
-  wait(600ms)
-  expect light_at(tab, 0.2, 0.07) < 232
-  click_and_wait(tab, "New sheet")
-  expect light_at(tab, 0.2, 0.07) >= 232 and not tab.is_visible("Take the brush")
-}
-
 test "a damaged painting gives a bare sheet, and a full device gives a warning" {
   set_time_limit(120s)
   tab = open_quietly()

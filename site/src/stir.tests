@@ -1,12 +1,12 @@
 // What stirring does to the brush, and what it leaves alone.
-import vectors { vec2 }
-import ./brush { Brush, Care }
+import test_tabs { css, wait }
+import ./brush { Care }
 import ./desk { Desk, Drag, Mark }
-import ./helpers { worn }
+import ./helpers { figures, open_quietly, scrap_light, worn }
 import ./hold { Hold, Shape }
 import ./loads { Loads }
 import ./recipes { Recipe }
-import ./session { Request }
+import ./session
 
 fn Desk.care(edit self, care: Care) { @session.handle(:act(:care(care))) }
 fn Desk.loads(self) -> Loads { @session.studio.brush.loads }
@@ -145,4 +145,42 @@ test "a stirred brush springs back to its shape and turn" {
   brush.take_up(Hold { shape: :flat, turn: 90 })
   brush.care(:stir)
   expect brush.tips.all(tip => tip.x.abs() < 0.25) and brush.tips.any(tip => tip.y > 0.9)
+}
+
+test "Stir evens the strip at once, and leaves the figures, the settings and Undo alone"
+    with test_tabs {
+  set_time_limit(120s)
+  tab = open_quietly()
+  for (label, value) in [("Depth", "35"), ("Size", "70"), ("Weight", "60")] {
+    tab.type(label, value)
+  }
+
+  wait(200ms)
+  expect scrap_light(tab, 0.15, y: 0.25) - scrap_light(tab, 0.15, y: 0.75) > 60
+  tab.click("Stir")
+  wait(200ms)
+  expect (scrap_light(tab, 0.15, y: 0.25) - scrap_light(tab, 0.15, y: 0.75)).abs() < 25
+  expect scrap_light(tab, 0.15) < 140 and figures(tab)[..2] == ["100%", "240 of 240"]
+  expect ["Depth", "Size", "Weight"].map(label => tab.value(label)) == ["35", "70", "60"]
+
+  tab.click("Line")
+  tab.press("s")
+  expect figures(tab)[0] == "48%"
+  tab.click("Wipe dry")
+  tab.click("Stir")
+  expect figures(tab) == ["0%", "0 of 240", "0"] and tab.is_disabled("Undo")
+}
+
+test "s stops a storm, and Help lists it and says how to mix a tone" with test_tabs {
+  set_time_limit(120s)
+  tab = open_quietly()
+  tab.click("Watch a storm")
+  wait(1s)
+  expect tab.is_visible("Take the brush")
+  tab.press("s")
+  expect figures(tab) == ["100%", "240 of 240", "1"] and not tab.is_visible("Take the brush")
+
+  tab.click("Help")
+  expect tab.texts(css("dialog dl > div")).has("Stir S")
+  expect tab.has_text(css("dialog"), "For a tone between two dishes")
 }
