@@ -43,3 +43,16 @@ test "the caption says how to get a painting back, during a storm and after it" 
   expect light_at(tab, 0.3, 0.6) < 60 and light_at(tab, 0.3, 0.1) > 225
   expect tab.has_text(css(".caption"), "Drag on the paper") and not tab.is_visible("Take the brush")
 }
+
+test "a Cloud is nearly dry after 16 blots, and has run dry after 17" {
+  set_time_limit(120s)
+  tab = open_quietly()
+  tab.click("Cloud")
+  for _ in 0..16 { tab.click("Blot half") }
+  expect figures(tab) == ["1%", "240 of 240", "0"]
+  expect tab.texts(css(".caption p")) == ["The brush is nearly dry. Dip it for more ink."]
+
+  tab.click("Blot half")
+  expect figures(tab) == ["0%", "0 of 240", "0"]
+  expect tab.texts(css(".caption p")) == ["The brush has run dry. Dip it again."]
+}

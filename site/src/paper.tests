@@ -1,5 +1,5 @@
 import test_tabs { BrowserTab, css, wait }
-import ./helpers { drag, figures, light_at, open_quietly }
+import ./helpers { click_and_wait, drag, figures, light_at, open_quietly }
 
 with test_tabs
 
@@ -10,6 +10,35 @@ test "a drag leaves ink where it went, and nowhere else" {
   drag(tab, (0.2, 0.3), (0.6, 0.3))
   expect light_at(tab, 0.3, 0.3) < 40
   expect light_at(tab, 0.3, 0.5) > 225 and light_at(tab, 0.8, 0.3) > 225
+}
+
+// Drags the mouse through some of a wide sheet's pixels, or through places beyond its edge.
+fn drag_through(tab: BrowserTab, places: [(F64, F64)]) {
+  paper = tab.bounding_box(css("#paper"))
+  scale = paper.width / 1440.0
+  for at, (x, y) in places {
+    tab.point_at(css("body"), paper.x + x * scale, paper.y + y * scale)
+    if at == 0 { tab.pointer_down() }
+    wait(100ms)
+  }
+
+  tab.pointer_up()
+  wait(50ms)
+}
+
+test "a stroke that begins off the paper leaves nothing, but one that strays off it goes on" {
+  set_time_limit(120s)
+  tab = open_quietly()
+  tab.click("Line")
+  drag_through(tab, [(-8.0, 300.0), (150.0, 300.0), (300.0, 300.0)])
+  expect [20.0, 150.0, 290.0].all(x => light_at(tab, x / 1440.0, 300.0 / 900.0) > 225)
+  expect figures(tab)[0] == "48%" and tab.is_disabled("Undo")
+
+  drag_through(tab, [(100.0, 300.0), (-8.0, 400.0), (100.0, 500.0)])
+  legs = [(73.0 / 1440.0, 325.0 / 900.0), (73.0 / 1440.0, 475.0 / 900.0)]
+  expect legs.all(((x, y)) => light_at(tab, x, y) < 60)
+  click_and_wait(tab, "Undo")
+  expect legs.all(((x, y)) => light_at(tab, x, y) > 225) and tab.is_disabled("Undo")
 }
 
 // Draws a level line from a full dip in black, and gives its width in the sheet's pixels.

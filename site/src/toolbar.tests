@@ -2,6 +2,7 @@ import test_tabs { BrowserTab, becomes_true, css, role, wait }
 import ./helpers {
   click_and_wait, drag, figures, is_kept_black, light_at, line, open_quietly, reload, shown,
 }
+import ./picture { Picture }
 
 with test_tabs
 
@@ -63,6 +64,34 @@ test "with the brush loading itself again, Undo doesn't bring back the last load
   expect not has_ink(tab, 0.3) and figures(tab)[0] == "48%"
 }
 
+test "a stroke that leaves no mark is still a step, so it clears Redo" {
+  set_time_limit(120s)
+  tab = open_quietly()
+  rows = [0.2, 0.4, 0.6]
+  for y in rows[..2] { line(tab, y) }
+  for label in ["Undo", "Wipe dry"] { click_and_wait(tab, label) }
+  expect tab.is_enabled("Redo")
+  drag(tab, (0.2, 0.6), (0.3, 0.6))
+  expect shown(tab, rows) == [0.2] and light_at(tab, 0.24, 0.6) > 225 and tab.is_disabled("Redo")
+  click_and_wait(tab, "Undo")
+  expect shown(tab, rows) == [0.2]
+}
+
+test "after a storm, Redo shows the storm, and not a stroke that was undone before it" {
+  set_time_limit(120s)
+  tab = open_quietly()
+  rows = [0.6, 0.8]
+  for y in rows { line(tab, y) }
+  for label in ["Undo", "Watch a storm"] { click_and_wait(tab, label) }
+  wait(600ms)
+  click_and_wait(tab, "Take the brush")
+  expect shown(tab, rows) == [0.6] and light_at(tab, 0.2, 0.07) >= 232
+
+  click_and_wait(tab, "Redo")
+  expect shown(tab, rows).is_empty() and light_at(tab, 0.2, 0.07) < 232
+  expect tab.has_text(css(".caption"), "only for watching") and tab.is_disabled("Redo")
+}
+
 test "New sheet is disabled for as long as a storm covers a painting" {
   set_time_limit(240s)
   tab = open_quietly()
@@ -91,6 +120,25 @@ test "New sheet clears away a storm that's over a bare sheet" {
   expect light_at(tab, 0.2, 0.07) < 232
   click_and_wait(tab, "New sheet")
   expect light_at(tab, 0.2, 0.07) >= 232 and not tab.is_visible("Take the brush")
+}
+
+fn sheet_size(tab: BrowserTab) -> Text {
+  ["width", "height"].map(side => tab.attribute(css("#paper"), side) else "?").join(" by ")
+}
+
+test "a wide painting stays wide in an upright window, where New sheet gives a tall one" {
+  set_time_limit(120s)
+  tab = open_quietly()
+  line(tab, 0.5)
+  tab.resize(390, 844)
+  reload(tab)
+  expect sheet_size(tab) == "1440 by 900" and shown(tab, [0.5]) == [0.5]
+
+  click_and_wait(tab, "New sheet")
+  expect sheet_size(tab) == "960 by 1080" and light_at(tab, 0.24, 0.5) > 225
+  expect tab.stored_file("painting")?.body == Picture.blank(16, 18).to_bytes()
+  click_and_wait(tab, "Undo")
+  expect sheet_size(tab) == "1440 by 900" and shown(tab, [0.5]) == [0.5]
 }
 
 test "Save downloads the whole sheet as a PNG" {
