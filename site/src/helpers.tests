@@ -23,14 +23,18 @@ pub fn shade_at(picture: Picture, x: Int, y: Int) -> u8 {
   picture.tiles[tile].value[y % tile_size * tile_size + x % tile_size]
 }
 
-// The mean shade of a box, from 0.0 for bare paper to 255.0 for black.
-pub fn mean_shade(picture: Picture, left: Int, top: Int, width: Int, height: Int) -> F64 {
+pub fn mean_in_box(width: Int, height: Int, value_at: fn(Int, Int) -> Int) -> F64 {
   var total = 0
-  for y in top..top + height {
-    for x in left..left + width { total += shade_at(picture, x, y) }
+  for y in 0..height {
+    for x in 0..width { total += value_at(x, y) }
   }
 
   F64(total) / F64(width * height)
+}
+
+// The mean shade of a box, from 0.0 for bare paper to 255.0 for black.
+pub fn mean_shade(picture: Picture, left: Int, top: Int, width: Int, height: Int) -> F64 {
+  mean_in_box(width, height, (x, y) => shade_at(picture, left + x, top + y))
 }
 
 // Someone who has asked for less motion gets a bare sheet, and not a storm.

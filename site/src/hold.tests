@@ -4,10 +4,7 @@ import vectors { vec2 }
 import ./brush { Care, Side }
 import ./curves { mix, turned }
 import ./desk { Desk, Drag, Mark }
-import ./helpers { worn }
-import ./picture { Picture }
 import ./recipes { Recipe }
-import ./session { Session }
 
 const right = vec2(1.0, 0.0)
 const down = vec2(0.0, 1.0)
@@ -55,7 +52,7 @@ test "a pen ignores Weight" {
 test "a change of Weight swells a stroke smoothly, and the stroke goes on" {
   var desk = Desk(:line, Hold { weight: 0 })
   drawn = desk.draw_while(Drag { speed: 0.2 }, along => Hold {
-    weight: if along < 100.0 { 0 } else { 100 },
+    weight: if along < 99.0 { 0 } else { 100 },
   })
 
   expect drawn.width_at(90) <= 12 and drawn.width_at(200) >= 24
@@ -71,7 +68,7 @@ fn blot_width(weight: Percent, frames: Int) -> Int {
   desk.session.handle(:act(:press(drag.sample(0.0), desk.radius)))
   for frame in 0..frames { _ = desk.session.advance(F64(frame) * 16.0) }
   _ = desk.session.step_away()
-  Mark { picture: desk.session.studio.sheet.snapshot(), drag }.width_in(-15, 15)
+  desk.mark(drag).width_in(-15, 15)
 }
 
 test "Weight spreads a brush that's held still, and a long rest still floods the paper" {
@@ -93,22 +90,12 @@ test "a crawl stays fine when the mouse moves by whole pixels, with rests betwee
   }
 
   _ = desk.session.step_away()
-  expect 0 < Mark { picture: desk.session.studio.sheet.snapshot(), drag }.width_in(20, 180) <= 8
-}
-
-// The mean shade of a band that runs from 50 to 200 pixels along.
-fn Mark.band(self, first: Int, last: Int) -> F64 {
-  var total = 0
-  for across in first..=last {
-    for along in 50..200 { total += @shade(along, across) }
-  }
-
-  F64(total) / F64(150 * (last - first + 1))
+  expect 0 < desk.mark(drag).width_in(20, 180) <= 8
 }
 
 // Whether the edge at this side, 1 for the lower and -1 for the upper, is much the darker.
 fn Mark.has_dark_edge(self, side: Int) -> Bool {
-  @band(side * 45 - 10, side * 45 + 10) > 2.0 * @band(-side * 45 - 10, -side * 45 + 10)
+  @mean_shade(50, side * 45 - 10, 150, 21) > 2.0 * @mean_shade(50, -side * 45 - 10, 150, 21)
 }
 
 test "a Cloud's dark side turns with the brush, and is loaded underneath at any turn" {
@@ -133,7 +120,7 @@ test "the side that's touched in black is that side on the paper" (
   steps: u8,
 ) {
   var desk = Desk(:cloud, Hold { shape }.turned(steps), columns: 1, rows: 1)
-  for care in [Care.dip(100, 0), Care.touch(side)] { desk.session.handle(:act(:care(care))) }
+  for care in [Care.dip(100, 0), Care.touch(side)] { desk.care(care) }
   brush = desk.session.studio.brush
   outs = brush.tips.map(tip => tip.dot(vec2(side.x, side.y)))
   var near = 0.0, far = 0.0
@@ -146,27 +133,17 @@ test "the side that's touched in black is that side on the paper" (
 
 const flat = Hold { shape: :flat }
 
-// All the shade in the first 20 pixels.
-fn Mark.first_ink(self) -> Int {
-  var total = 0
-  for across in -70..=70 {
-    for along in -20..=20 { total += @shade(along, across) }
-  }
-
-  total
-}
-
 test "flat rain lands at its full width, and a light pen leaves less ink across it" {
   set_time_limit(120s)
   drag = Drag { way: down, length: 60.0, speed: each(0.2, 1.0, 3.0) }
   (mouse, pen) = (mark(:rain, flat, drag), mark(:rain, flat, Drag { ..drag, pressure: 0.1 }))
   expect 100 <= mouse.width_in(-20, 20) <= 135 and 100 <= pen.width_in(-20, 20) <= 135
-  expect pen.first_ink() < mouse.first_ink()
+  expect pen.mean_shade(-20, -70, 41, 141) < mouse.mean_shade(-20, -70, 41, 141)
 }
 
 test "even the lightest touch of a flat brush marks each quarter of its row" {
   drawn = mark(:rain, flat, Drag { way: down, speed: 0.2, pressure: each(0.0, 0.1) })
-  for first in -60..60 by 30 { expect drawn.band(first, first + 29) > 1.0 }
+  for first in -60..60 by 30 { expect drawn.mean_shade(50, first, 150, 30) > 1.0 }
 }
 
 test "a flat Line is broad across its row, and thin along it" {
@@ -189,7 +166,7 @@ test "turning a flat Line in a stroke makes one unbroken mark, which one Undo re
   set_time_limit(120s)
   var desk = Desk(:line, flat, columns: 12, rows: 4)
   drawn = desk.draw_while(Drag { length: 500.0 }, along => {
-    flat.turned(((along - 188.0) / 12.0).to_int_clamped(0, 6))
+    flat.turned(((along - 180.0) / 12.0).to_int_clamped(0, 6))
   })
 
   expect drawn.width_at(150) <= 8 and drawn.width_at(400) >= 22
@@ -210,7 +187,7 @@ test "a new Shape waits for the next stroke" {
 }
 
 // The mean shade at each of the 120 pixels across it.
-fn Mark.streaks(self) -> List<F64> { List.filled_by(120, at => @band(at - 60, at - 60)) }
+fn Mark.streaks(self) -> List<F64> { List.filled_by(120, at => @mean_shade(50, at - 60, 150, 1)) }
 
 // How alike two sets of streaks are, up to 1.0.
 fn correlation(a: [F64], b: [F64]) -> F64 {
@@ -246,17 +223,9 @@ test "no two flicks of rain in a row have the same streaks, until one is undone 
   expect desk.draw(drags[3]).streaks() == flicks[3].streaks()
 }
 
-// A desk whose brush has made so many strokes.
-fn worn_desk(recipe: Recipe, hold: Hold, strokes: u8) -> Desk {
-  var desk = Desk { session: Session(Picture.blank(6, 6), worn(strokes)) }
-  desk.load(recipe)
-  desk.hold(hold)
-  desk
-}
-
 test "a flick differs from the next, however many came before" (shape: Shape, strokes: u8) {
   set_time_limit(240s)
-  var desk = worn_desk(:rain, Hold { shape }, strokes)
+  var desk = Desk(:rain, Hold { shape }, columns: 6, rows: 6, strokes: strokes)
   first = desk.draw(Drag { way: down })
   desk.load(:rain)
   second = desk.draw(Drag { way: down, from: vec2(260.0, 100.0) })
@@ -271,7 +240,7 @@ test "a Line keeps its widths, however the hairs have fallen" (strokes: u8) {
     (flat, 1.0, 50, 1, 8),
     (Hold { ..flat, turn: 90 }, 1.0, 50, 22, 28),
   ] {
-    var desk = worn_desk(:line, hold, strokes)
+    var desk = Desk(:line, hold, columns: 6, rows: 6, strokes: strokes)
     drawn = desk.draw(Drag { speed, length: F64(along) + 30.0 })
     expect least <= drawn.width_at(along) <= most
   }

@@ -246,13 +246,13 @@ test "a stroke that's still down when its tab is hidden is kept" {
   set_time_limit(120s)
   tab = open_quietly()
   tab.click("Line")
-  start_stroke(tab)
+  press_and_move(tab)
   tab.hide()
   wait(50ms)
   expect is_kept_black(tab, 0.24, 0.2)
 }
 
-fn start_stroke(tab: BrowserTab) {
+fn press_and_move(tab: BrowserTab) {
   box = tab.bounding_box(css("#paper"))
   tab.point_at(css("#paper"), 0.2 * box.width, 0.2 * box.height)
   tab.pointer_down()
@@ -281,7 +281,7 @@ test "whenever a tab is hidden, it saves what it has, and saves nothing later" {
   leaving = each(Leaving.mid_stroke, Leaving.just_lifted, Leaving.still_wet, Leaving.mid_storm)
   tab = open_quietly()
   tab.click("Dip in black")
-  start_stroke(tab)
+  press_and_move(tab)
   if leaving != :mid_stroke { tab.pointer_up() }
   if leaving == :still_wet { wait(50ms) }
   if leaving == :mid_storm { click_and_wait(tab, "Watch a storm") }

@@ -1,26 +1,22 @@
 import vectors { vec2 }
 import ./brush { Care }
+import ./desk { Drag, paint, start_stroke }
 import ./helpers { dipped, mean_shade, shade_at }
 import ./ink { Percent }
 import ./stroke { Sample }
 
 fn small_session() -> Session { Session(Picture.blank(4, 2), dipped(70)) }
 
-fn Session.start_line(edit self, y: F64) {
-  @handle(:act(:press(Sample { at: vec2(10.0, y), time: 0.0 }, 15.0)))
-  @handle(:act(:move(Sample { at: vec2(200.0, y), time: 100.0 })))
-}
-
-fn Session.line(edit self, y: F64) {
-  @start_line(y)
-  @handle(:act(:lift))
+// A level stroke across a small sheet, in a single move.
+fn line_at(y: F64) -> Drag {
+  Drag { from: vec2(10.0, y), length: 190.0, speed: 1.9, report_gap: 100.0 }
 }
 
 test "Undo takes back a stroke and its ink, and Redo makes it again" {
   var session = small_session()
-  session.line(30.0)
+  paint(edit session, line_at(30.0))
   first = session.version()
-  session.line(90.0)
+  paint(edit session, line_at(90.0))
   second = session.version()
   expect second.brush.loads.units() < first.brush.loads.units()
 
@@ -34,7 +30,7 @@ test "Undo takes back a stroke and its ink, and Redo makes it again" {
 
 test "Undo in the middle of a stroke takes it back, and the rest of the drag makes no mark" {
   var session = small_session()
-  session.start_line(30.0)
+  start_stroke(edit session, line_at(30.0))
   session.handle(:undo)
   session.handle(:act(:move(Sample { at: vec2(20.0, 90.0), time: 200.0 })))
   session.handle(:act(:lift))
@@ -61,8 +57,8 @@ test "Undo goes back 60 steps, and no further" {
 
 test "Undo dries the sheet" {
   var session = Session(Picture.blank(4, 2), dipped(100, 10))
-  session.line(30.0)
-  session.line(90.0)
+  paint(edit session, line_at(30.0))
+  paint(edit session, line_at(90.0))
   expect not session.studio.sheet.is_dry()
   session.handle(:undo)
   expect session.studio.sheet.is_dry() and shade_at(session.version().picture, 60, 30) > 0
@@ -70,7 +66,7 @@ test "Undo dries the sheet" {
 
 test "a new sheet can be undone, even if it was asked for twice" {
   var session = small_session()
-  session.line(30.0)
+  paint(edit session, line_at(30.0))
   session.handle(:new_sheet(:tall))
   session.handle(:new_sheet(:tall))
   expect session.version().picture == Picture.blank(16, 18)
@@ -80,7 +76,7 @@ test "a new sheet can be undone, even if it was asked for twice" {
 
 test "a new sheet takes the place of one that has only clear water on it" {
   var session = Session(Shape.tall.blank(), dipped(100, 0))
-  session.line(30.0)
+  paint(edit session, line_at(30.0))
   expect not session.studio.sheet.is_dry()
   session.handle(:new_sheet(:tall))
   expect session.studio.sheet.is_dry()
@@ -90,8 +86,10 @@ test "a new sheet takes ink as an unused one does, whatever was on the last" {
   set_time_limit(120s)
   var used = Session(each(Shape.wide, Shape.tall).blank(), dipped(each(0, 30, 100), each(0, 100)))
   var unused = Session(Shape.tall.blank(), Brush.dry())
-  used.line(30.0)
-  unused.line(30.0)  // This leaves no mark, but its hairs then lie as the other's do.
+  paint(edit used, line_at(30.0))
+
+  // This leaves no mark, but its hairs then lie as the other's do.
+  paint(edit unused, line_at(30.0))
   used.handle(:new_sheet(:tall))
   expect used.try_in_black() == unused.try_in_black()
 }
@@ -99,7 +97,7 @@ test "a new sheet takes ink as an unused one does, whatever was on the last" {
 fn Session.try_in_black(edit self) -> Picture {
   @handle(:act(:care(:wipe)))
   @handle(:act(:care(:dip(50, 100))))
-  @line(30.0)
+  paint(edit self, line_at(30.0))
   @version().picture
 }
 
@@ -107,23 +105,23 @@ test "reloading gives each stroke the ink that last left the dishes" {
   var session = small_session()
   session.handle(:act(:care(:blot)))
   blotted = copy session.studio.brush.loads
-  session.line(30.0)
+  paint(edit session, line_at(30.0))
   expect session.studio.brush.loads != blotted
 
   session.handle(:set_reloading(true))
   expect session.studio.brush.loads == blotted
-  session.line(90.0)
+  paint(edit session, line_at(90.0))
   expect session.studio.brush.loads == blotted
 
   session.handle(:set_reloading(false))
-  session.line(60.0)
+  paint(edit session, line_at(60.0))
   expect session.studio.brush.loads != blotted
 }
 
 test "the hairs fall anew after each stroke, and no loading changes how they lie" (care: Care) {
   var session = small_session(), lies = [session.studio.brush.lie].list()
   for is_reloading in [false, true, true] {
-    session.line(60.0)
+    paint(edit session, line_at(60.0))
     fallen = copy session.studio.brush.lie
     expect lies.all(lie => lie.curls != fallen.curls)
     lies.push(fallen)
@@ -149,7 +147,7 @@ test "a storm hands back the brush when it's stopped, and is undone in one step"
 
 test "a wet stroke is kept when the brush lifts, and once more when it has dried" {
   var session = Session(Picture.blank(4, 2), dipped(100, 10))
-  session.start_line(30.0)
+  start_stroke(edit session, line_at(30.0))
   expect session.picture_to_keep() is none
   session.handle(:act(:lift))
 
@@ -164,7 +162,7 @@ test "a wet stroke is kept when the brush lifts, and once more when it has dried
 
 test "Take the brush undoes the storms over a painting, and Redo shows them again" {
   var session = small_session()
-  session.line(30.0)
+  paint(edit session, line_at(30.0))
   before = session.version()
   for shape in [Shape.wide, Shape.tall] { session.handle(:watch(shape, 1)) }
   for frame in 0..10 { _ = session.advance(F64(frame) * 40.0) }
@@ -176,7 +174,7 @@ test "Take the brush undoes the storms over a painting, and Redo shows them agai
     expect session.is_painting_covered() and session.version().picture.rows == shape.rows
   }
 
-  session.line(90.0)
+  paint(edit session, line_at(90.0))
   expect session.version() == before
   session.handle(:undo)
   expect session.version() == small_session().version()
@@ -184,9 +182,9 @@ test "Take the brush undoes the storms over a painting, and Redo shows them agai
 
 test "a storm over a bare sheet can be painted on, even if it follows another" {
   var session = Session(Picture.blank(4, 2), dipped(100, 0))
-  session.line(30.0)  // Clear water leaves it bare.
+  paint(edit session, line_at(30.0))  // Clear water leaves it bare.
   for seed in 0..2 { session.handle(:watch(:tall, seed)) }
-  session.start_line(30.0)
+  start_stroke(edit session, line_at(30.0))
   expect session.studio.is_painting() and session.version().picture.rows == Shape.tall.rows
 }
 
@@ -194,7 +192,7 @@ test "a new sheet can be painted on, even if the storm before it had made no mar
   var session = small_session()
   session.handle(:watch(:tall, 1))
   session.handle(:new_sheet(:tall))
-  session.start_line(30.0)
+  start_stroke(edit session, line_at(30.0))
   expect session.studio.is_painting()
 }
 
@@ -204,13 +202,13 @@ test "a storm isn't kept until someone paints on it" {
   _ = session.advance(0.0)
   session.handle(:stop_watching)
   expect session.picture_to_keep() is none
-  session.line(30.0)
+  paint(edit session, line_at(30.0))
   expect session.picture_to_keep() is not none
 }
 
 test "a stroke that's still down when a storm starts is kept" {
   var session = small_session()
-  session.start_line(30.0)
+  start_stroke(edit session, line_at(30.0))
   session.handle(:watch(:wide, 1))
   expect session.picture_to_keep() is some(kept) and shade_at(kept, 60, 30) > 200
 }
@@ -224,10 +222,10 @@ type Work = start_line(y: u8) | lift | undo | redo | frame
 fn Sitting.after(works: [Work]) -> Sitting {
   bare = Picture.blank(4, 2)
   var sitting = Sitting { session: Session(bare, dipped(100, 10)), kept: bare }
-  sitting.session.line(60.0)
+  paint(edit sitting.session, line_at(60.0))
   for work in works {
     match work {
-      :start_line(y) => sitting.session.start_line(F64(y) / 2.0)
+      :start_line(y) => start_stroke(edit sitting.session, line_at(F64(y) / 2.0))
       :lift => sitting.session.handle(:act(:lift))
       :undo => sitting.session.handle(:undo)
       :redo => sitting.session.handle(:redo)
@@ -298,7 +296,7 @@ test "nothing puts a storm in a painting's place, and a press brings it back" (
     was_covered = sitting.shows_storm()
     match step {
       :watch => sitting.session.handle(:watch(:tall, 2))
-      :drag => sitting.session.line(10.0 + 20.0 * F64(at))
+      :drag => paint(edit sitting.session, line_at(10.0 + 20.0 * F64(at)))
       :take_brush => sitting.session.handle(:stop_watching)
       :blot => sitting.session.handle(:act(:care(:blot)))
       :undo => sitting.session.handle(:undo)
@@ -355,7 +353,7 @@ test "a press brings the painting back from under more storms than Undo can reac
   set_time_limit(120s)
   var sitting = Sitting.resumed()
   for seed in 0..=undo_steps { sitting.session.handle(:watch(:tall, seed)) }
-  sitting.session.line(30.0)
+  paint(edit sitting.session, line_at(30.0))
   sitting.frame()
   expect not sitting.shows_storm()
   expect sitting.session.version().picture == Sitting.resumed().kept
@@ -377,7 +375,7 @@ test "a storm that's been painted on is a painting, even once that stroke is und
   var sitting = Sitting.after([:undo])
   sitting.session.handle(:watch(:tall, 1))
   for _ in 0..10 { sitting.frame() }
-  sitting.session.line(600.0)
+  paint(edit sitting.session, line_at(600.0))
   for request in [Request.undo, Request.redo] {
     sitting.frame()
     sitting.session.handle(request)
@@ -411,7 +409,7 @@ fn request_for(step: Step, time: F64) -> Request {
 test "in any order of steps, only a dip, Undo or Redo puts ink in the brush" (steps: [Step; 8]) {
   set_time_limit(120s)
   var session = small_session()
-  session.start_line(60.0)
+  start_stroke(edit session, line_at(60.0))
   for at, step in steps {
     before = copy session.studio.brush.loads
     session.handle(request_for(step, 100.0 + 60.0 * F64(at)))
@@ -435,7 +433,7 @@ test "Undo and Redo move a stroke's ink, unless the brush has been tended since"
     before = copy session.studio.brush
     match deed {
       :stroke => {
-        session.line(60.0)
+        paint(edit session, line_at(60.0))
         done.push(Past { before, after: session.studio.brush })
         undone.clear()
       }
@@ -465,7 +463,7 @@ test "Undo and Redo move a stroke's ink, unless the brush has been tended since"
 
 test "a dip outlasts the undoing of a new sheet or a storm, and Take the brush" {
   var session = small_session()
-  session.line(30.0)
+  paint(edit session, line_at(30.0))
   session.handle(each(Request.new_sheet(:tall), Request.watch(:tall, 1)))
   session.handle(:act(:care(:dip(100, 4))))
   tended = copy session.studio.brush

@@ -1,14 +1,13 @@
 // What stirring does to the brush, and what it leaves alone.
 import test_tabs { css, wait }
 import ./brush { Care }
-import ./desk { Desk, Drag, Mark }
+import ./desk { Desk, Drag, start_stroke }
 import ./helpers { figures, open_quietly, scrap_light, worn }
 import ./hold { Hold, Shape }
 import ./loads { Loads }
 import ./recipes { Recipe }
 import ./session
 
-fn Desk.care(edit self, care: Care) { @session.handle(:act(:care(care))) }
 fn Desk.loads(self) -> Loads { @session.studio.brush.loads }
 
 fn spread(amounts: [Int]) -> Int { amounts.sorted()[amounts.size - 1] - amounts.sorted()[0] }
@@ -29,26 +28,17 @@ test "Gray with its tip in Black stirs to a tone between them" {
   expect desk.loads().percent_full() == 100 and is_stirred_from(desk.loads(), before)
 }
 
-// The mean darkness of 50 rows, from 100 to 300 pixels along.
-fn Mark.darkness(self, top: Int) -> Int {
-  var total = 0
-  for across in top..top + 50 {
-    for along in 100..300 { total += @shade(along, across) }
-  }
-
-  total / (50 * 200)
-}
-
 test "a stirred Cloud has lost its dark side" {
   set_time_limit(120s)
   var plain = Desk(:cloud, Hold {}, columns: 10), stirred = Desk(:cloud, Hold {}, columns: 10)
   stirred.care(:stir)
   (sided, even) = (plain.draw(Drag { length: 400.0 }), stirred.draw(Drag { length: 400.0 }))
-  expect (sided.darkness(-50) - 70).abs() <= 7 and (sided.darkness(0) - 180).abs() <= 7
+  expect sided.mean_shade(100, -50, 200, 50).is_near(70.0, 7.0)
+  expect sided.mean_shade(100, 0, 200, 50).is_near(180.0, 7.0)
 
-  (above, below) = (even.darkness(-50), even.darkness(0))
-  expect (above - below).abs() * 10 <= min(above, below)
-  expect (above - 155).abs() <= 7 and (below - 155).abs() <= 7
+  (above, below) = (even.mean_shade(100, -50, 200, 50), even.mean_shade(100, 0, 200, 50))
+  expect (above - below).abs() * 10.0 <= min(above, below)
+  expect above.is_near(155.0, 7.0) and below.is_near(155.0, 7.0)
 }
 
 test "a stirred Line has the same soot in every hair, and still no water" {
@@ -107,8 +97,7 @@ test "stirring stops a storm, and stirs the painter's own brush" {
 test "stirring ends a stroke just as lifting does, and the rest of the drag makes no mark" {
   var stirred = Desk(:cloud, Hold {})
   stirred.session.handle(:set_reloading(each(false, true)))
-  stirred.session.handle(:act(:press(Drag {}.sample(0.0), 40.0)))
-  stirred.session.handle(:act(:move(Drag {}.sample(80.0))))
+  start_stroke(edit stirred.session, Drag { length: 80.0, report_gap: 80.0 }, radius: 40.0)
   var lifted = copy stirred
   lifted.session.handle(:act(:lift))
   stirred.care(:stir)
