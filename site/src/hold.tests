@@ -9,8 +9,7 @@ import ./recipes { Recipe }
 const right = vec2(1.0, 0.0)
 const down = vec2(0.0, 1.0)
 
-// Wet ink has a fringe that's too faint to see. Without it, the first hold's Line measures 16 and
-// 24, as the owner found.
+// Wet ink has a fringe that's too faint to see, so a mark's width leaves out shades up to this.
 const faint = 20
 
 fn mark(recipe: Recipe, hold: Hold, drag: Drag) -> Mark {

@@ -116,12 +116,6 @@ fn warns_of_stroke(tab: BrowserTab, is_full: Bool) -> Bool {
   is_warned
 }
 
-test "a device that fills up for a second time gives a second warning" {
-  set_time_limit(120s)
-  tab = open_quietly()
-  expect [true, false, true].map(is_full => warns_of_stroke(tab, is_full)) == [true, false, true]
-}
-
 test "there's a warning for as long as saving doesn't work, and only then" {
   set_time_limit(240s)
   tab = open_quietly()

@@ -128,7 +128,7 @@ test "rain fades even when a slow hair has fallen apart, or hairs are held just 
   expect rain(Drag { ..long, speed }, Hold { turn, weight: 0 }, strokes).bands[5..].sum() == 0
 }
 
-// The bands are in thousands, and come from strokes that the owner is happy with.
+// The bands are in thousands. They were measured from strokes that look right, and follow no rule.
 test "clouds and a mouse's strokes keep their look" {
   set_time_limit(120s)
   (recipe, pressure, bands) = each<(Recipe, F64?, List<Int>)>(

@@ -419,7 +419,7 @@ test "in any order of steps, only a dip, Undo or Redo puts ink in the brush" (st
   }
 }
 
-// A step of Undo in the ticket's words: the brush on each side of it, until the brush is tended.
+// A plain model of a step of Undo: the brush on each side of it, until the brush is tended.
 data Past { before: Brush, after: Brush, is_tended_since: Bool = false }
 
 type Deed = stroke | tend(Care) | set_reloading(Bool) | undo | redo

@@ -4,13 +4,13 @@ import ./helpers { dipped, drag, open_quietly }
 with test_tabs
 
 // How light the close-up is at a point, from about 20 for black to over 230 for bare.
-fn light_at(tab: BrowserTab, at: Point) -> Int { tab.color_at(css("#tip"), at.x, at.y).r }
+fn closeup_light(tab: BrowserTab, at: Point) -> Int { tab.color_at(css("#tip"), at.x, at.y).r }
 
 // How far the black reaches to the left and right of a point, to the nearest 4 pixels.
 fn black_width(tab: BrowserTab, middle: Point) -> Int {
   var black = List<Int>()
   for x in -56..=56 by 4 {
-    if light_at(tab, middle + vec2(F64(x), 0.0)) < 100 { black.push(x) }
+    if closeup_light(tab, middle + vec2(F64(x), 0.0)) < 100 { black.push(x) }
   }
 
   (black.max() else 0) - (black.min() else 0)
@@ -26,7 +26,7 @@ test "the end-on view has ink where a damp brush's tips are, and none between it
 
   brush = dipped(40)
   beads = brush.tips.map(tip => end_middle + tip * (zoom(brush, 14.0) * end_radius * 0.88))
-  for clump in brush.clumps.all { expect light_at(tab, beads[clump[0]]) < 100 }
+  for clump in brush.clumps.all { expect closeup_light(tab, beads[clump[0]]) < 100 }
 
   var gaps = 0
   for y in -30..=30 by 10 {
@@ -34,7 +34,7 @@ test "the end-on view has ink where a damp brush's tips are, and none between it
       at = end_middle + vec2(F64(x), F64(y))
       if beads.any(bead => (bead - at).length() < 4.0) { continue }
       gaps += 1
-      expect light_at(tab, at) > 230
+      expect closeup_light(tab, at) > 230
     }
   }
 
@@ -59,7 +59,7 @@ test "both views show a wet point that splays during a stroke, and gathers again
 
   // The fan lies across the stroke, which goes down the sheet.
   expect black_width(tab, end_middle) > 75 and black_width(tab, low) > 75
-  expect light_at(tab, end_middle + vec2(15.0, 30.0)) > 230
+  expect closeup_light(tab, end_middle + vec2(15.0, 30.0)) > 230
 
   tab.pointer_up()
   wait(50ms)
@@ -82,12 +82,13 @@ test "both views show which side has been touched in black" {
     wait(50ms)
 
     // There are small gaps between the beads, so one point could miss them.
-    expect [14.0, 19.0].any(out => light_at(tab, end_middle + way * out) < 100)
-    expect [14.0, 19.0].any(out => 170 < light_at(tab, end_middle - way * out) < 210)
+    expect [14.0, 19.0].any(out => closeup_light(tab, end_middle + way * out) < 100)
+    expect [14.0, 19.0].any(out => 170 < closeup_light(tab, end_middle - way * out) < 210)
 
     // The side view turns the top to the left, and the bottom to the right.
     (belly_middle, out) = (ferrule + vec2(0.0, 40.0), vec2((way.x + way.y) * 20.0, 0.0))
-    expect light_at(tab, belly_middle + out) < 100 and light_at(tab, belly_middle - out) > 170
+    expect closeup_light(tab, belly_middle + out) < 100
+      and closeup_light(tab, belly_middle - out) > 170
   }
 }
 
@@ -110,7 +111,7 @@ test "the close-up loses its dark side as the brush is stirred, and can be given
 
 // How light the ink is at one side of the end-on view. One point could fall between the beads.
 fn bead_light(tab: BrowserTab, way: Point) -> Int {
-  min(light_at(tab, end_middle + way * 14.0), light_at(tab, end_middle + way * 19.0))
+  min(closeup_light(tab, end_middle + way * 14.0), closeup_light(tab, end_middle + way * 19.0))
 }
 
 test "both views show a flat brush and its turn at once, and the figures keep its ink" {
@@ -121,12 +122,12 @@ test "both views show a flat brush and its turn at once, and the figures keep it
   wait(50ms)
   (low, end) = (ferrule + vec2(0.0, 115.0), vec2(0.0, 36.0))
   expect black_width(tab, end_middle) > 85 and black_width(tab, low) > 75
-  expect light_at(tab, end_middle + end) > 230
+  expect closeup_light(tab, end_middle + end) > 230
 
   tab.type("Turn", "90")
   wait(50ms)
   expect black_width(tab, end_middle) < 30 and black_width(tab, low) < 45
-  expect light_at(tab, end_middle + end) < 100
+  expect closeup_light(tab, end_middle + end) < 100
   expect tab.texts(css("figure dd")) == ["100%", "240 of 240", "1"]
 }
 
@@ -137,7 +138,7 @@ test "a round brush's dark side, and the red dot, go round with its turn" {
   tab.click("Touch the top in black")
   tab.type("Turn", "90")
   wait(50ms)
-  expect [14.0, 19.0].any(out => light_at(tab, end_middle + vec2(out, 0.0)) < 100)
-  expect light_at(tab, ferrule + vec2(20.0, 40.0)) < 100
+  expect [14.0, 19.0].any(out => closeup_light(tab, end_middle + vec2(out, 0.0)) < 100)
+  expect closeup_light(tab, ferrule + vec2(20.0, 40.0)) < 100
   expect tab.color_at(css("#tip"), end_middle.x + end_radius + 2.0, end_middle.y).g < 100
 }

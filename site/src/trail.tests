@@ -7,7 +7,7 @@ import ./picture { Picture, density_of }
 import ./recipes { Recipe }
 
 // Drags the brush from the left edge along the middle of a sheet that's 1200 by 120.
-fn drag(edit brush: Brush, length: Int, spread: F64 = 0.9, speed: F64 = 1.0) -> Picture {
+fn sweep(edit brush: Brush, length: Int, spread: F64 = 0.9, speed: F64 = 1.0) -> Picture {
   var sheet = Sheet(Picture.blank(20, 2)), trail = Trail(brush, vec2(0.0, 60.0), 40.0)
   bend = Bend { spread, drag: vec2(1.0, 0.0) }
   for x in 0..length by 4 {
@@ -41,7 +41,7 @@ fn step(edit brush: Brush, spread: F64, travel: F64, duration: F64) -> Sheet {
 
 test "a shallow dip fades away, where a deep one is still dark" {
   var shallow = dipped(35), deep = dipped(100)
-  (rain, cloud) = (drag(edit shallow, 1200), drag(edit deep, 1200))
+  (rain, cloud) = (sweep(edit shallow, 1200), sweep(edit deep, 1200))
   shades = [60, 300, 1100].map(x => mean_shade(rain, x, 40, 60, 40))
   expect shades[0] > 60.0 and shades[0] > shades[1] > shades[2] and shades[2] < 5.0
   expect mean_shade(cloud, 700, 40, 60, 40) > 180.0
@@ -50,7 +50,7 @@ test "a shallow dip fades away, where a deep one is still dark" {
 test "the soot on the paper is what the hairs gave, less a little that dried on them" {
   var brush = dipped(100, 5)
   before = brush.loads.soot()
-  picture = drag(edit brush, 600)
+  picture = sweep(edit brush, 600)
   given = F64(before - brush.loads.soot()) * soot_density * 40.0
   expect 0.9 * given < soot_in(picture) < 1.02 * given
 }
@@ -106,20 +106,20 @@ test "thin ink from a full brush runs into the paper, and scant ink stays where 
 
 test "at a fixed spread of 0.9, the Rain load has all but faded by 600 pixels" {
   var brush = Recipe.rain.brush()
-  picture = drag(edit brush, 1200, speed: each(0.5, 3.0))
+  picture = sweep(edit brush, 1200, speed: each(0.5, 3.0))
   expect mean_shade(picture, 50, 30, 100, 60) > 30.0
   expect mean_shade(picture, 500, 0, 100, 120) < 1.5 and mean_shade(picture, 600, 0, 600, 120) < 0.1
 }
 
 test "a dry brush leaves no mark" {
   var brush = Brush.dry()
-  expect drag(edit brush, 200) == Picture.blank(20, 2)
+  expect sweep(edit brush, 200) == Picture.blank(20, 2)
 }
 
 test "a nearly dry brush marks only the bumps" {
   var brush = dipped(100)
   for _ in 0..5 { brush.blot() }
-  picture = drag(edit brush, 200)
+  picture = sweep(edit brush, 200)
   expect mean_shade(picture, 0, 40, 100, 40) > 5.0
   for y in 0..120 {
     for x in 0..260 {
@@ -131,19 +131,19 @@ test "a nearly dry brush marks only the bumps" {
 test "the side that touched black leaves the darker edge" {
   var brush = dipped(100, 5)
   brush.touch_side(:bottom)
-  picture = drag(edit brush, 300)
+  picture = sweep(edit brush, 300)
   expect mean_shade(picture, 100, 78, 100, 8) > 2.0 * mean_shade(picture, 100, 34, 100, 8)
 }
 
 test "a light touch makes a fine line, and a hard one a broad band" {
   var light = dipped(100), hard = dipped(100)
-  (line, band) = (drag(edit light, 200, spread: 0.1), drag(edit hard, 200, spread: 1.0))
+  (line, band) = (sweep(edit light, 200, spread: 0.1), sweep(edit hard, 200, spread: 1.0))
   expect mean_shade(line, 100, 58, 50, 4) > 100.0 and mean_shade(line, 100, 70, 50, 20) == 0.0
   expect mean_shade(band, 100, 70, 50, 15) > 100.0
 }
 
 test "a fast stroke skips over more of the paper" {
   var slow = dipped(40), fast = dipped(40)
-  (dragged, flicked) = (drag(edit slow, 200, speed: 0.3), drag(edit fast, 200, speed: 3.0))
+  (dragged, flicked) = (sweep(edit slow, 200, speed: 0.3), sweep(edit fast, 200, speed: 3.0))
   expect mean_shade(flicked, 20, 30, 160, 60) < 0.85 * mean_shade(dragged, 20, 30, 160, 60)
 }
