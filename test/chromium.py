@@ -17,6 +17,13 @@ import time
 PATIENCE = 60  # The seconds to wait for the page, which is ample on a busy machine.
 CANT_KEEP = "This browser can't keep your painting. Use Save to download it."
 
+# This is how a script holds up the browser's storage. An IndexedDB transaction can't end while it
+# has a request pending, and others have to wait for one that may write. So `keepBusy` asks such a
+# transaction's store for a count, and asks again at each answer, for as long as `isHeld()` is true.
+KEEP_BUSY = """window.keepBusy = (store, isHeld) => {
+        if (isHeld()) store.count().onsuccess = () => keepBusy(store, isHeld)
+    };"""
+
 
 class Tab:
     """A tab in Chromium, which takes commands on its descriptor 3 and answers on 4."""

@@ -2,14 +2,13 @@
 """Has the browser take half a minute over a write. A page test can't, so this is in real time."""
 import time
 
-from chromium import CANT_KEEP, keep_a_line, run
+from chromium import CANT_KEEP, KEEP_BUSY, keep_a_line, run
 
-LATE_WRITE = """const put = IDBObjectStore.prototype.put
+LATE_WRITE = KEEP_BUSY + """const put = IDBObjectStore.prototype.put
     IDBObjectStore.prototype.put = function (...all) {
         IDBObjectStore.prototype.put = put
         const request = put.apply(this, all), until = Date.now() + 30000
-        const hold = () => { if (Date.now() < until) this.count().onsuccess = hold }
-        hold()
+        keepBusy(this, () => Date.now() < until)
         return request
     }"""
 

@@ -2,7 +2,7 @@
 """Holds up each step of saving, alone and together, in windows that share no storage."""
 import json
 
-from chromium import CANT_KEEP, run
+from chromium import CANT_KEEP, KEEP_BUSY, run
 
 STUCK = 1000
 
@@ -18,7 +18,8 @@ STALLS = [
 # This is slow, but it keeps every change within ten seconds.
 DAWDLE = {"lock": [1, 1], "readonly": [1, 1], "readwrite": [1, 1]}
 
-HOLD_UP = """window.isFreed = false
+# Each lock and each transaction has to wait behind an extra one, which is held for its delay.
+HOLD_UP = KEEP_BUSY + """window.isFreed = false
     const timer = step => {
         const until = Date.now() + 1000 * (delays[step]?.shift() ?? 0)
         return () => !isFreed && Date.now() < until
@@ -33,10 +34,8 @@ HOLD_UP = """window.isFreed = false
     }
     const transaction = IDBDatabase.prototype.transaction
     IDBDatabase.prototype.transaction = function (names, mode = "readonly", ...rest) {
-        const isHeld = timer(mode)
         const store = transaction.call(this, names, "readwrite").objectStore([names].flat()[0])
-        const hold = () => { if (isHeld()) store.count().onsuccess = hold }
-        hold()
+        keepBusy(store, timer(mode))
         return transaction.call(this, names, mode, ...rest)
     }"""
 

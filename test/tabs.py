@@ -2,15 +2,15 @@
 """Has two tabs save at once, and tries a lock that's stuck or missing."""
 import time
 
-from chromium import PATIENCE, keep_a_line, run
+from chromium import KEEP_BUSY, PATIENCE, keep_a_line, run
 
 # Holds up every tab's reads and writes for two seconds, so that their saves are sure to overlap.
-BUSY_STORAGE = """indexedDB.databases().then(all => Promise.all(all.map(({ name }) =>
+BUSY_STORAGE = KEEP_BUSY + """indexedDB.databases().then(all => Promise.all(all.map(({ name }) =>
     new Promise(held => indexedDB.open(name).onsuccess = ({ target: { result: base } }) => {
         const names = [...base.objectStoreNames], until = Date.now() + 2000
         const store = base.transaction(names, "readwrite").objectStore(names[0])
-        const hold = () => { if (Date.now() < until) store.count().onsuccess = hold; held() }
-        store.count().onsuccess = hold
+        store.count().onsuccess = held  // The first answer shows that it has the store.
+        keepBusy(store, () => Date.now() < until)
     }))))"""
 
 COUNT_WRITES = """window.writes = 0
