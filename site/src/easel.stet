@@ -5,7 +5,7 @@ import ./brush { Brush }
 import ./canvas { draw_tiles }
 import ./keeping
 import ./recipes { Recipe }
-import ./session { Request, Session, Shape }
+import ./session { Request, Session, Format }
 import ./storm { Stage }
 import ./studio { Act }
 
@@ -24,10 +24,10 @@ pub var is_painting_covered = false
 pub fn send(request: Request) { @waiting.push(request) }
 pub fn act(done: Act) { send(:act(done)) }
 
-pub fn new_sheet() { send(:new_sheet(best_shape())) }
-pub fn watch_storm() { send(:watch(best_shape(), Random.below(1_000_000))) }
+pub fn new_sheet() { send(:new_sheet(best_format())) }
+pub fn watch_storm() { send(:watch(best_format(), Random.below(1_000_000))) }
 
-fn best_shape() -> Shape {
+fn best_format() -> Format {
   (width, height) = Window.size()
   if width < height { :tall } else { :wide }
 }
@@ -71,7 +71,7 @@ fn open_session() -> Session {
   likes_motion = not Window.matches_media("(prefers-reduced-motion: reduce)")
   has_begun = @waiting.any(request => request is not :hold(_))
   if kept is none and likes_motion and not has_begun { watch_storm() }
-  Session(kept else best_shape().blank(), Recipe.cloud.brush())
+  Session(kept else best_format().blank(), Recipe.cloud.brush())
 }
 
 fn publish(session: Session) {

@@ -201,16 +201,16 @@ fn covariance(a: [F64], b: [F64]) -> F64 {
 
 test "no two flicks of rain in a row have the same streaks, until one is undone and made again" {
   set_time_limit(240s)
-  is_reloading = each(true, false)
+  is_refilling = each(true, false)
   var desk = Desk(:rain, Hold { shape: each(Shape.round, Shape.flat) }, columns: 12, rows: 10)
-  desk.session.handle(:set_reloading(is_reloading))
+  desk.session.handle(:set_refilling(is_refilling))
   drags = [100.0, 250.0, 400.0, 550.0].map(x => {
     Drag { way: down, length: 400.0, from: vec2(x, 40.0) }
   })
 
   var flicks = List<Mark>()
   for drag in drags {
-    if not is_reloading { desk.load(:rain) }
+    if not is_refilling { desk.load(:rain) }
     flicks.push(desk.draw(drag))
   }
 

@@ -10,7 +10,7 @@ const largest_radius = 120
 pub var depth: Percent = Recipe.cloud.depth
 pub var radius = Recipe.cloud.radius
 
-var is_reloading = false
+var is_refilling = false
 
 pub fn follow(recipe: Recipe) {
   @depth = recipe.depth
@@ -24,9 +24,9 @@ pub fn resize(step: Int) {
 
 fn dip(dish: Dish) { easel.act(:care(:dip(@depth, dish.strength))) }
 
-fn set_reloading(is_on: Bool) {
-  @is_reloading = is_on
-  easel.send(:set_reloading(is_on))
+fn set_refilling(is_on: Bool) {
+  @is_refilling = is_on
+  easel.send(:set_refilling(is_on))
 }
 
 pub view Inkstand() {
@@ -83,8 +83,8 @@ pub view Inkstand() {
     <input
       type="checkbox"
       role="switch"
-      checked={@is_reloading}
-      on.change={set_reloading(checked)}
+      checked={@is_refilling}
+      on.change={set_refilling(checked)}
     />
     "Load it again after each stroke"
   </label>

@@ -3,31 +3,32 @@ import extra/undo { History }
 import ./brush { Brush }
 import ./hold { Hold }
 import ./picture { Picture, Span }
-import ./show { Show }
+import ./playback { Playback }
 import ./storm { Stage }
 import ./studio { Act, Studio }
 
 const undo_steps = 60
 
-pub table Shape | columns: Span | rows: Span {
-  wide          | 24            | 15
-  tall          | 16            | 18
+// A sheet's proportions, and its size in tiles.
+pub table Format | columns: Span | rows: Span {
+  wide           | 24            | 15
+  tall           | 16            | 18
 }
 
-pub fn Shape.blank(self) -> Picture { Picture.blank(@columns, @rows) }
+pub fn Format.blank(self) -> Picture { Picture.blank(@columns, @rows) }
 
 pub type Request =
   | act(Act)
   | hold(Hold)
   | undo
   | redo
-  | new_sheet(Shape)
-  | set_reloading(Bool)
-  | watch(Shape, seed: Int)
+  | new_sheet(Format)
+  | set_refilling(Bool)
+  | watch(Format, seed: Int)
   | stop_watching
 
-// A storm becomes a painting once it's painted on, but one that covers a painting can only be
-// watched. It holds that painting, since Undo may not reach back that far.
+// What's on the paper. A storm becomes a painting once it's painted on, but one that covers a
+// painting can only be watched. It holds that painting, since Undo may not reach back that far.
 type Showing = painting | storm | storm_over(Picture)
 
 // Undo puts a stroke's ink back in the brush, so that the stroke can be tried again. But once the
@@ -43,9 +44,9 @@ pub type Session {
   pub readonly history: History<Version> = History.new(max_steps: undo_steps),
   pub readonly hold: Hold = Hold {},
   loaded: Brush,               // The brush as it last left the dishes.
-  is_reloading: Bool = false,  // Whether it goes back to that after each stroke.
+  is_refilling: Bool = false,  // Whether it goes back to that after each stroke.
   loadings: Int = 0,           // How often the painter has loaded it, or given it any other care.
-  show: Show? = none,
+  playback: Playback? = none,
   showing: Showing = :painting,
   keeping: Keeping = :up_to_date,
 }
@@ -57,13 +58,13 @@ pub fn Session.new(picture: Picture, brush: Brush) -> Session {
 }
 
 // The part of a storm that's being painted, if one is.
-pub fn Session.stage(self) -> Stage? { (try @show).stage() }
+pub fn Session.stage(self) -> Stage? { (try @playback).stage() }
 
 pub fn Session.is_painting_covered(self) -> Bool { @showing is :storm_over(_) }
 
 // Whether anything would change if it were left alone.
 pub fn Session.is_busy(self) -> Bool {
-  @show is not none or @studio.is_painting() or not @studio.sheet.is_dry()
+  @playback is not none or @studio.is_painting() or not @studio.sheet.is_dry()
 }
 
 // A new hold changes nothing else, and a new sheet is refused while a storm covers a painting. Any
@@ -91,31 +92,33 @@ pub fn Session.handle(edit self, request: Request) {
   // Stirring always evens the brush. With no stroke or storm to end first, it keeps every unit of
   // the ink, and changes neither the paper nor Undo.
   claim if request is :act(:care(:stir)) { @studio.brush.loads.is_even() }
-  claim if request is :act(:care(:stir)) and old @show is none and not old @studio.is_painting() {
+  claim if request is :act(:care(:stir))
+      and old @playback is none
+      and not old @studio.is_painting() {
     @studio.brush.loads.is_stirred_from(old @studio.brush.loads)
       and identical(@studio.sheet, old @studio.sheet)
       and identical(@history, old @history)
   }
 
   if request is :new_sheet(_) and @is_painting_covered() { return }
-  if request is not :hold(_) { @end_show() }
+  if request is not :hold(_) { @end_storm() }
   if request is not :hold(_) | :act(:move(_)) { @end_stroke() }
   match request {
     :act(act) => @act(act)
     :hold(hold) => @hold = hold
     :undo => @travel((edit history, edit version) => history.undo(edit version))
     :redo => @travel((edit history, edit version) => history.redo(edit version))
-    :new_sheet(shape) => if not @has_fresh_sheet(shape) { @start_sheet(shape) }
-    :set_reloading(is_on) => {
-      @is_reloading = is_on
+    :new_sheet(format) => if not @has_fresh_sheet(format) { @start_sheet(format) }
+    :set_refilling(is_on) => {
+      @is_refilling = is_on
       if is_on {
-        @reload()
+        @refill()
         @loadings += 1
       }
     }
-    :watch(shape, seed) => {
-      @start_sheet(shape, @next_storm())
-      @show = Show(seed, @studio)
+    :watch(format, seed) => {
+      @start_sheet(format, @next_storm())
+      @playback = Playback(seed, @studio)
     }
     :stop_watching => @uncover()
   }
@@ -123,13 +126,13 @@ pub fn Session.handle(edit self, request: Request) {
 
 // Lets a frame pass, and returns the tiles of the picture that have changed.
 pub fn Session.advance(edit self, now: F64) -> List<Int> {
-  if edit @show is some(show) {
-    show.play(now, edit @studio)
+  if edit @playback is some(playback) {
+    playback.play(now, edit @studio)
   } else {
     @studio.apply(:rest(now), @hold)
   }
 
-  if @stage() is none { @end_show() }
+  if @stage() is none { @end_storm() }
   @studio.advance(now)
 }
 
@@ -173,20 +176,20 @@ fn Session.act(edit self, act: Act) {
 fn Session.end_stroke(edit self) {
   if not @studio.is_painting() { return }
   @studio.apply(:lift)
-  if @is_reloading { @reload() }
+  if @is_refilling { @refill() }
 }
 
-// The ink goes back to what it was, but the hairs stay as they've fallen.
-fn Session.reload(edit self) {
+// This is "Load it again". The ink goes back to what it was, but the hairs stay as they've fallen.
+fn Session.refill(edit self) {
   var brush = @loaded
   brush.fall(@studio.brush.lie)
   @studio.swap_brush(brush)
 }
 
-fn Session.end_show(edit self) {
-  show = @show.take() else return
+fn Session.end_storm(edit self) {
+  playback = @playback.take() else return
   @studio.apply(:lift)
-  @studio.swap_brush(show.borrowed)
+  @studio.swap_brush(playback.borrowed)
 }
 
 // Painting on a storm makes it the painter's own, even if the stroke is then undone.
@@ -228,14 +231,14 @@ fn Session.travel(edit self, step: fn(edit History<Version>, edit Version) -> Bo
 }
 
 // Clear water doesn't show in the picture.
-fn Session.has_fresh_sheet(self, shape: Shape) -> Bool {
-  @studio.sheet.is_dry() and @studio.sheet.snapshot() == shape.blank()
+fn Session.has_fresh_sheet(self, format: Format) -> Bool {
+  @studio.sheet.is_dry() and @studio.sheet.snapshot() == format.blank()
 }
 
-fn Session.start_sheet(edit self, shape: Shape, showing: Showing = :painting) {
+fn Session.start_sheet(edit self, format: Format, showing: Showing = :painting) {
   leaving = @version()
   @history.record(leaving)
-  @lay_out(Version { ..leaving, picture: shape.blank(), showing })
+  @lay_out(Version { ..leaving, picture: format.blank(), showing })
 }
 
 // Every change of sheet comes here, so that what's to be kept is decided in one place.

@@ -75,7 +75,7 @@ test "a new sheet can be undone, even if it was asked for twice" {
 }
 
 test "a new sheet takes the place of one that has only clear water on it" {
-  var session = Session(Shape.tall.blank(), dipped(100, 0))
+  var session = Session(Format.tall.blank(), dipped(100, 0))
   paint(edit session, line_at(30.0))
   expect not session.studio.sheet.is_dry()
   session.handle(:new_sheet(:tall))
@@ -84,8 +84,8 @@ test "a new sheet takes the place of one that has only clear water on it" {
 
 test "a new sheet takes ink as an unused one does, whatever was on the last" {
   set_time_limit(120s)
-  var used = Session(each(Shape.wide, Shape.tall).blank(), dipped(each(0, 30, 100), each(0, 100)))
-  var unused = Session(Shape.tall.blank(), Brush.dry())
+  var used = Session(each(Format.wide, Format.tall).blank(), dipped(each(0, 30, 100), each(0, 100)))
+  var unused = Session(Format.tall.blank(), Brush.dry())
   paint(edit used, line_at(30.0))
 
   // This leaves no mark, but its hairs then lie as the other's do.
@@ -101,32 +101,32 @@ fn Session.try_in_black(edit self) -> Picture {
   @version().picture
 }
 
-test "reloading gives each stroke the ink that last left the dishes" {
+test "refilling gives each stroke the ink that last left the dishes" {
   var session = small_session()
   session.handle(:act(:care(:blot)))
   blotted = copy session.studio.brush.loads
   paint(edit session, line_at(30.0))
   expect session.studio.brush.loads != blotted
 
-  session.handle(:set_reloading(true))
+  session.handle(:set_refilling(true))
   expect session.studio.brush.loads == blotted
   paint(edit session, line_at(90.0))
   expect session.studio.brush.loads == blotted
 
-  session.handle(:set_reloading(false))
+  session.handle(:set_refilling(false))
   paint(edit session, line_at(60.0))
   expect session.studio.brush.loads != blotted
 }
 
 test "the hairs fall anew after each stroke, and no loading changes how they lie" (care: Care) {
   var session = small_session(), lies = [session.studio.brush.lie].list()
-  for is_reloading in [false, true, true] {
+  for is_refilling in [false, true, true] {
     paint(edit session, line_at(60.0))
     fallen = copy session.studio.brush.lie
     expect lies.all(lie => lie.curls != fallen.curls)
     lies.push(fallen)
     session.handle(:act(:care(care)))
-    session.handle(:set_reloading(is_reloading))
+    session.handle(:set_refilling(is_refilling))
     expect session.studio.brush.lie == fallen
   }
 }
@@ -140,7 +140,7 @@ test "a storm hands back the brush when it's stopped, and is undone in one step"
 
   session.handle(:stop_watching)
   expect session.stage() is none and not session.studio.is_painting()
-  expect session.studio.brush == before.brush and session.version().picture != Shape.wide.blank()
+  expect session.studio.brush == before.brush and session.version().picture != Format.wide.blank()
   session.handle(:undo)
   expect session.version() == before
 }
@@ -164,14 +164,14 @@ test "Take the brush undoes the storms over a painting, and Redo shows them agai
   var session = small_session()
   paint(edit session, line_at(30.0))
   before = session.version()
-  for shape in [Shape.wide, Shape.tall] { session.handle(:watch(shape, 1)) }
+  for format in [Format.wide, Format.tall] { session.handle(:watch(format, 1)) }
   for frame in 0..10 { _ = session.advance(F64(frame) * 40.0) }
   session.handle(:stop_watching)
   expect session.version() == before and session.stage() is none
 
-  for shape in [Shape.wide, Shape.tall] {
+  for format in [Format.wide, Format.tall] {
     session.handle(:redo)
-    expect session.is_painting_covered() and session.version().picture.rows == shape.rows
+    expect session.is_painting_covered() and session.version().picture.rows == format.rows
   }
 
   paint(edit session, line_at(90.0))
@@ -185,7 +185,7 @@ test "a storm over a bare sheet can be painted on, even if it follows another" {
   paint(edit session, line_at(30.0))  // Clear water leaves it bare.
   for seed in 0..2 { session.handle(:watch(:tall, seed)) }
   start_stroke(edit session, line_at(30.0))
-  expect session.studio.is_painting() and session.version().picture.rows == Shape.tall.rows
+  expect session.studio.is_painting() and session.version().picture.rows == Format.tall.rows
 }
 
 test "a new sheet can be painted on, even if the storm before it had made no mark yet" {
@@ -268,7 +268,7 @@ test "among storms that are only watched, the last painting shown is kept" (look
 
     // Only the storms are on tall sheets.
     sheet = sitting.session.studio.sheet
-    if sheet.picture.rows != Shape.tall.rows { painting = sheet.snapshot() }
+    if sheet.picture.rows != Format.tall.rows { painting = sheet.snapshot() }
   }
 
   sitting.frame()
@@ -281,7 +281,7 @@ fn Sitting.resumed() -> Sitting {
   Sitting { session: Session(kept, dipped(70)), kept }
 }
 
-fn Sitting.shows_storm(self) -> Bool { @session.studio.sheet.picture.rows == Shape.tall.rows }
+fn Sitting.shows_storm(self) -> Bool { @session.studio.sheet.picture.rows == Format.tall.rows }
 
 type Meddling = watch | drag | take_brush | blot | undo | redo | frame
 
@@ -327,7 +327,7 @@ const presses: List<Request> = [
   :undo,
   :redo,
   :stop_watching,
-  :set_reloading(true),
+  :set_refilling(true),
   :act(:care(:blot)),
   :act(:press(Sample { at: vec2(60.0, 30.0), time: 0.0 }, 15.0)),
 ]
@@ -422,7 +422,7 @@ test "in any order of steps, only a dip, Undo or Redo puts ink in the brush" (st
 // A plain model of a step of Undo: the brush on each side of it, until the brush is tended.
 data Past { before: Brush, after: Brush, is_tended_since: Bool = false }
 
-type Deed = stroke | tend(Care) | set_reloading(Bool) | undo | redo
+type Deed = stroke | tend(Care) | set_refilling(Bool) | undo | redo
 
 test "Undo and Redo move a stroke's ink, unless the brush has been tended since" (
   deeds: [Deed; 9],
@@ -438,7 +438,7 @@ test "Undo and Redo move a stroke's ink, unless the brush has been tended since"
         undone.clear()
       }
       :tend(care) => session.handle(:act(:care(care)))
-      :set_reloading(is_on) => session.handle(:set_reloading(is_on))
+      :set_refilling(is_on) => session.handle(:set_refilling(is_on))
       :undo => {
         session.handle(:undo)
         step = done.pop() else continue
@@ -454,7 +454,7 @@ test "Undo and Redo move a stroke's ink, unless the brush has been tended since"
     }
 
     // Turning on "Load it again" loads the brush.
-    if deed is :tend(_) | :set_reloading(true) {
+    if deed is :tend(_) | :set_refilling(true) {
       for edit step in done { step.is_tended_since = true }
       for edit step in undone { step.is_tended_since = true }
     }

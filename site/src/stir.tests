@@ -59,7 +59,7 @@ test "stirring leaves a dry brush dry and loose, and isn't a step for Undo" {
 test "Load it again gives each hair the ink that the stirring gave it" {
   set_time_limit(120s)
   var desk = Desk(:rain, Hold {})
-  desk.session.handle(:set_reloading(true))
+  desk.session.handle(:set_refilling(true))
   desk.load(:cloud)
   desk.care(:stir)
   stirred = desk.loads()
@@ -96,7 +96,7 @@ test "stirring stops a storm, and stirs the painter's own brush" {
 
 test "stirring ends a stroke just as lifting does, and the rest of the drag makes no mark" {
   var stirred = Desk(:cloud, Hold {})
-  stirred.session.handle(:set_reloading(each(false, true)))
+  stirred.session.handle(:set_refilling(each(false, true)))
   start_stroke(edit stirred.session, Drag { length: 80.0, report_gap: 80.0 }, radius: 40.0)
   var lifted = copy stirred
   lifted.session.handle(:act(:lift))

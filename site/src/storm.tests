@@ -1,11 +1,11 @@
 import ./brush { Brush }
 import ./helpers { mean_shade }
 import ./picture { Picture }
-import ./session { Session, Shape }
+import ./session { Session, Format }
 import ./studio { Studio }
 
-fn painted_until(seed: Int, shape: Shape, last: Stage) -> Picture {
-  blank = shape.blank()
+fn painted_until(seed: Int, format: Format, last: Stage) -> Picture {
+  blank = format.blank()
   var studio = Studio(blank, Brush.dry())
   for cue in plan(seed, vec2(F64(blank.width()), F64(blank.height()))) {
     if Int(cue.stage) <= Int(last) { studio.apply(cue.act, cue.stage.hold()) }
@@ -16,7 +16,7 @@ fn painted_until(seed: Int, shape: Shape, last: Stage) -> Picture {
 
 test "the rain thins as it falls, and is gone before the ground" {
   set_time_limit(120s)
-  picture = painted_until(each(1, 2), each(Shape.wide, Shape.tall), :rain)
+  picture = painted_until(each(1, 2), each(Format.wide, Format.tall), :rain)
   (width, height) = (Int(picture.width()), Int(picture.height()))
   bands = [28, 43, 53, 63, 79].map(percent => {
     mean_shade(picture, width / 6, height * percent / 100, width / 2, 30)
@@ -34,7 +34,7 @@ test "each seed plans a different storm, of under twenty seconds" (seed: u16) {
 
 // Watches a whole storm, and takes this hold soon after it starts.
 fn watched_with(hold: Hold) -> Picture {
-  var session = Session(Shape.tall.blank(), Brush.dry()), flat_frames = 0
+  var session = Session(Format.tall.blank(), Brush.dry()), flat_frames = 0
   session.handle(:watch(:tall, 1))
   for frame in 0..500 {
     if frame == 3 { session.handle(:hold(hold)) }
