@@ -1,6 +1,6 @@
 // A bundle of hairs, which can be dipped, blotted and bent against the paper.
 import vectors { vec2 }
-import ./clumps { Clumps, Place, Tug, Tugs, holds, is_whole_among }
+import ./clumps { Clumps, Place, Tug, Tugs, coheres, is_whole_among }
 import ./curves { Point, mix, ramp, turned }
 import ./hairs { Lie, bundle, hairs, neighbors, row_reach }
 import ./hold { Hold, Shape }
@@ -65,11 +65,11 @@ pub fn Brush.take_up(edit self, hold: Hold) {
   claim if old @shape == hold.shape {
     identical(@clumps, old @clumps)
   } else {
-    every clump in @clumps.all { holds(clump, felt) }
+    every clump in @clumps.all { coheres(clump, felt) }
   }
 
   claim every clump in old @clumps.all {
-    if holds(clump, felt) { is_whole_among(@clumps.all, clump) }
+    if coheres(clump, felt) { is_whole_among(@clumps.all, clump) }
   }
 
   if @shape != hold.shape {
@@ -149,7 +149,7 @@ fn Brush.stir(edit self) {
 
   // The bundle comes out as one clump, which splits unless its stirred ink can hold it.
   claim every clump in @clumps.all {
-    holds(clump, tugs_on(Brush { ..old self, loads: @loads }, Bend { angle: old @angle }))
+    coheres(clump, tugs_on(Brush { ..old self, loads: @loads }, Bend { angle: old @angle }))
   }
 
   @tips = bundle.tips
@@ -174,9 +174,9 @@ fn Brush.settle(edit self) { @flex(Bend { angle: @angle }, suppleness: 1.0) }
 pub fn Brush.bend(edit self, bend: Bend) {
   // Each clump is judged by where its own hairs are aiming, and by their own ink.
   spec felt = tugs_on(old self, bend)
-  claim every clump in @clumps.all { holds(clump, felt) }
+  claim every clump in @clumps.all { coheres(clump, felt) }
   claim every clump in old @clumps.all {
-    if holds(clump, felt) { is_whole_among(@clumps.all, clump) }
+    if coheres(clump, felt) { is_whole_among(@clumps.all, clump) }
   }
 
   // Hairs that have no ink never cling to each other.
@@ -199,9 +199,9 @@ pub fn Brush.bend(edit self, bend: Bend) {
 // have them.
 fn Brush.flex(edit self, bend: Bend, suppleness: F64) {
   spec felt = tugs_on(old self, bend)
-  claim every clump in @clumps.all { holds(clump, felt) }
+  claim every clump in @clumps.all { coheres(clump, felt) }
   claim every clump in old @clumps.all {
-    if holds(clump, felt) { is_whole_among(@clumps.all, clump) }
+    if coheres(clump, felt) { is_whole_among(@clumps.all, clump) }
   }
 
   claim every clump in @clumps.all {

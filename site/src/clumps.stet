@@ -3,14 +3,14 @@
 import ./ink { Units, capacity }
 import ./loads { HairId, hair_count }
 
-// A trace of ink is enough to hold a few hairs together, and gives up to this much hold.
-const film_hold = 200
+// A trace of ink is enough to keep a few hairs together, and gives up to this much cohesion.
+const film_cohesion = 200
 
 // The rest grows with the square of the wetness, up to this much for a clump of full hairs.
-const soaked_hold = 2200
+const soaked_cohesion = 2200
 
-// Clumps join only if the pull would be at most this share of their hold, so that one at its limit
-// doesn't flicker between whole and split.
+// Clumps join only if the pull would be at most this share of their cohesion, so that one at its
+// limit doesn't flicker between whole and split.
 const joining_percent = 85
 
 pub type Place = Int where -10_000 <= it <= 10_000
@@ -61,34 +61,35 @@ pub fn pull(clump: [HairId], tugs: Tugs) -> Int {
 fn span(places: [Place]) -> Int { (places.max() else 0) - (places.min() else 0) }
 
 // The most pull that a clump's wetness can hold.
-pub fn hold(clump: [HairId], tugs: Tugs) -> Int {
+pub fn cohesion(clump: [HairId], tugs: Tugs) -> Int {
   claim result >= 0
-  claim result == hold_of(clump.sum(hair => Int(tugs[hair].units)) / max(clump.size, 1))
+  claim result == cohesion_of(clump.sum(hair => Int(tugs[hair].units)) / max(clump.size, 1))
   claim if clump.all(hair => tugs[hair].units == 0) { result == 0 }
 
   mean_units = clump.sum(hair => Int(tugs[hair].units)) / max(clump.size, 1)
-  hold_of(mean_units)
+  cohesion_of(mean_units)
 }
 
-fn hold_of(units: Int) -> Int {
-  min(units / 10, film_hold) + units * units / capacity * soaked_hold / capacity
+fn cohesion_of(units: Int) -> Int {
+  min(units / 10, film_cohesion) + units * units / capacity * soaked_cohesion / capacity
 }
 
-pub proof fn wetter_holds_no_less(drier: Units, wetter: Units) {
-  claim if drier <= wetter { hold_of(drier) <= hold_of(wetter) }
-  claim hold_of(0) == 0 and hold_of(capacity) == film_hold + soaked_hold
+pub proof fn wetter_coheres_no_less(drier: Units, wetter: Units) {
+  claim if drier <= wetter { cohesion_of(drier) <= cohesion_of(wetter) }
+  claim cohesion_of(0) == 0 and cohesion_of(capacity) == film_cohesion + soaked_cohesion
 }
 
-pub fn holds(clump: [HairId], tugs: Tugs) -> Bool { pull(clump, tugs) <= hold(clump, tugs) }
+// Whether a clump can bear the pull on it.
+pub fn coheres(clump: [HairId], tugs: Tugs) -> Bool { pull(clump, tugs) <= cohesion(clump, tugs) }
 
 // Leaves a clump whole if it can hold the pull on it, and otherwise tears it until every piece can.
 pub fn split(take clump: Clump, tugs: Tugs) -> List<Clump> {
-  spec is_too_much = pull(old clump, tugs) > hold(old clump, tugs)
+  spec is_too_much = pull(old clump, tugs) > cohesion(old clump, tugs)
   claim if is_too_much { result.size >= 2 } else { result == [old clump] }
-  claim every piece in result { holds(piece, tugs) }
+  claim every piece in result { coheres(piece, tugs) }
   claim every hair: HairId { times_among(result, hair) == times_in(old clump, hair) }
 
-  if holds(clump, tugs) { return [clump] }
+  if coheres(clump, tugs) { return [clump] }
   (first, second) = tear(clump, tugs)
   split(first, tugs) + split(second, tugs)
 }
@@ -127,20 +128,20 @@ fn widest_gap(places: [Place]) -> Int {
   best
 }
 
-// Joins each clump to the one before it, if together they'd hold with some to spare.
+// Joins each clump to the one before it, if together they'd cohere with some to spare.
 fn join(clumps: [Clump], tugs: Tugs) -> List<Clump> {
-  proved require every clump in clumps { holds(clump, tugs) }
+  proved require every clump in clumps { coheres(clump, tugs) }
   claim every hair: HairId { times_among(result, hair) == times_among(clumps, hair) }
-  claim every clump in result { holds(clump, tugs) }
+  claim every clump in result { coheres(clump, tugs) }
   claim every clump in clumps { is_whole_among(result, clump) }
 
   var joined = List<Clump>()
   for at, clump in clumps {
     invariant every hair: HairId { times_among(joined, hair) == times_among(clumps[..at], hair) }
-    invariant every earlier in joined { holds(earlier, tugs) }
+    invariant every earlier in joined { coheres(earlier, tugs) }
     invariant every done in clumps[..at] { is_whole_among(joined, done) }
 
-    if joined.last() is some(previous) and holds_easily(previous + clump, tugs) {
+    if joined.last() is some(previous) and coheres_easily(previous + clump, tugs) {
       joined[joined.size - 1].extend(clump)
     } else {
       joined.push(clump)
@@ -150,8 +151,8 @@ fn join(clumps: [Clump], tugs: Tugs) -> List<Clump> {
   joined
 }
 
-fn holds_easily(clump: [HairId], tugs: Tugs) -> Bool {
-  pull(clump, tugs) * 100 <= hold(clump, tugs) * joining_percent
+fn coheres_easily(clump: [HairId], tugs: Tugs) -> Bool {
+  pull(clump, tugs) * 100 <= cohesion(clump, tugs) * joining_percent
 }
 
 pub type Clumps { pub readonly all: List<Clump> }
@@ -167,11 +168,11 @@ pub fn Clumps.gathered() -> Clumps {
 
 // Splits the clumps that are pulled too hard, and joins neighbors that are wet enough.
 pub fn Clumps.regroup(edit self, tugs: Tugs) {
-  claim every clump in @all { holds(clump, tugs) }
+  claim every clump in @all { coheres(clump, tugs) }
 
   // A clump that can hold its pull stays whole, though it may be joined to others.
   claim every clump in old @all {
-    if holds(clump, tugs) { is_whole_among(@all, clump) }
+    if coheres(clump, tugs) { is_whole_among(@all, clump) }
   }
 
   // Hairs that have no ink never cling to each other.
@@ -183,7 +184,7 @@ pub fn Clumps.regroup(edit self, tugs: Tugs) {
   for at, clump in @all {
     invariant every hair: HairId { times_among(pieces, hair) == times_among(@all[..at], hair) }
     invariant every done in @all[..at] {
-      if holds(done, tugs) { pieces.has(done) }
+      if coheres(done, tugs) { pieces.has(done) }
     }
 
     pieces.append(split(clump, tugs))

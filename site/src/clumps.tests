@@ -3,9 +3,9 @@ fn fanned(gap: Int, units: Units) -> Tugs {
   List.filled_by(hair_count, hair => Tug { across: hair * gap, along: 0, units })
 }
 
-test "a clump holds a pull that equals its hold, and splits at one more" {
+test "a clump holds a pull that equals its cohesion, and splits at one more" {
   var tugs = fanned(0, capacity / 2)
-  expect hold([0, 1], tugs) == 750
+  expect cohesion([0, 1], tugs) == 750
   tugs[1].along = 750
   expect split([0, 1], tugs) == [[0, 1]]
   tugs[1].along = 751
@@ -50,7 +50,7 @@ test "a clump at its limit stays whole, though its pieces wouldn't join again" {
   clumps.regroup(tugs)
   expect clumps.all.size == 2
 
-  // They join at 85% of the hold, which is 637.5.
+  // They join at 85% of the cohesion, which is 637.5.
   tugs[1].along = 638
   clumps.regroup(tugs)
   expect clumps.all.size == 2

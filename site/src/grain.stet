@@ -28,28 +28,35 @@ const heights: List<u8> = List.filled_by(period * period, index => {
 
 pub fn height_at(x: u16, y: u16) -> u8 { heights[Int(y) % period * period + Int(x) % period] }
 
-// Ink lets a hair reach further down. Speed makes it skip over the top.
-pub fn level(units: Units, haste: Percent) -> Level { 170 - units * 700 / capacity + haste / 4 }
+// Ink lets a hair reach further down. Speed makes it skim over the top.
+pub fn level(units: Units, skim_percent: Percent) -> Level {
+  170 - units * 700 / capacity + skim_percent / 4
+}
 
 // How well paper of this height takes ink from a hair at this level, from 0 to `full_catch`.
 pub fn catch_at(height: u8, reached: Level) -> Int { (Int(height) - reached).clamp(0, full_catch) }
 
-pub proof fn dry_hairs_catch_only_bumps(units: Units, haste: Percent, height: u8) {
+pub proof fn dry_hairs_catch_only_bumps(units: Units, skim_percent: Percent, height: u8) {
   claim if units <= dry_units and height <= bump_height {
-    catch_at(height, level(units, haste)) == 0
+    catch_at(height, level(units, skim_percent)) == 0
   }
 
   // Even the last unit can still be left on the highest bumps.
-  claim catch_at(255, level(units, haste)) > 0
+  claim catch_at(255, level(units, skim_percent)) > 0
 }
 
-pub proof fn wet_hairs_fill_every_hollow(units: Units, haste: Percent, height: u8) {
-  claim if units >= wet_units { catch_at(height, level(units, haste)) == full_catch }
+pub proof fn wet_hairs_fill_every_hollow(units: Units, skim_percent: Percent, height: u8) {
+  claim if units >= wet_units { catch_at(height, level(units, skim_percent)) == full_catch }
 }
 
-pub proof fn drying_never_catches_more(drier: Units, wetter: Units, haste: Percent, height: u8) {
+pub proof fn drying_never_catches_more(
+  drier: Units,
+  wetter: Units,
+  skim_percent: Percent,
+  height: u8,
+) {
   claim if drier <= wetter {
-    catch_at(height, level(drier, haste)) <= catch_at(height, level(wetter, haste))
+    catch_at(height, level(drier, skim_percent)) <= catch_at(height, level(wetter, skim_percent))
   }
 }
 

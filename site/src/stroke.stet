@@ -80,9 +80,9 @@ fn step_count(length: F64) -> Int { (length / step_length).ceil().to_int_clamped
 // A pen's pressure spreads the hairs, and its speed adds a little. Anything else starts from the
 // hold's weight, and its speed does the rest.
 fn spread_for(pressure: F64?, speed: F64, hold: Hold) -> F64 {
-  haste = min(speed / full_speed, 1.0)
-  if pressure is some(force) { return min(force + 0.15 * haste, 1.0) }
-  mix(F64(hold.weight) / 100.0, 1.0, haste.sqrt())
+  share_of_full_speed = min(speed / full_speed, 1.0)
+  if pressure is some(force) { return min(force + 0.15 * share_of_full_speed, 1.0) }
+  mix(F64(hold.weight) / 100.0, 1.0, share_of_full_speed.sqrt())
 }
 
 // The hairs lag behind the hand, so speed, spread, drag and angle ease toward their new values.
@@ -117,5 +117,5 @@ fn swung(from: F64, to: F64, share: F64) -> F64 {
 
 fn eased(amount: F64) -> F64 { 1.0 - (-amount).exp() }
 
-// How close this is to the speed at which hairs skip over the paper, from 0.0 to 1.0.
-pub fn Pose.haste(self) -> F64 { ramp(0.3, full_speed * 1.3, @speed) }
+// How much the speed makes the hairs skim over the grain, from 0.0 to 1.0.
+pub fn Pose.skim(self) -> F64 { ramp(0.3, full_speed * 1.3, @speed) }

@@ -46,14 +46,14 @@ pub fn Trail.extend(edit self, pose: Pose, edit brush: Brush, edit sheet: Sheet)
   claim brush.loads.soot() <= old brush.loads.soot()
 
   // Every hair is rubbed at the hand's speed.
-  claim before Trail.rub(haste: percent) {
-    percent == (pose.haste() * 100.0).to_int_clamped(0, 100)
+  claim before Trail.rub(skim_percent: percent) {
+    percent == (pose.skim() * 100.0).to_int_clamped(0, 100)
   }
 
   brush.bend(pose.bend)
   travel = (pose.at - @at).length()
   effort = travel + pose.duration * seepage
-  haste = (pose.haste() * 100.0).to_int_clamped(0, 100)
+  skim_percent = (pose.skim() * 100.0).to_int_clamped(0, 100)
   lightness = 1.0 - ramp(0.2, 0.5, pose.bend.spread)
 
   // A flat brush lands on an edge and not a point, with enough hairs to mark its whole row.
@@ -74,7 +74,7 @@ pub fn Trail.extend(edit self, pose: Pose, edit brush: Brush, edit sheet: Sheet)
     from = replace(edit @points[id], pose.at + brush.tips[id] * @radius)
     (held, press) = (brush.loads.inks[id], pressing(hairs[id], sunk))
     if press > 0.0 and held.units() > 0 {
-      @rub(id, from, press * effort, haste, edit brush, edit sheet)
+      @rub(id, from, press * effort, skim_percent, edit brush, edit sheet)
       _ = brush.give(id, units_of(drying_rate * hairs[id].flow * travel * (1.0 - @contact.share)))
     }
 
@@ -91,7 +91,7 @@ fn Trail.rub(
   id: HairId,
   from: Point,
   effort: F64,
-  haste: Percent,
+  skim_percent: Percent,
   edit brush: Brush,
   edit sheet: Sheet,
 ) {
@@ -111,7 +111,7 @@ fn Trail.rub(
   claim brush.loads.soot() <= old brush.loads.soot()
 
   // How far it reaches goes by its own ink, and a dry hair's ink goes only to the bumps.
-  claim before Sheet.feel(_, _, _, level, _) { level == grain.level(had.units(), haste) }
+  claim before Sheet.feel(_, _, _, level, _) { level == grain.level(had.units(), skim_percent) }
   claim before Sheet.soak(_, contact, _) {
     if had.units() <= grain.dry_units { contact.is_above(grain.bump_height) }
   }
@@ -122,7 +122,7 @@ fn Trail.rub(
   }
 
   held = brush.loads.inks[id]
-  sheet.feel(from, @points[id], grain.level(held.units(), haste), edit @contact)
+  sheet.feel(from, @points[id], grain.level(held.units(), skim_percent), edit @contact)
   given = brush.give(id, units_of(flow_rate * hairs[id].flow * effort * @contact.share))
   sheet.soak(@contact, @drop(given, held))
 }
