@@ -1,22 +1,18 @@
 // Where the brush meets the paper: each hair is dragged along its own path, and gives its own ink.
+// What it loses to the air meanwhile, which is why rain fades, is in drying.stet.
 import ./brush { Brush, units_of }
 import ./curves { Point, mix, ramp }
+import ./drying { Air }
 import ./grain
 import ./hairs { Hair, hairs }
-import ./ink { Ink, Percent, capacity }
+import ./hold { Shape }
+import ./ink { Ink, Percent }
 import ./loads { HairId, hair_count }
 import ./sheet { Contact, Drop, Sheet }
 import ./stroke { Pose }
 
 // The share of its capacity that a full hair gives for each pixel that it's dragged.
 const flow_rate = 0.00055
-
-// What a hair loses to the air instead, for each pixel that it skips or is held above the paper.
-// This is what ends a faint mark.
-const drying_rate = 0.00034
-
-// A brush with less than this in all its hairs is spent.
-const spent_units = hair_count * capacity / 250
 
 // Resting for a millisecond gives as much ink as moving this many pixels.
 const seepage = 0.09
@@ -26,14 +22,25 @@ const seepage = 0.09
 const soot_density = 0.0007
 const water_depth = 0.00022
 
+// A flat brush lands on an edge and not a point. It's sunk this far even with no spread, which puts
+// down enough hairs to mark its whole row.
+const flat_sinking = 0.1
+
+// A brush that has lingered for this many milliseconds is being held still, and isn't just slow.
+const held_still_after = 300.0
+
+// The share of a drop that runs into the paper, at most, if its ink is thin or if it's thick.
+const thin_runniness = 0.95
+const thick_runniness = 0.1
+
 // A stroke in progress, with the point of the sheet that each hair has reached.
 pub type Trail {
   radius: F64,
   at: Point,
   points: List<Point>,
   contact: Contact = Contact(),
-  lingered: F64 = 0.0,   // About how many milliseconds it has been on its last pixel.
-  spent_for: F64 = 0.0,  // How many pixels it has gone since the brush was spent.
+  air: Air = Air(),
+  lingered: F64 = 0.0,  // About how many milliseconds it has been on its last pixel.
 }
 
 pub fn Trail.new(brush: Brush, at: Point, radius: F64) -> Trail {
@@ -52,38 +59,48 @@ pub fn Trail.extend(edit self, pose: Pose, edit brush: Brush, edit sheet: Sheet)
 
   brush.bend(pose.bend)
   travel = (pose.at - @at).length()
+  @at = pose.at
+  @linger(pose.duration, travel)
+  @air.start_step(travel, pose.bend.spread, brush.loads)
+  @drag_hairs(pose, travel, edit brush, edit sheet)
+}
+
+// Time adds up, and each pixel of travel forgets about two thirds of it. So at a steady speed this
+// settles at about the time that one pixel takes, and at rest it just counts. A mouse that crawls
+// rests between whole pixels, and this keeps those short rests from adding up to a blot.
+fn Trail.linger(edit self, duration: F64, travel: F64) {
+  @lingered = (@lingered + duration) * (-travel).exp()
+}
+
+// Brings each hair to its new point. It's rubbed if it's down and has ink, and then it's dried.
+fn Trail.drag_hairs(edit self, pose: Pose, travel: F64, edit brush: Brush, edit sheet: Sheet) {
   effort = travel + pose.duration * seepage
   skim_percent = (pose.skim() * 100.0).to_int_clamped(0, 100)
-  lightness = 1.0 - ramp(0.2, 0.5, pose.bend.spread)
-
-  // A flat brush lands on an edge and not a point, with enough hairs to mark its whole row.
-  sunk = mix(if brush.shape == :flat { 0.1 } else { 0.0 }, 1.0, pose.bend.spread) * pose.touch
-  @at = pose.at
-  @lingered = (@lingered + pose.duration) * (-travel).exp()
-
-  // The air soon finishes a spent brush, and sooner at a light touch. A hair that had fallen apart
-  // from the others, or was just off the paper, would otherwise leave specks down to the ground.
-  if brush.loads.units() < spent_units { @spent_for += travel }
-  parching = 8.0 * ramp(mix(210.0, 50.0, lightness), 400.0, @spent_for)
-
+  sunk = sinking(brush.shape, pose)
   for id in 0..hair_count {
-    // Bending has kept both totals, and each hair's turn can only lower them.
+    // Each hair's turn can only lower both totals.
     invariant brush.loads.water() <= old brush.loads.water()
       and brush.loads.soot() <= old brush.loads.soot()
 
     from = replace(edit @points[id], pose.at + brush.tips[id] * @radius)
-    (held, press) = (brush.loads.inks[id], pressing(hairs[id], sunk))
-    if press > 0.0 and held.units() > 0 {
+    (had, press) = (brush.loads.inks[id], pressing(hairs[id], sunk))
+    var skipped = 0.0
+    if press > 0.0 and had.units() > 0 {
       @rub(id, from, press * effort, skim_percent, edit brush, edit sheet)
-      _ = brush.give(id, units_of(drying_rate * hairs[id].flow * travel * (1.0 - @contact.share)))
+      skipped = 1.0 - @contact.share
     }
 
-    if lightness > 0.0 or parching > 0.0 {
-      drying = lightness * airing(held, press) + parching
-      _ = brush.give(id, units_of(drying_rate * travel * drying))
-    }
+    @air.dry(id, had, press, skipped, edit brush)
   }
 }
+
+// How far the brush is sunk into the paper, from 0.0 on its point to 1.0 with every hair down.
+fn sinking(shape: Shape, pose: Pose) -> F64 {
+  mix(if shape == :flat { flat_sinking } else { 0.0 }, 1.0, pose.bend.spread) * pose.touch
+}
+
+// How firmly a hair is on the paper. At first only the longest are, which makes a fine line.
+fn pressing(hair: Hair, sunk: F64) -> F64 { ramp(0.0, 0.08, hair.length - (0.9 - 0.62 * sunk)) }
 
 // Drags one hair from a point to where it is now. This is the only way that ink gets to the paper.
 fn Trail.rub(
@@ -140,18 +157,11 @@ spec fn is_loss(drop: Drop, had: Ink, has: Ink, radius: F64) -> Bool {
 fn Trail.drop(self, given: Ink, held: Ink) -> Drop {
   // A little thick ink runs from a hair that's soaked or held still. In a fine line, even that much
   // would wet the paper for the hairs behind it, and theirs would all run too.
-  oozing = if @lingered > 300.0 { 0.1 } else { 0.1 * ramp(0.62, 0.8, held.wetness()) }
+  oozing = if @lingered > held_still_after { 1.0 } else { ramp(0.62, 0.8, held.wetness()) }
+  when_wet = mix(thin_runniness, thick_runniness * oozing, ramp(0.3, 1.0, held.darkness()))
   Drop {
     soot: F64(given.soot) * soot_density * @radius,
     water: F64(given.units()) * water_depth * @radius,
-    runniness: ramp(0.25, 0.7, held.wetness()) * mix(0.95, oozing, ramp(0.3, 1.0, held.darkness())),
+    runniness: ramp(0.25, 0.7, held.wetness()) * when_wet,
   }
 }
-
-// How firmly a hair is on the paper. At first only the longest are, which makes a fine line.
-fn pressing(hair: Hair, spread: F64) -> F64 { ramp(0.0, 0.08, hair.length - (0.9 - 0.62 * spread)) }
-
-// How much the air dries a hair that's off the paper, from 0.0 to 1.0. A light touch leaves most of
-// them there, and they'd go on feeding its few for the length of the sheet. That's right for a wet
-// brush, which draws a long line, but one that's only damp has to run out.
-fn airing(held: Ink, press: F64) -> F64 { (1.0 - press) * (1.0 - ramp(0.25, 0.35, held.wetness())) }
