@@ -12,6 +12,7 @@ pub table Shape | label: Str {
 // In degrees, clockwise.
 pub type Turn = Int where 0 <= it < 360 and it % turn_step == 0
 
+// The defaults are the hold that each visit starts with.
 pub data Hold {
   shape: Shape = :round,
   turn: Turn = 0,

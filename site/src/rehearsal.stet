@@ -20,7 +20,7 @@ const pixels_a_frame = 72.0
 
 pub type Rehearsal { pub readonly studio: Studio, hold: Hold, x: F64 = margin }
 
-pub fn Rehearsal.new(brush: Brush, radius: F64, own: Hold = Hold {}) -> Rehearsal {
+pub fn Rehearsal.new(brush: Brush, radius: F64, own: Hold) -> Rehearsal {
   // Along its edge, a flat brush would show none of its streaks.
   broadside = if own.turn < 180 { 90 } else { 270 }
   hold = if own.shape == :flat { Hold { ..own, turn: broadside } } else { own }

@@ -2,12 +2,12 @@ import ./helpers { dipped, mean_shade }
 
 test "the scrap shows what the same stroke then leaves on a sheet" {
   brush = dipped(each(45, 70), 20)
-  var rehearsal = Rehearsal(brush, 40.0), studio = Studio(Picture.blank(24, 2), brush)
+  var rehearsal = Rehearsal(brush, 40.0, Hold {}), studio = Studio(Picture.blank(24, 2), brush)
   while not rehearsal.is_done() { _ = rehearsal.advance() }
 
-  studio.apply(:press(sample_at(margin), 40.0))
+  studio.apply(:press(sample_at(margin), 40.0), Hold {})
   for frame in 2..300 {
-    studio.apply(if frame < 100 { :move(sample_at(F64(frame) * 15.0)) } else { :lift })
+    studio.apply(if frame < 100 { :move(sample_at(F64(frame) * 15.0)) } else { :lift }, Hold {})
     _ = studio.advance(F64(frame) * 15.0 / speed)
   }
 
@@ -19,7 +19,7 @@ test "the scrap shows what the same stroke then leaves on a sheet" {
 }
 
 test "the largest brush is tried narrower, so that its stroke fits on the scrap" {
-  var rehearsal = Rehearsal(dipped(100), 120.0)
+  var rehearsal = Rehearsal(dipped(100), 120.0, Hold {})
   for _ in 0..8 { _ = rehearsal.advance() }
   scrap = rehearsal.studio.sheet.picture
   expect mean_shade(scrap, 200, 20, 200, 10) > 100.0 and mean_shade(scrap, 200, 90, 200, 10) > 100.0

@@ -67,9 +67,18 @@ pub fn Session.is_busy(self) -> Bool {
   @playback is not none or @studio.is_painting() or not @studio.sheet.is_dry()
 }
 
-// A new hold changes nothing else, and a new sheet is refused while a storm covers a painting. Any
-// other request stops a storm, and any but a move ends the stroke that's under way.
+type Interruption = refused | nothing | storm | storm_and_stroke
+
+// What each request puts an end to before it's carried out. One that's refused does nothing at all.
+table interruption_by(request: Request, is_painting_covered: Bool) -> Interruption {
+  :new_sheet(_)  | true => :refused
+  :hold(_)       | _    => :nothing
+  :act(:move(_)) | _    => :storm
+  _              | _    => :storm_and_stroke
+}
+
 pub fn Session.handle(edit self, request: Request) {
+  // A new hold changes nothing else, and nothing else changes the hold.
   claim if request is :hold(hold) {
     identical(self, Session { ..old self, hold })
   } else {
@@ -100,9 +109,16 @@ pub fn Session.handle(edit self, request: Request) {
       and identical(@history, old @history)
   }
 
-  if request is :new_sheet(_) and @is_painting_covered() { return }
-  if request is not :hold(_) { @end_storm() }
-  if request is not :hold(_) | :act(:move(_)) { @end_stroke() }
+  match interruption_by(request, @is_painting_covered()) {
+    :refused => return
+    :nothing => {}
+    :storm => @end_storm()
+    :storm_and_stroke => {
+      @end_storm()
+      @end_stroke()
+    }
+  }
+
   match request {
     :act(act) => @act(act)
     :hold(hold) => @hold = hold
@@ -175,7 +191,7 @@ fn Session.act(edit self, act: Act) {
 
 fn Session.end_stroke(edit self) {
   if not @studio.is_painting() { return }
-  @studio.apply(:lift)
+  @studio.lift()
   if @is_refilling { @refill() }
 }
 
@@ -188,7 +204,7 @@ fn Session.refill(edit self) {
 
 fn Session.end_storm(edit self) {
   playback = @playback.take() else return
-  @studio.apply(:lift)
+  @studio.lift()
   @studio.swap_brush(playback.borrowed)
 }
 

@@ -29,12 +29,12 @@ pub data Pose {
 pub type Stroke { radius: F64, pub readonly last: Sample, pub readonly pose: Pose }
 
 // The brush lands on its point. `radius` is half its width when it's fully spread.
-pub fn Stroke.new(first: Sample, radius: F64, hold: Hold = Hold {}) -> Stroke {
+pub fn Stroke.new(first: Sample, radius: F64, hold: Hold) -> Stroke {
   Stroke { radius, last: first, pose: Pose { at: first.at, bend: Bend { angle: hold.angle() } } }
 }
 
 // Curves past the last report, to halfway between it and this one, which rounds off the corners.
-pub fn Stroke.follow(edit self, sample: Sample, hold: Hold = Hold {}) -> List<Pose> {
+pub fn Stroke.follow(edit self, sample: Sample, hold: Hold) -> List<Pose> {
   // Some mice report a thousand times a second, and each step costs as much however short it is.
   if (sample.at - @last.at).length() < step_length and sample.time - @last.time < 12.0 { return [] }
 
@@ -52,7 +52,7 @@ pub fn Stroke.follow(edit self, sample: Sample, hold: Hold = Hold {}) -> List<Po
 }
 
 // Lets time pass. A brush that rests on the paper sinks in and makes a blot.
-pub fn Stroke.wait(edit self, now: F64, hold: Hold = Hold {}) -> List<Pose> {
+pub fn Stroke.wait(edit self, now: F64, hold: Hold) -> List<Pose> {
   if now - @last.time < resting_after { return [] }
   @follow(Sample { ..@last, time: now }, hold)
 }

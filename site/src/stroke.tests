@@ -1,11 +1,13 @@
 import vectors { vec2 }
 
+const usual = Hold {}
+
 // A stroke 600 pixels to the right, which is reported every 10 pixels.
 fn straight(speed: F64, pressure: F64? = none) -> (Stroke, List<Pose>) {
-  var stroke = Stroke(Sample { at: vec2(0.0, 0.0), time: 0.0, pressure }, 40.0)
+  var stroke = Stroke(Sample { at: vec2(0.0, 0.0), time: 0.0, pressure }, 40.0, usual)
   var poses = List<Pose>()
   for x in 10..=600 by 10 {
-    poses += stroke.follow(Sample { at: vec2(F64(x), 0.0), time: F64(x) / speed, pressure })
+    poses += stroke.follow(Sample { at: vec2(F64(x), 0.0), time: F64(x) / speed, pressure }, usual)
   }
 
   (stroke, poses)
@@ -24,10 +26,10 @@ test "a pen's pressure spreads the hairs" {
 }
 
 test "the path has no gaps, however far apart the reports are" (points: List<(i8, i8)>) {
-  var stroke = Stroke(Sample { at: vec2(0.0, 0.0), time: 0.0 }, 40.0), at = vec2(0.0, 0.0)
+  var stroke = Stroke(Sample { at: vec2(0.0, 0.0), time: 0.0 }, 40.0, usual), at = vec2(0.0, 0.0)
   var poses = List<Pose>()
   for (x, y) in points {
-    poses += stroke.follow(Sample { at: vec2(F64(x), F64(y)), time: 0.0 })
+    poses += stroke.follow(Sample { at: vec2(F64(x), F64(y)), time: 0.0 }, usual)
   }
 
   for pose in poses + stroke.finish() {
@@ -44,12 +46,10 @@ test "a slow stroke ends at the pointer, and a quick one flicks past it and tape
 }
 
 test "a mouse that reports every millisecond takes no more steps than it needs" {
-  var stroke = Stroke(Sample { at: vec2(0.0, 0.0), time: 0.0 }, 40.0), steps = 0
+  var stroke = Stroke(Sample { at: vec2(0.0, 0.0), time: 0.0 }, 40.0, usual), steps = 0
   for time in 1..=1000 {
-    steps += stroke.follow(Sample {
-      at: vec2((F64(time) * 0.6).round(), 0.0),
-      time: F64(time),
-    }).size
+    report = Sample { at: vec2((F64(time) * 0.6).round(), 0.0), time: F64(time) }
+    steps += stroke.follow(report, usual).size
   }
 
   expect 140 <= steps <= 300
@@ -58,8 +58,8 @@ test "a mouse that reports every millisecond takes no more steps than it needs" 
 
 test "a pause between reports isn't a rest" {
   var stroke = straight(1.0).0
-  expect stroke.wait(630.0).is_empty()
-  expect not stroke.wait(660.0).is_empty()
+  expect stroke.wait(630.0, usual).is_empty()
+  expect not stroke.wait(660.0, usual).is_empty()
 }
 
 test "a new turn eases in, the short way round" {

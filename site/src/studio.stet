@@ -35,8 +35,9 @@ pub fn Studio.swap_sheet(edit self, picture: Picture) {
 
 pub fn Studio.is_painting(self) -> Bool { @hand is not none }
 
-// The studio keeps no hold, since the painter and a storm each have their own.
-pub fn Studio.apply(edit self, act: Act, hold: Hold = Hold {}) {
+// The studio keeps no hold, since the painter and a storm each have their own, and so each act has
+// to be given one.
+pub fn Studio.apply(edit self, act: Act, hold: Hold) {
   // Nothing that's done on the paper puts ink in the brush.
   claim act is :care(_) or @brush.loads.water() <= old @brush.loads.water()
   claim act is :care(_) or @brush.loads.soot() <= old @brush.loads.soot()
@@ -91,7 +92,11 @@ fn Studio.paint(edit self, next_poses: fn(edit Stroke) -> List<Pose>) {
   }
 }
 
-fn Studio.lift(edit self) {
+// Ends any stroke. This alone needs no hold, since a stroke's tail goes on as the brush last lay.
+pub fn Studio.lift(edit self) {
+  claim @brush.loads.water() <= old @brush.loads.water()
+  claim @brush.loads.soot() <= old @brush.loads.soot()
+
   if not @is_painting() { return }
   @paint((edit stroke) => stroke.finish())
   @hand = none
