@@ -250,7 +250,7 @@ It's all in site/src. The first four rows have no vars or views.
 
 | | |
 |-|-|
-| The rules | ink, loads, clumps, grain |
+| The rules | ink, loads, touching, creeping, stirring, clumps, grain |
 | The brush | hairs, brush, hold, recipes, stroke (the hand's path), trail (hairs on paper), drying |
 | The paper | sheet, wash (its water), picture (its pixels) |
 | Using them | studio, session (Undo), backlog (saving), rehearsal, storm, playback |

@@ -6,6 +6,7 @@ import ./canvas
 import ./caption { Caption }
 import ./closeup { Closeup }
 import ./commands
+import ./creeping
 import ./easel
 import ./holding { Holding }
 import ./inkstand { Inkstand }
@@ -15,6 +16,7 @@ import ./notice { Notice }
 import ./paper { Paper }
 import ./scrap { Scrap }
 import ./sheet
+import ./stirring
 import ./toolbar { Toolbar }
 import ./trail
 import ./wash
@@ -23,11 +25,14 @@ import ./wash
 claim never uses sheet.Sheet.soak except [trail.Trail.rub]
 claim never uses wash.Wash.pour except [sheet.Sheet.soak]
 
-// `wick` believes any tips that it's given, and only `bend` claims to give it the true ones.
-claim never uses loads.Loads.wick except [brush.Brush.bend]
+// Ink goes from hair to hair only by creeping or stirring, whose claims say that the two touch.
+claim never uses loads.Loads.redivide except [creeping.take_turn, stirring.mingle]
+
+// `creep` believes any tips that it's given, and only `bend` claims to give it the true ones.
+claim never uses creeping.creep except [brush.Brush.bend]
 
 // The same goes for `stir`, which is given the tips as they lie in the saucer.
-claim never uses loads.Loads.stir except [brush.Brush.stir]
+claim never uses stirring.stir except [brush.Brush.stir]
 
 // Otherwise a stroke could take ink from one hair and put it in another that's far away.
 claim never uses loads.Loads.dip except [brush.Brush.care]

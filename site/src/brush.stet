@@ -1,11 +1,13 @@
 // A bundle of hairs, which can be dipped, blotted and bent against the paper.
 import vectors { vec2 }
 import ./clumps { Clumps, Place, Tug, Tugs, coheres, is_whole_among }
+import ./creeping { after_creeping, amount_of, creep }
 import ./curves { Point, mix, ramp, turned }
 import ./hairs { Lie, bundle, hairs, neighbors, row_reach }
 import ./hold { Hold, Shape }
 import ./ink { Ink, Percent, Units, capacity }
-import ./loads { HairId, Loads, Tips, after_creeping, amount_of, hair_count }
+import ./loads { HairId, Loads, Tips, hair_count }
+import ./stirring { is_stirred }
 
 // Hairs are thickest near the handle, so what they hold grows with depth to this power.
 pub const belly = 1.4
@@ -141,11 +143,11 @@ fn Brush.wipe(edit self) {
 
 // Works the brush round a clean saucer, until its ink is even.
 fn Brush.stir(edit self) {
-  claim @loads.is_stirred_from(old @loads)
+  claim is_stirred(@loads, old @loads)
 
   // Ink is shared just once, with the tips where the saucer has put them.
-  claim Loads.stir.calls.size == 1
-  claim before Loads.stir(tips: tips) { identical(tips, bundle.tips) }
+  claim stirring.stir.calls.size == 1
+  claim before stirring.stir(tips: tips) { identical(tips, bundle.tips) }
 
   // The bundle comes out as one clump, which splits unless its stirred ink can hold it.
   claim every clump in @clumps.all {
@@ -153,7 +155,7 @@ fn Brush.stir(edit self) {
   }
 
   @tips = bundle.tips
-  @loads.stir(bundle.pairs, @tips)
+  stirring.stir(edit @loads, bundle.pairs, @tips)
   @clumps = Clumps.gathered()
   @settle()
 }
@@ -192,7 +194,7 @@ pub fn Brush.bend(edit self, bend: Bend) {
 
   // The paper's friction makes a clump part slowly, over the length of a few brush widths.
   @flex(bend, suppleness: mix(0.4, 0.05, ramp(0.0, 0.4, bend.spread)))
-  @loads.wick(neighbors(@shape), @tips)
+  creep(edit @loads, neighbors(@shape), @tips)
 }
 
 // Regroups the clumps, and moves the tips. Those go a share of the way to where their clumps would

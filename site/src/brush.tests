@@ -1,5 +1,5 @@
 import ./helpers { dipped }
-import ./loads { are_touching }
+import ./touching { are_touching }
 
 fn pressed(take brush: Brush, spread: F64) -> Brush {
   for _ in 0..20 { brush.bend(Bend { spread, drag: vec2(0.0, 1.0) }) }

@@ -5,7 +5,8 @@ import vectors { vec2 }
 import extra/perlin
 import ./curves { Point, ramp }
 import ./hold { Shape }
-import ./loads { HairId, Tips, are_linked, hair_count }
+import ./loads { HairId, Tips, hair_count }
+import ./stirring { are_linked }
 
 // Turning by this angle from each root to the next packs them evenly, like a sunflower's seeds.
 const golden_angle = 2.399963

@@ -1,7 +1,9 @@
 import test_tabs { BrowserTab, css, open_blank_tab, wait }
+import vectors { vec2 }
 import ./brush { Brush }
 import ./hairs { Lie }
 import ./ink { Percent }
+import ./loads { Tips, hair_count }
 import ./picture { Picture, tile_size }
 
 pub fn dipped(depth: Percent, strength: Percent = 100) -> Brush {
@@ -109,4 +111,9 @@ pub fn figures(tab: BrowserTab) -> List<Text> {
 pub fn scrap_light(tab: BrowserTab, x: F64, y: F64 = 0.5) -> Int {
   box = tab.bounding_box(css("#scrap"))
   tab.color_at(css("#scrap"), x * box.width, y * box.height).g
+}
+
+// The hairs stand in a row, this far apart.
+pub fn in_a_row(gap: F64) -> Tips {
+  List.filled_by(hair_count, hair => vec2(F64(hair) * gap, 0.0))
 }

@@ -4,6 +4,7 @@ import ./brush { Brush }
 import ./hold { Hold }
 import ./picture { Picture, Span }
 import ./playback { Playback }
+import ./stirring { is_even, is_stirred }
 import ./storm { Stage }
 import ./studio { Act, Studio }
 
@@ -100,11 +101,11 @@ pub fn Session.handle(edit self, request: Request) {
 
   // Stirring always evens the brush. With no stroke or storm to end first, it keeps every unit of
   // the ink, and changes neither the paper nor Undo.
-  claim if request is :act(:care(:stir)) { @studio.brush.loads.is_even() }
+  claim if request is :act(:care(:stir)) { is_even(@studio.brush.loads) }
   claim if request is :act(:care(:stir))
       and old @playback is none
       and not old @studio.is_painting() {
-    @studio.brush.loads.is_stirred_from(old @studio.brush.loads)
+    is_stirred(@studio.brush.loads, old @studio.brush.loads)
       and identical(@studio.sheet, old @studio.sheet)
       and identical(@history, old @history)
   }

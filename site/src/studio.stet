@@ -4,6 +4,7 @@ import ./brush { Brush, Care }
 import ./hold { Hold }
 import ./picture { Picture }
 import ./sheet { Sheet }
+import ./stirring { is_stirred }
 import ./stroke { Pose, Sample, Stroke }
 import ./trail { Trail }
 
@@ -48,7 +49,7 @@ pub fn Studio.apply(edit self, act: Act, hold: Hold) {
   }
 
   // Stirring evens the ink and keeps every unit of it. Like any care, it leaves the paper alone.
-  claim if act is :care(:stir) { @brush.loads.is_stirred_from(old @brush.loads) }
+  claim if act is :care(:stir) { is_stirred(@brush.loads, old @brush.loads) }
   claim if act is :care(_) { identical(@sheet, old @sheet) }
 
   match act {

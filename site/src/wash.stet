@@ -17,7 +17,7 @@ const evaporation = 0.007
 // Soot moves freely only in water that's this deep, so it thins out toward the edge of a wash.
 const free_depth = 0.5
 
-// Water has to be up to this deep to creep into dry paper, so a wash has a ragged edge.
+// Water has to be up to this deep to seep into dry paper, so a wash has a ragged edge.
 const dry_resistance = 0.6
 
 pub type Wash {

@@ -2,16 +2,34 @@
 import test_tabs { css, wait }
 import ./brush { Care }
 import ./desk { Desk, Drag, start_stroke }
-import ./helpers { figures, open_quietly, scrap_light, worn }
+import ./helpers { figures, in_a_row, open_quietly, scrap_light, worn }
 import ./hold { Hold, Shape }
-import ./loads { Loads }
+import ./ink { capacity }
 import ./recipes { Recipe }
-import ./session
+
+test "stirring mixes two full hairs, and their odd units overfill neither" {
+  var loads = Loads.dry()
+  loads.dip(0, capacity, 0)
+  loads.dip(1, capacity, 0)
+  loads.dip(1, 7, 100)
+  stir(edit loads, [(0, 1)], in_a_row(0.089))
+  expect loads.inks[..2] == [Ink { water: 99_997, soot: 3 }, Ink { water: 99_996, soot: 4 }]
+}
+
+test "stirring hands ink on from hair to hair, but never across a gap" {
+  var loads = Loads.dry(), tips = in_a_row(0.06)
+  tips[3].y = 0.07
+  loads.dip(0, 90_000, 100)
+  stir(edit loads, [(0, 1), (1, 2), (2, 3), (0, 4)], tips)
+  expect loads.inks[..3].all(ink => 29_999 <= ink.soot <= 30_001)
+  expect loads.inks[..3].sum(ink => ink.soot) == 90_000 and loads.units() == 90_000
+}
 
 fn Desk.loads(self) -> Loads { @session.studio.brush.loads }
 
 fn spread(amounts: [Int]) -> Int { amounts.sorted()[amounts.size - 1] - amounts.sorted()[0] }
 
+// This is written apart from `is_stirred`, so that one slip can't change both.
 fn is_stirred_from(after: Loads, before: Loads) -> Bool {
   spread(after.inks.map(ink => Int(ink.water))) <= 500
     and spread(after.inks.map(ink => Int(ink.soot))) <= 500
