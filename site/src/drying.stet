@@ -52,6 +52,9 @@ pub fn Air.start_step(edit self, travel: F64, spread: F64, loads: Loads) {
 // Dries one hair for the step. It began that with the ink `had`, and was on the paper as firmly as
 // `press` says. If it was rubbed there, `skipped` is the share of its move that left no ink.
 pub fn Air.dry(self, id: HairId, had: Ink, press: F64, skipped: F64, edit brush: Brush) {
+  claim brush.loads.water() <= old brush.loads.water()
+  claim brush.loads.soot() <= old brush.loads.soot()
+
   if skipped > 0.0 { _ = brush.give(id, loss_from_skipping(id, @travel, skipped)) }
   if @lightness > 0.0 or @parching > 0.0 {
     exposure = @lightness * airing(had, press) + @parching

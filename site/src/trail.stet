@@ -74,6 +74,9 @@ fn Trail.linger(edit self, duration: F64, travel: F64) {
 
 // Brings each hair to its new point. It's rubbed if it's down and has ink, and then it's dried.
 fn Trail.drag_hairs(edit self, pose: Pose, travel: F64, edit brush: Brush, edit sheet: Sheet) {
+  claim brush.loads.water() <= old brush.loads.water()
+  claim brush.loads.soot() <= old brush.loads.soot()
+
   effort = travel + pose.duration * seepage
   skim_percent = (pose.skim() * 100.0).to_int_clamped(0, 100)
   sunk = sinking(brush.shape, pose)
