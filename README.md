@@ -254,7 +254,7 @@ It's all in site/src. The first four rows have no vars or views.
 | The brush | hairs, brush, hold, recipes, stroke (the hand's path), trail (hairs on paper), drying |
 | The paper | sheet, wash (its water), picture (its pixels) |
 | Using them | studio, session (Undo), backlog (saving), rehearsal, storm, playback |
-| The page | app, easel (the frame loop), paper, keeping, notice, inkstand, closeup, and others |
+| The page | app, easel (the frame loop), paper, pointer, keeping, notice, inkstand, closeup, and others |
 
 The page uses Stet's look, icons, dialog, toasts, tooltips, shortcuts and extra/undo. It leaves out
 extra/zoomable, since a drag on the paper has to paint and not pan. The two warnings about saving
