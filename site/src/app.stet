@@ -1,3 +1,4 @@
+// The page as a whole, and the claims that cover all of its code.
 import browser
 import widgets/toasts
 import widgets/tooltips

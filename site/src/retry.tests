@@ -1,3 +1,4 @@
+// How keeping.stet tries a refused save again.
 import test_tabs { BrowserTab, wait }
 import ./helpers {
   click_and_wait, is_kept_black, light_at, line, open_quietly, outdated, reload, shown, warning,
