@@ -1,5 +1,5 @@
 // Stirring has hairs that touch share their ink, until it's even through the whole brush.
-import ./ink { Ink }
+import ./ink { Ink, Units }
 import ./loads { HairId, Loads, Tips, hair_count }
 import ./touching { are_touching, groups_keep_their_ink, held_by, is_apart }
 
@@ -58,6 +58,11 @@ fn mingle(edit loads: Loads, a: HairId, b: HairId) {
   soot = loads.inks[a].soot + loads.inks[b].soot
   for_a = Ink { water: water - water / 2, soot: soot / 2 }
   for_b = Ink { water: water / 2, soot: soot - soot / 2 }
+
+  // The prover can find this by itself, but only after a long search.
+  proof halving_lowers_squares(loads.inks[a].water, loads.inks[b].water)
+  proof halving_lowers_squares(loads.inks[a].soot, loads.inks[b].soot)
+
   loads.redivide(a, b, for_a, for_b)
   proof groups_keep_their_ink(old loads.inks, loads.inks, a, b)
 }
@@ -87,6 +92,13 @@ spec fn unevenness(loads: Loads) -> Int {
   claim result >= 0
 
   loads.inks.sum(ink => ink.water * ink.water + ink.soot * ink.soot)
+}
+
+proof fn halving_lowers_squares(one: Units, other: Units) {
+  spec lesser = (one + other) / 2
+  spec greater = one + other - lesser
+  spec fall = one * one + other * other - lesser * lesser - greater * greater
+  claim fall >= 0 and (fall > 0 or (one - other).abs() <= 1)
 }
 
 spec fn are_mingled(pairs: [(HairId, HairId)], tips: Tips, inks: [Ink]) -> Bool {
